@@ -6,16 +6,26 @@ import server/auth
 import server/http
 import server/row_ids { Id }
 import server/tables
-import ./callers { Admin, Identity }
+import ./callers { Account, Admin, Identity, Office }
 
 // ## Signing in
 
+// The administrator's token is a setting. Every other is stored, as its hash.
 pub fn sign_in(request: http.SignInRequest, admin_token: keys.Key) -> auth.SignIn<Identity> {
   proof = auth.verify_key("ADMIN_TOKEN", request.bearer(), admin_token) catch e {
     return auth.key_unavailable(e)
   }
 
-  auth.by_proof_lookup_with_id(proof, _ => :found(Identity.admin, 0), Identity.account_name)
+  if proof is not none {
+    return auth.by_proof_lookup_with_id(proof, _ => :found(Identity.admin, 0), Identity.name)
+  }
+
+  auth.by_hash_with_id(request.bearer(), find_account, Identity.name)
+}
+
+fn find_account(hash: [u8; 32]) -> auth.LookupResult<Identity> {
+  account = Accounts.whole().find_by_token<Account>("token_hash", hash) else return :unknown
+  :found(:account(account), 0)
 }
 
 // ## Feeders
@@ -30,3 +40,55 @@ pub Feeders is row_ids.Table {
 }
 
 pub fn feeders_to_edit(_: Admin) -> sql.Writable<Feeders, sql.Everyone> { Feeders.rows() }
+pub fn feeders(_: Office) -> sql.Rows<Feeders> { Feeders.rows().read_only() }
+
+// ## People
+// Each customer, crew and dispatcher has the id of the account that it signs in with.
+
+pub type Accounts {}
+
+Accounts is tables.Shared {
+  name = "account"
+  fixed = ["role"]
+}
+
+pub fn accounts_to_edit(_: Admin) -> sql.Writable<Accounts, sql.Everyone> { Accounts.rows() }
+
+pub type Customers {}
+pub type CustomerId = Id<Customers>
+Customers is tables.Shared { name = "customer" }
+
+pub Customers is row_ids.Table {
+  Key = Int
+  fn column() -> row_ids.Column { Customers.whole().ids_in("id") }
+}
+
+pub fn customers_to_edit(_: Admin) -> sql.Writable<Customers, sql.Everyone> { Customers.rows() }
+pub fn customers(_: Office) -> sql.Rows<Customers> { Customers.rows().read_only() }
+
+pub type Crews {}
+pub type CrewId = Id<Crews>
+Crews is tables.Shared { name = "crew" }
+
+pub Crews is row_ids.Table {
+  Key = Int
+  fn column() -> row_ids.Column { Crews.whole().ids_in("id") }
+}
+
+pub fn crews_to_edit(_: Admin) -> sql.Writable<Crews, sql.Everyone> { Crews.rows() }
+pub fn crews(_: Office) -> sql.Rows<Crews> { Crews.rows().read_only() }
+
+pub type Dispatchers {}
+pub type DispatcherId = Id<Dispatchers>
+Dispatchers is tables.Shared { name = "dispatcher" }
+
+pub Dispatchers is row_ids.Table {
+  Key = Int
+  fn column() -> row_ids.Column { Dispatchers.whole().ids_in("id") }
+}
+
+pub fn dispatchers_to_edit(_: Admin) -> sql.Writable<Dispatchers, sql.Everyone> {
+  Dispatchers.rows()
+}
+
+pub fn dispatchers(_: Office) -> sql.Rows<Dispatchers> { Dispatchers.rows().read_only() }

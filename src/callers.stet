@@ -1,11 +1,28 @@
 // Who is calling. A handler's first parameter is one of these checks, which only this module can
 // make, so a function that takes one can't be reached by any other role.
+import error
+import sql { Row }
 import server/http
 import server/verbs { Caller, NoDatabase }
 
-pub type Identity = admin
+// An account's role never changes, so the one that was read at sign-in can be relied on.
+pub type Role = customer | crew | dispatcher
+pub Role is Row
 
-pub fn Identity.account_name(self) -> Text { "admin" }
+pub data Account is Row { id: Int, role: Role }
+pub type Identity = admin | account(Account)
+
+pub fn Identity.name(self) -> Text {
+  match self {
+    :admin => "admin"
+    :account(account) => "{account.id}"
+  }
+}
+
+// Returns the account's id, if it has this role.
+fn Identity.id_as(self, role: Role) -> Int? {
+  if self is :account(account) and account.role == role { account.id } else { none }
+}
 
 pub type Router = http.Router<Identity>
 type SignedIn = http.SignedIn<Identity>
@@ -17,8 +34,22 @@ pub Admin is Caller<Identity> {
   checks = ["admin"]
 
   fn admit(take by: SignedIn, _given: (), edit _tx: NoDatabase) -> Admin {
-    match by.id {
-      :admin => Admin {}
+    if by.id is not :admin { fail error.forbidden("Only the administrator may do this.") }
+    Admin {}
+  }
+}
+
+// The administrator or a dispatcher, who both look up feeders and people.
+pub check Office {}
+
+pub Office is Caller<Identity> {
+  checks = ["office"]
+
+  fn admit(take by: SignedIn, _given: (), edit _tx: NoDatabase) -> Office {
+    if by.id is not :admin and by.id.id_as(:dispatcher) is none {
+      fail error.forbidden("Only the administrator or a dispatcher may do this.")
     }
+
+    Office {}
   }
 }

@@ -14,5 +14,21 @@ pub Migrations is db.Schema {
       "create_feeder",
       "create table feeder (id bigserial primary key, name text not null unique)",
     ),
+    db.step(
+      "create_people",
+      """
+        create table account (
+          id bigserial primary key,
+          role text not null check (role in ('customer', 'crew', 'dispatcher')),
+          token_hash bytea unique);
+        create table customer (
+          id bigint primary key references account,
+          name text not null,
+          address text not null,
+          feeder_id bigint not null references feeder);
+        create table crew (id bigint primary key references account, name text not null);
+        create table dispatcher (id bigint primary key references account, name text not null)
+        """,
+    ),
   ]
 }

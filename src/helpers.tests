@@ -22,3 +22,19 @@ pub fn admin() -> TestClient { with_token("admin", admin_token) }
 pub fn named(name: Str) -> Text { json.object().put("name", name).finish() }
 
 pub fn add_feeder(name: Str) -> Int { admin().post("/feeders", named(name)).int_at("id") }
+
+pub data Person { id: Int, client: TestClient }
+
+fn add_person(path: Str, name: Str, body: Str) -> Person {
+  id = admin().post(path, body).int_at("id")
+  Person { id, client: with_token(name, admin().post("/accounts/{id}/token", "").text_at("token")) }
+}
+
+pub fn add_customer(name: Str, feeder_id: Int) -> Person {
+  body =
+    json.object().put("name", name).put("address", "{name}'s house").put("feeder_id", feeder_id)
+  add_person("/customers", name, body.finish())
+}
+
+pub fn add_crew(name: Str) -> Person { add_person("/crews", name, named(name)) }
+pub fn add_dispatcher(name: Str) -> Person { add_person("/dispatchers", name, named(name)) }
