@@ -6,7 +6,7 @@ import server/auth
 import server/http
 import server/row_ids { Id }
 import server/tables
-import ./callers { Account, Admin, Identity, Office }
+import ./callers { Account, Admin, Customer, Identity, Office }
 
 // ## Signing in
 
@@ -41,6 +41,11 @@ pub Feeders is row_ids.Table {
 
 pub fn feeders_to_edit(_: Admin) -> sql.Writable<Feeders, sql.Everyone> { Feeders.rows() }
 pub fn feeders(_: Office) -> sql.Rows<Feeders> { Feeders.rows().read_only() }
+
+pub fn own_feeder(customer: Customer) -> sql.Writable<Feeders, sql.Everyone> {
+  Feeders.rows()
+    .where("id = (select c.feeder_id from {Customers.rows()} c where c.id = {customer.id})")
+}
 
 // ## People
 // Each customer, crew and dispatcher has the id of the account that it signs in with.
@@ -92,3 +97,41 @@ pub fn dispatchers_to_edit(_: Admin) -> sql.Writable<Dispatchers, sql.Everyone> 
 }
 
 pub fn dispatchers(_: Office) -> sql.Rows<Dispatchers> { Dispatchers.rows().read_only() }
+
+// ## Incidents
+
+pub type Incidents {}
+pub type IncidentId = Id<Incidents>
+Incidents is tables.Shared { name = "incident" }
+
+pub Incidents is row_ids.Table {
+  Key = Int
+  fn column() -> row_ids.Column { Incidents.whole().ids_in("id") }
+}
+
+// Which feeders each incident is on.
+pub type Coverage {}
+Coverage is tables.Shared { name = "coverage" }
+
+// A customer's report finds or starts its incident through these, which have nobody's words.
+pub fn incidents_to_join(_: Customer) -> sql.Writable<Incidents, sql.Everyone> { Incidents.rows() }
+pub fn coverage_to_join(_: Customer) -> sql.Writable<Coverage, sql.Everyone> { Coverage.rows() }
+
+// ## Reports
+
+pub type Reports {}
+pub type ReportId = Id<Reports>
+
+Reports is tables.Shared {
+  name = "report"
+  fixed = ["customer_id", "feeder_id", "description", "filed_at"]
+}
+
+pub Reports is row_ids.Table {
+  Key = Int
+  fn column() -> row_ids.Column { Reports.whole().ids_in("id") }
+}
+
+pub fn own_reports(customer: Customer) -> sql.Writable<Reports, sql.Everyone> {
+  Reports.rows().restrict_to("customer_id = {customer.id}")
+}

@@ -4,6 +4,7 @@ import error
 import sql { Row }
 import server/http
 import server/verbs { Caller, NoDatabase }
+import ./access { CustomerId }
 
 // An account's role never changes, so the one that was read at sign-in can be relied on.
 pub type Role = customer | crew | dispatcher
@@ -51,5 +52,16 @@ pub Office is Caller<Identity> {
     }
 
     Office {}
+  }
+}
+
+pub check Customer { pub id: CustomerId }
+
+pub Customer is Caller<Identity> {
+  checks = ["customer"]
+
+  fn admit(take by: SignedIn, _given: (), edit _tx: NoDatabase) -> Customer {
+    id = by.id.id_as(:customer) else fail error.forbidden("Only a customer may do this.")
+    Customer { id: CustomerId(id) }
   }
 }

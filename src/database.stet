@@ -1,5 +1,6 @@
 // The tables, and the rules that the database itself keeps.
 import server/db
+import server/db_rules
 import server/idempotency_sql
 
 pub type Migrations {}
@@ -28,6 +29,50 @@ pub Migrations is db.Schema {
           feeder_id bigint not null references feeder);
         create table crew (id bigint primary key references account, name text not null);
         create table dispatcher (id bigint primary key references account, name text not null)
+        """,
+    ),
+    db.step(
+      "create_incident",
+      """
+        create table incident (
+          id bigserial primary key,
+          status text not null default 'open' check (status in ('open')),
+          opened_at timestamptz not null default now());
+        create table coverage (
+          incident_id bigint not null references incident,
+          feeder_id bigint not null references feeder,
+          primary key (incident_id, feeder_id));
+        create index coverage_by_feeder on coverage (feeder_id, incident_id)
+        """,
+    ),
+
+    // A report has exactly one incident, which is on the report's feeder.
+    db.step(
+      "create_report",
+      """
+        create table report (
+          id bigserial primary key,
+          customer_id bigint not null references customer,
+          feeder_id bigint not null,
+          incident_id bigint not null,
+          description text not null,
+          filed_at timestamptz not null default now(),
+          foreign key (incident_id, feeder_id) references coverage);
+        create index report_by_customer on report (customer_id, id);
+        create index report_by_incident on report (incident_id, id);
+        create index report_by_coverage on report (incident_id, feeder_id)
+        """,
+    ),
+    db_rules.on_delete("report_is_kept", "report", "false"),
+    db_rules.on_insert(
+      "incident_is_no_duplicate",
+      "incident",
+      """
+        not exists (
+          select 1 from coverage mine
+          join coverage theirs on theirs.feeder_id = mine.feeder_id
+          join incident other on other.id = theirs.incident_id
+          where mine.incident_id = new.id and other.id <> new.id and other.status = 'open')
         """,
     ),
   ]

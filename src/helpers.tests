@@ -1,6 +1,7 @@
 // Steps that the scenes share. A scene runs the real server beside an empty database, on a
 // simulated network and clock.
 import json
+import sql
 import server/db { Schema }
 import server/scenarios { TestClient, as_user }
 import server/test_db
@@ -38,3 +39,31 @@ pub fn add_customer(name: Str, feeder_id: Int) -> Person {
 
 pub fn add_crew(name: Str) -> Person { add_person("/crews", name, named(name)) }
 pub fn add_dispatcher(name: Str) -> Person { add_person("/dispatchers", name, named(name)) }
+
+pub data Filed is json.Json { id: Int, incident_id: Int }
+
+pub fn Person.file(self) -> Filed {
+  reply = @client.post("/reports", `{"description":"The lights are out."}`)
+  expect reply.status() == 201
+  json.decode<Filed>(reply.body)
+}
+
+// Returns the one number that a query gives.
+pub fn count(query: Sql) -> Int {
+  text = copy test_db.rows(query)[0][0] else panic("the count is null")
+  text.to_int() else panic("the count isn't a number")
+}
+
+// Sends the statements in one transaction from outside the server, and returns why the database
+// refused them.
+pub fn refusal_of(statements: [Sql]) -> Text {
+  with db.Pool = db.new_pool(), db.Db = test_db.of_scene() {
+    db.transaction(tx => {
+      for statement in statements { tx.execute(db.unchecked(statement)) }
+    }) catch e {
+      return "{e.operator_message()}"
+    }
+  }
+
+  "nothing was refused"
+}

@@ -13,9 +13,11 @@ import ./access
 import ./callers { Router }
 import ./database
 import ./directory
+import ./reports
 
 fn add_routes(edit router: Router) {
   directory.add_routes(edit router)
+  reports.add_routes(edit router)
   router.health("/healthz", () => true)
 }
 

@@ -1,0 +1,103 @@
+// Customers file reports, and follow them.
+import error
+import json { Json }
+import sql { Row }
+import server/db { Page, Tx }
+import server/http { Created }
+import server/row
+import server/verbs { Verbs }
+import ./access { FeederId, IncidentId, ReportId }
+import ./callers { Customer, Router }
+import ./directory { Paging }
+
+pub fn add_routes(edit router: Router) {
+  router.change("POST /reports", file_report)
+  router.read("GET /reports", list_reports)
+  router.read("GET /reports/:id", show_report)
+}
+
+// ## Following
+
+type Status = open
+Status is Json, Row
+
+// A report as its customer sees it, with the state of the incident that it's now in.
+data OwnReport is Json, Row {
+  id: ReportId,
+  description: Text,
+  filed_at: Moment,
+  incident_id: IncidentId,
+  status: Status,
+}
+
+fn own_reports(customer: Customer) -> sql.Rows<OwnReport> {
+  """
+    select report.id, description, filed_at, incident_id, status
+    from {access.own_reports(customer)}
+    join {access.incidents_to_join(customer)} on incident.id = report.incident_id
+    """
+}
+
+fn list_reports(customer: Customer, paging: Paging) -> Page<OwnReport> {
+  db.page<OwnReport>(own_reports(customer), "id desc", paging.page())
+}
+
+fn show_report(customer: Customer, id: ReportId) -> OwnReport {
+  error.found(db.find<OwnReport>(own_reports(customer), id))
+}
+
+// ## Filing
+
+const max_reports_a_day = 100
+
+type Description = Text where it.char_count() <= 2000, "must be at most 2000 characters"
+data NewReport is Json { description: Description = "" }
+
+fn file_report(customer: Customer, edit tx: Tx, new: NewReport) -> Created<OwnReport> {
+  // A feeder's reports take turns from here to the commit, so each sees what the last one started.
+  feeder = lock_feeder(customer, edit tx)
+  check_quota(customer, edit tx)
+  incident =
+    find_open_incident(customer, edit tx, feeder) else start_incident(customer, edit tx, feeder)
+
+  id = row.required(tx.execute_one<ReportId>("""
+    insert into {access.own_reports(customer)} (customer_id, feeder_id, incident_id, description)
+    values ({customer.id}, {feeder}, {incident}, {new.description}) returning id
+    """))
+  Created(row.required(tx.find<OwnReport>(own_reports(customer), id)))
+}
+
+fn lock_feeder(customer: Customer, edit tx: Tx) -> FeederId {
+  row.required(tx.one<FeederId>("select id from {access.own_feeder(customer)} for no key update"))
+}
+
+fn check_quota(customer: Customer, edit tx: Tx) {
+  recent = row.required(
+    tx.one<Int>(
+      "select count(*) from {access.own_reports(customer)} where filed_at > now() - {24h}"
+    )
+  )
+  if recent >= max_reports_a_day {
+    fail error.new(429, "You've filed too many reports in the last day.", code: "too_many_reports")
+  }
+}
+
+fn find_open_incident(customer: Customer, edit tx: Tx, feeder: FeederId) -> IncidentId? {
+  tx.one<IncidentId>("""
+    select incident.id from {access.coverage_to_join(customer)}
+    join {access.incidents_to_join(customer)} on incident.id = coverage.incident_id
+    where feeder_id = {feeder} and status = 'open'
+    """)
+}
+
+fn start_incident(customer: Customer, edit tx: Tx, feeder: FeederId) -> IncidentId {
+  id = row.required(
+    tx.execute_one<IncidentId>(
+      "insert into {access.incidents_to_join(customer)} (status) values ('open') returning id"
+    )
+  )
+  tx.execute("""
+    insert into {access.coverage_to_join(customer)} (incident_id, feeder_id) values ({id}, {feeder})
+    """)
+  id
+}
