@@ -6,7 +6,7 @@ import server/auth
 import server/http
 import server/row_ids { Id }
 import server/tables
-import ./callers { Account, Admin, Customer, Identity, Office }
+import ./callers { Account, Admin, Customer, Dispatcher, Identity, Office }
 
 // ## Signing in
 
@@ -134,4 +134,25 @@ pub Reports is row_ids.Table {
 
 pub fn own_reports(customer: Customer) -> sql.Writable<Reports, sql.Everyone> {
   Reports.rows().restrict_to("customer_id = {customer.id}")
+}
+
+// ## What staff see
+
+// The incidents that someone may see, and the tables to join to them for their details.
+pub data Scope {
+  incidents: sql.Rows<Incidents>,
+  coverage: sql.Rows<Coverage>,
+  feeders: sql.Rows<Feeders>,
+  reports: sql.Rows<Reports>,
+  customers: sql.Rows<Customers>,
+}
+
+pub fn scope(_: Dispatcher) -> Scope {
+  Scope {
+    incidents: Incidents.rows().read_only(),
+    coverage: Coverage.rows().read_only(),
+    feeders: Feeders.rows().read_only(),
+    reports: Reports.rows().read_only(),
+    customers: Customers.rows().read_only(),
+  }
 }

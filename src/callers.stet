@@ -4,7 +4,7 @@ import error
 import sql { Row }
 import server/http
 import server/verbs { Caller, NoDatabase }
-import ./access { CustomerId }
+import ./access { CustomerId, DispatcherId }
 
 // An account's role never changes, so the one that was read at sign-in can be relied on.
 pub type Role = customer | crew | dispatcher
@@ -63,5 +63,16 @@ pub Customer is Caller<Identity> {
   fn admit(take by: SignedIn, _given: (), edit _tx: NoDatabase) -> Customer {
     id = by.id.id_as(:customer) else fail error.forbidden("Only a customer may do this.")
     Customer { id: CustomerId(id) }
+  }
+}
+
+pub check Dispatcher { pub id: DispatcherId }
+
+pub Dispatcher is Caller<Identity> {
+  checks = ["dispatcher"]
+
+  fn admit(take by: SignedIn, _given: (), edit _tx: NoDatabase) -> Dispatcher {
+    id = by.id.id_as(:dispatcher) else fail error.forbidden("Only a dispatcher may do this.")
+    Dispatcher { id: DispatcherId(id) }
   }
 }

@@ -3,7 +3,7 @@
 import json
 import sql
 import server/db { Schema }
-import server/scenarios { TestClient, as_user }
+import server/scenarios { Reply, TestClient, as_user }
 import server/test_db
 import ./database
 import ./main
@@ -66,4 +66,9 @@ pub fn refusal_of(statements: [Sql]) -> Text {
   }
 
   "nothing was refused"
+}
+
+// Returns the `id` of each item in a list.
+pub fn ids_in(reply: Reply) -> List<Int> {
+  List.filled_by(reply.int_at("items.size"), i => reply.int_at("items.{i}.id"))
 }

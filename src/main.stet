@@ -13,11 +13,13 @@ import ./access
 import ./callers { Router }
 import ./database
 import ./directory
+import ./incidents
 import ./reports
 
 fn add_routes(edit router: Router) {
   directory.add_routes(edit router)
   reports.add_routes(edit router)
+  incidents.add_routes(edit router)
   router.health("/healthz", () => true)
 }
 

@@ -9,6 +9,7 @@ import server/verbs { Verbs }
 import ./access { FeederId, IncidentId, ReportId }
 import ./callers { Customer, Router }
 import ./directory { Paging }
+import ./lifecycle { Status }
 
 pub fn add_routes(edit router: Router) {
   router.change("POST /reports", file_report)
@@ -17,9 +18,6 @@ pub fn add_routes(edit router: Router) {
 }
 
 // ## Following
-
-type Status = open
-Status is Json, Row
 
 // A report as its customer sees it, with the state of the incident that it's now in.
 data OwnReport is Json, Row {

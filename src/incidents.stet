@@ -1,0 +1,85 @@
+// What staff see of incidents.
+import error
+import json { Json }
+import sql { Row }
+import server/db { Page, Tx }
+import server/http
+import server/verbs { Verbs }
+import ./access { CustomerId, IncidentId, ReportId, Scope }
+import ./callers { Dispatcher, Router }
+import ./directory { Paging }
+import ./lifecycle { Status }
+
+pub fn add_routes(edit router: Router) {
+  router.read("GET /incidents", list_incidents)
+  router.read("GET /incidents/:id", show_incident)
+  router.query("GET /incidents/:id/reports", list_reports)
+}
+
+pub data Summary {
+  id: IncidentId,
+  status: Status,
+  opened_at: Moment,
+  feeders: List<Text>,
+  reports: Int,
+  customers: Int,  // Someone who has reported twice counts once.
+  first_reported_at: Moment?,
+}
+
+pub Summary is Row
+pub Summary is Json { writes_null = true }
+
+fn summaries(scope: Scope) -> sql.Rows<Summary> {
+  """
+    select incident.*, tally.*, array(
+      select feeder.name from {scope.coverage} join {scope.feeders} on feeder.id = coverage.feeder_id
+      where coverage.incident_id = incident.id order by feeder.name
+    ) as feeders
+    from {scope.incidents} cross join lateral (
+      select count(*) as reports, count(distinct customer_id) as customers,
+        min(filed_at) as first_reported_at
+      from {scope.reports} where report.incident_id = incident.id
+    ) tally
+    """
+}
+
+data Filter is http.Query { status: Status? = none }
+
+fn list_incidents(dispatcher: Dispatcher, filter: Filter, paging: Paging) -> Page<Summary> {
+  var rows = summaries(access.scope(dispatcher))
+  if filter.status is some(status) { rows = rows.where("status = {status}") }
+  db.page<Summary>(rows, "id desc", paging.page())
+}
+
+fn show_incident(dispatcher: Dispatcher, id: IncidentId) -> Summary {
+  error.found(db.find<Summary>(summaries(access.scope(dispatcher)), id))
+}
+
+data Report is Json, Row {
+  id: ReportId,
+  customer_id: CustomerId,
+  customer: Text,
+  address: Text,
+  feeder: Text,
+  description: Text,
+  filed_at: Moment,
+}
+
+fn list_reports(
+  dispatcher: Dispatcher,
+  edit tx: Tx,
+  id: IncidentId,
+  paging: Paging,
+) -> Page<Report> {
+  scope = access.scope(dispatcher)
+  _ = error.found(tx.one<IncidentId>("select id from {scope.incidents} where id = {id}"))
+  rows: sql.Rows<Report> = """
+    select report.id, customer_id, customer.name as customer, address, feeder.name as feeder,
+      description, filed_at
+    from {scope.reports}
+    join {scope.customers} on customer.id = report.customer_id
+    join {scope.feeders} on feeder.id = report.feeder_id
+    where incident_id = {id}
+    """
+  tx.page<Report>(rows, "id", paging.page())
+}

@@ -1,0 +1,27 @@
+import server/scenarios
+import ./helpers { add_customer, add_dispatcher, add_feeder, admin, ids_in, with_server }
+
+with scenarios
+
+test "a dispatcher sees each incident, with its feeder and its reports" {
+  with_server(() => {
+    (north, dee) = (add_feeder("North"), add_dispatcher("dee").client)
+    (ann, bo) = (add_customer("ann", north), add_customer("bo", north))
+    filed = [ann.file(), bo.file(), ann.file()]
+    (id, other) = (filed[0].incident_id, add_customer("cy", add_feeder("South")).file().incident_id)
+    expect ids_in(dee.get("/incidents?status=open")) == [other, id]
+
+    shown = dee.get("/incidents/{id}")
+    expect shown.json_at("feeders") == `["North"]`
+    expect shown.int_at("reports") == 3 and shown.int_at("customers") == 2
+
+    listed = dee.get("/incidents/{id}/reports")
+    expect ids_in(listed) == filed.map(report => report.id)
+    expect listed.text_at("items.1.address") == "bo's house"
+
+    for path in ["/incidents/99", "/incidents/99/reports"] { expect dee.get(path).status() == 404 }
+    for path in ["/incidents", "/incidents/{id}", "/incidents/{id}/reports"] {
+      expect ann.client.get(path).status() == 403 and admin().get(path).status() == 403
+    }
+  })
+}
