@@ -6,7 +6,7 @@ import server/auth
 import server/http
 import server/row_ids { Id }
 import server/tables
-import ./callers { Account, Admin, Customer, Dispatcher, Identity, Office }
+import ./callers { Account, Admin, Customer, Dispatcher, Identity, Office, Responder }
 
 // ## Signing in
 
@@ -147,12 +147,30 @@ pub data Scope {
   customers: sql.Rows<Customers>,
 }
 
-pub fn scope(_: Dispatcher) -> Scope {
-  Scope {
+// A dispatcher sees everything. A crew sees the incidents that it's assigned, and who reported
+// them.
+pub fn scope(responder: Responder) -> Scope {
+  var scope = Scope {
     incidents: Incidents.rows().read_only(),
     coverage: Coverage.rows().read_only(),
     feeders: Feeders.rows().read_only(),
     reports: Reports.rows().read_only(),
     customers: Customers.rows().read_only(),
   }
+
+  if responder.only_for is some(crew) {
+    scope.incidents = scope.incidents.where("crew_id = {crew}")
+    scope.reports = scope.reports.where("incident_id in (select i.id from {scope.incidents} i)")
+    scope.customers = scope.customers.where("id in (select r.customer_id from {scope.reports} r)")
+  }
+
+  scope
+}
+
+// ## What staff change
+
+pub fn crews_to_assign(_: Dispatcher) -> sql.Rows<Crews> { Crews.rows().read_only() }
+
+pub fn incidents_to_dispatch(_: Dispatcher) -> sql.Writable<Incidents, sql.Everyone> {
+  Incidents.rows()
 }

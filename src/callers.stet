@@ -4,7 +4,7 @@ import error
 import sql { Row }
 import server/http
 import server/verbs { Caller, NoDatabase }
-import ./access { CustomerId, DispatcherId }
+import ./access { CrewId, CustomerId, DispatcherId }
 
 // An account's role never changes, so the one that was read at sign-in can be relied on.
 pub type Role = customer | crew | dispatcher
@@ -76,3 +76,18 @@ pub Dispatcher is Caller<Identity> {
     Dispatcher { id: DispatcherId(id) }
   }
 }
+
+// A dispatcher or a crew, who both look at incidents. `only_for` is set if it's a crew.
+pub check Responder { pub only_for: CrewId? }
+
+pub Responder is Caller<Identity> {
+  checks = ["responder"]
+
+  fn admit(take by: SignedIn, _given: (), edit _tx: NoDatabase) -> Responder {
+    if by.id.id_as(:dispatcher) is not none { return Responder { only_for: none } }
+    id = by.id.id_as(:crew) else fail error.forbidden("Only a dispatcher or a crew may do this.")
+    Responder { only_for: CrewId(id) }
+  }
+}
+
+pub fn Dispatcher.as_responder(self) -> Responder { Responder { only_for: none } }

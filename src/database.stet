@@ -37,7 +37,9 @@ pub Migrations is db.Schema {
         create table incident (
           id bigserial primary key,
           status text not null default 'open' check (status in ('open')),
-          opened_at timestamptz not null default now());
+          opened_at timestamptz not null default now(),
+          crew_id bigint references crew);
+        create index incident_by_crew on incident (crew_id, id);
         create table coverage (
           incident_id bigint not null references incident,
           feeder_id bigint not null references feeder,

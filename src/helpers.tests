@@ -72,3 +72,37 @@ pub fn refusal_of(statements: [Sql]) -> Text {
 pub fn ids_in(reply: Reply) -> List<Int> {
   List.filled_by(reply.int_at("items.size"), i => reply.int_at("items.{i}.id"))
 }
+
+pub fn Person.assign(self, incident_id: Int, crew: Person) -> Reply {
+  @client.put("/incidents/{incident_id}/crew", json.object().put("crew_id", crew.id).finish())
+}
+
+// A dispatcher, two crews, and one incident that two neighbors have reported.
+pub data Town {
+  dee: Person,
+  red: Person,
+  blue: Person,
+  feeder_id: Int,
+  ann: Person,
+  bo: Person,
+  anns: Int,  // Ann's report
+  bos: Int,
+  incident_id: Int,
+}
+
+pub fn set_up_town() -> Town {
+  feeder_id = add_feeder("North")
+  (ann, bo) = (add_customer("ann", feeder_id), add_customer("bo", feeder_id))
+  (first, second) = (ann.file(), bo.file())
+  Town {
+    dee: add_dispatcher("dee"),
+    red: add_crew("Red"),
+    blue: add_crew("Blue"),
+    feeder_id,
+    ann,
+    bo,
+    anns: first.id,
+    bos: second.id,
+    incident_id: first.incident_id,
+  }
+}

@@ -4,9 +4,10 @@ import json { Json }
 import sql { Row }
 import server/db { Page, Tx }
 import server/http
+import server/row
 import server/verbs { Verbs }
-import ./access { CustomerId, IncidentId, ReportId, Scope }
-import ./callers { Dispatcher, Router }
+import ./access { CrewId, CustomerId, IncidentId, ReportId, Scope }
+import ./callers { Responder, Router }
 import ./directory { Paging }
 import ./lifecycle { Status }
 
@@ -20,6 +21,7 @@ pub data Summary {
   id: IncidentId,
   status: Status,
   opened_at: Moment,
+  crew_id: CrewId?,
   feeders: List<Text>,
   reports: Int,
   customers: Int,  // Someone who has reported twice counts once.
@@ -43,16 +45,21 @@ fn summaries(scope: Scope) -> sql.Rows<Summary> {
     """
 }
 
+// Returns an incident as this transaction has left it.
+pub fn summary(responder: Responder, edit tx: Tx, id: IncidentId) -> Summary {
+  row.required(tx.find<Summary>(summaries(access.scope(responder)), id))
+}
+
 data Filter is http.Query { status: Status? = none }
 
-fn list_incidents(dispatcher: Dispatcher, filter: Filter, paging: Paging) -> Page<Summary> {
-  var rows = summaries(access.scope(dispatcher))
+fn list_incidents(responder: Responder, filter: Filter, paging: Paging) -> Page<Summary> {
+  var rows = summaries(access.scope(responder))
   if filter.status is some(status) { rows = rows.where("status = {status}") }
   db.page<Summary>(rows, "id desc", paging.page())
 }
 
-fn show_incident(dispatcher: Dispatcher, id: IncidentId) -> Summary {
-  error.found(db.find<Summary>(summaries(access.scope(dispatcher)), id))
+fn show_incident(responder: Responder, id: IncidentId) -> Summary {
+  error.found(db.find<Summary>(summaries(access.scope(responder)), id))
 }
 
 data Report is Json, Row {
@@ -65,13 +72,8 @@ data Report is Json, Row {
   filed_at: Moment,
 }
 
-fn list_reports(
-  dispatcher: Dispatcher,
-  edit tx: Tx,
-  id: IncidentId,
-  paging: Paging,
-) -> Page<Report> {
-  scope = access.scope(dispatcher)
+fn list_reports(responder: Responder, edit tx: Tx, id: IncidentId, paging: Paging) -> Page<Report> {
+  scope = access.scope(responder)
   _ = error.found(tx.one<IncidentId>("select id from {scope.incidents} where id = {id}"))
   rows: sql.Rows<Report> = """
     select report.id, customer_id, customer.name as customer, address, feeder.name as feeder,

@@ -13,6 +13,7 @@ import ./access
 import ./callers { Router }
 import ./database
 import ./directory
+import ./dispatch
 import ./incidents
 import ./reports
 
@@ -20,6 +21,7 @@ fn add_routes(edit router: Router) {
   directory.add_routes(edit router)
   reports.add_routes(edit router)
   incidents.add_routes(edit router)
+  dispatch.add_routes(edit router)
   router.health("/healthz", () => true)
 }
 

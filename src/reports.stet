@@ -26,11 +26,12 @@ data OwnReport is Json, Row {
   filed_at: Moment,
   incident_id: IncidentId,
   status: Status,
+  has_crew: Bool,
 }
 
 fn own_reports(customer: Customer) -> sql.Rows<OwnReport> {
   """
-    select report.id, description, filed_at, incident_id, status
+    select report.id, description, filed_at, incident_id, status, crew_id is not null as has_crew
     from {access.own_reports(customer)}
     join {access.incidents_to_join(customer)} on incident.id = report.incident_id
     """
