@@ -40,6 +40,7 @@ pub Migrations is db.Schema {
           opened_at timestamptz not null default now(),
           crew_id bigint references crew);
         create index incident_by_crew on incident (crew_id, id);
+        create index incident_by_status on incident (status, id);
         create table coverage (
           incident_id bigint not null references incident,
           feeder_id bigint not null references feeder,

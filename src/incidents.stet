@@ -7,12 +7,13 @@ import server/http
 import server/row
 import server/verbs { Verbs }
 import ./access { CrewId, CustomerId, IncidentId, ReportId, Scope }
-import ./callers { Responder, Router }
+import ./callers { Dispatcher, Responder, Router }
 import ./directory { Paging }
 import ./lifecycle { Status }
 
 pub fn add_routes(edit router: Router) {
   router.read("GET /incidents", list_incidents)
+  router.read("GET /incidents/unassigned", list_unassigned)
   router.read("GET /incidents/:id", show_incident)
   router.query("GET /incidents/:id/reports", list_reports)
 }
@@ -56,6 +57,18 @@ fn list_incidents(responder: Responder, filter: Filter, paging: Paging) -> Page<
   var rows = summaries(access.scope(responder))
   if filter.status is some(status) { rows = rows.where("status = {status}") }
   db.page<Summary>(rows, "id desc", paging.page())
+}
+
+data Queue is Json { items: List<Summary> }
+
+// The queue isn't paged, since an incident whose rank rose between two pages would be missed.
+fn list_unassigned(dispatcher: Dispatcher) -> Queue {
+  items = db.all<Summary>("""
+    select * from {summaries(access.scope(dispatcher.as_responder()))} summary
+    where status = 'open' and crew_id is null
+    order by customers desc, first_reported_at, id
+    """)
+  Queue { items }
 }
 
 fn show_incident(responder: Responder, id: IncidentId) -> Summary {

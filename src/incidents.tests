@@ -1,5 +1,5 @@
 import server/scenarios
-import ./helpers { add_customer, add_dispatcher, add_feeder, admin, ids_in, with_server }
+import ./helpers { add_crew, add_customer, add_dispatcher, add_feeder, admin, ids_in, with_server }
 
 with scenarios
 
@@ -23,5 +23,29 @@ test "a dispatcher sees each incident, with its feeder and its reports" {
     for path in ["/incidents", "/incidents/{id}", "/incidents/{id}/reports"] {
       expect ann.client.get(path).status() == 403 and admin().get(path).status() == 403
     }
+  })
+}
+
+test "incidents with no crew are ranked by distinct customers, and then by the longest wait" {
+  with_server(() => {
+    (dee, red) = (add_dispatcher("dee"), add_crew("Red"))
+    expect ids_in(dee.client.get("/incidents/unassigned")) == []
+
+    ann = add_customer("ann", add_feeder("North"))
+    (early, late) =
+      (ann.file().incident_id, add_customer("bo", add_feeder("South")).file().incident_id)
+    (east, west) = (add_feeder("East"), add_feeder("West"))
+    busy = ["cy", "di"].map(name => add_customer(name, east).file())[0].incident_id
+    pest = add_customer("ed", west)
+    repeated = List.filled_by(5, _ => pest.file())[0].incident_id
+
+    queue = dee.client.get("/incidents/unassigned")
+    expect ids_in(queue) == [busy, early, late, repeated]
+    expect queue.int_at("items.3.customers") == 1 and queue.int_at("items.3.reports") == 5
+
+    _ = dee.assign(busy, red)
+    expect ids_in(dee.client.get("/incidents/unassigned")) == [early, late, repeated]
+    expect red.client.get("/incidents/unassigned").status() == 403
+    expect ann.client.get("/incidents/unassigned").status() == 403
   })
 }
