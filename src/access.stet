@@ -6,7 +6,7 @@ import server/auth
 import server/http
 import server/row_ids { Id }
 import server/tables
-import ./callers { Account, Admin, Customer, Dispatcher, Identity, Office, Responder }
+import ./callers { Account, Admin, Crew, Customer, Dispatcher, Identity, Office, Responder }
 
 // ## Signing in
 
@@ -136,6 +136,17 @@ pub fn own_reports(customer: Customer) -> sql.Writable<Reports, sql.Everyone> {
   Reports.rows().restrict_to("customer_id = {customer.id}")
 }
 
+// ## Progress
+
+pub type Updates {}
+pub type UpdateId = Id<Updates>
+Updates is tables.Shared { name = "progress" }
+
+pub Updates is row_ids.Table {
+  Key = Int
+  fn column() -> row_ids.Column { Updates.whole().ids_in("id") }
+}
+
 // ## What staff see
 
 // The incidents that someone may see, and the tables to join to them for their details.
@@ -145,6 +156,7 @@ pub data Scope {
   feeders: sql.Rows<Feeders>,
   reports: sql.Rows<Reports>,
   customers: sql.Rows<Customers>,
+  updates: sql.Rows<Updates>,
 }
 
 // A dispatcher sees everything. A crew sees the incidents that it's assigned, and who reported
@@ -156,12 +168,14 @@ pub fn scope(responder: Responder) -> Scope {
     feeders: Feeders.rows().read_only(),
     reports: Reports.rows().read_only(),
     customers: Customers.rows().read_only(),
+    updates: Updates.rows().read_only(),
   }
 
   if responder.only_for is some(crew) {
     scope.incidents = scope.incidents.where("crew_id = {crew}")
     scope.reports = scope.reports.where("incident_id in (select i.id from {scope.incidents} i)")
     scope.customers = scope.customers.where("id in (select r.customer_id from {scope.reports} r)")
+    scope.updates = scope.updates.where("incident_id in (select i.id from {scope.incidents} i)")
   }
 
   scope
@@ -173,4 +187,12 @@ pub fn crews_to_assign(_: Dispatcher) -> sql.Rows<Crews> { Crews.rows().read_onl
 
 pub fn incidents_to_dispatch(_: Dispatcher) -> sql.Writable<Incidents, sql.Everyone> {
   Incidents.rows()
+}
+
+pub fn incidents_to_repair(crew: Crew) -> sql.Writable<Incidents, sql.Everyone> {
+  Incidents.rows().restrict_to("crew_id = {crew.id}")
+}
+
+pub fn own_updates(crew: Crew) -> sql.Writable<Updates, sql.Everyone> {
+  Updates.rows().restrict_to("crew_id = {crew.id}")
 }

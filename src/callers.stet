@@ -77,6 +77,17 @@ pub Dispatcher is Caller<Identity> {
   }
 }
 
+pub check Crew { pub id: CrewId }
+
+pub Crew is Caller<Identity> {
+  checks = ["crew"]
+
+  fn admit(take by: SignedIn, _given: (), edit _tx: NoDatabase) -> Crew {
+    id = by.id.id_as(:crew) else fail error.forbidden("Only a crew may do this.")
+    Crew { id: CrewId(id) }
+  }
+}
+
 // A dispatcher or a crew, who both look at incidents. `only_for` is set if it's a crew.
 pub check Responder { pub only_for: CrewId? }
 

@@ -38,7 +38,9 @@ pub Migrations is db.Schema {
           id bigserial primary key,
           status text not null default 'open' check (status in ('open')),
           opened_at timestamptz not null default now(),
-          crew_id bigint references crew);
+          crew_id bigint references crew,
+          stage text check (stage in ('en_route', 'on_site', 'repairing', 'repaired')),
+          constraint stage_has_crew check (stage is null or crew_id is not null));
         create index incident_by_crew on incident (crew_id, id);
         create index incident_by_status on incident (status, id);
         create table coverage (
@@ -64,6 +66,19 @@ pub Migrations is db.Schema {
         create index report_by_customer on report (customer_id, id);
         create index report_by_incident on report (incident_id, id);
         create index report_by_coverage on report (incident_id, feeder_id)
+        """,
+    ),
+    db.step(
+      "create_progress",
+      """
+        create table progress (
+          id bigserial primary key,
+          incident_id bigint not null references incident,
+          crew_id bigint not null references crew,
+          stage text not null,
+          note text not null,
+          recorded_at timestamptz not null default now());
+        create index progress_by_incident on progress (incident_id, id)
         """,
     ),
     db_rules.on_delete("report_is_kept", "report", "false"),

@@ -106,3 +106,8 @@ pub fn set_up_town() -> Town {
     incident_id: first.incident_id,
   }
 }
+
+pub fn Person.record(self, incident_id: Int, stage: Str, note: Str = "") -> Reply {
+  body = json.object().put("stage", stage).put("note", note)
+  @client.post("/incidents/{incident_id}/progress", body.finish())
+}

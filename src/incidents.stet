@@ -9,7 +9,7 @@ import server/verbs { Verbs }
 import ./access { CrewId, CustomerId, IncidentId, ReportId, Scope }
 import ./callers { Dispatcher, Responder, Router }
 import ./directory { Paging }
-import ./lifecycle { Status }
+import ./lifecycle { Stage, Status }
 
 pub fn add_routes(edit router: Router) {
   router.read("GET /incidents", list_incidents)
@@ -23,6 +23,7 @@ pub data Summary {
   status: Status,
   opened_at: Moment,
   crew_id: CrewId?,
+  stage: Stage?,
   feeders: List<Text>,
   reports: Int,
   customers: Int,  // Someone who has reported twice counts once.
@@ -75,6 +76,11 @@ fn show_incident(responder: Responder, id: IncidentId) -> Summary {
   error.found(db.find<Summary>(summaries(access.scope(responder)), id))
 }
 
+// Someone else's incident gets 404, as if it didn't exist.
+pub fn check_visible(scope: Scope, edit tx: Tx, id: IncidentId) {
+  _ = error.found(tx.one<IncidentId>("select id from {scope.incidents} where id = {id}"))
+}
+
 data Report is Json, Row {
   id: ReportId,
   customer_id: CustomerId,
@@ -87,7 +93,7 @@ data Report is Json, Row {
 
 fn list_reports(responder: Responder, edit tx: Tx, id: IncidentId, paging: Paging) -> Page<Report> {
   scope = access.scope(responder)
-  _ = error.found(tx.one<IncidentId>("select id from {scope.incidents} where id = {id}"))
+  check_visible(scope, edit tx, id)
   rows: sql.Rows<Report> = """
     select report.id, customer_id, customer.name as customer, address, feeder.name as feeder,
       description, filed_at

@@ -15,6 +15,7 @@ import ./database
 import ./directory
 import ./dispatch
 import ./incidents
+import ./progress
 import ./reports
 
 fn add_routes(edit router: Router) {
@@ -22,6 +23,7 @@ fn add_routes(edit router: Router) {
   reports.add_routes(edit router)
   incidents.add_routes(edit router)
   dispatch.add_routes(edit router)
+  progress.add_routes(edit router)
   router.health("/healthz", () => true)
 }
 

@@ -9,7 +9,7 @@ import server/verbs { Verbs }
 import ./access { FeederId, IncidentId, ReportId }
 import ./callers { Customer, Router }
 import ./directory { Paging }
-import ./lifecycle { Status }
+import ./lifecycle { Stage, Status }
 
 pub fn add_routes(edit router: Router) {
   router.change("POST /reports", file_report)
@@ -20,18 +20,22 @@ pub fn add_routes(edit router: Router) {
 // ## Following
 
 // A report as its customer sees it, with the state of the incident that it's now in.
-data OwnReport is Json, Row {
+data OwnReport is Row {
   id: ReportId,
   description: Text,
   filed_at: Moment,
   incident_id: IncidentId,
   status: Status,
   has_crew: Bool,
+  stage: Stage?,
 }
+
+OwnReport is Json { writes_null = true }
 
 fn own_reports(customer: Customer) -> sql.Rows<OwnReport> {
   """
-    select report.id, description, filed_at, incident_id, status, crew_id is not null as has_crew
+    select report.id, description, filed_at, incident_id, status, stage,
+      crew_id is not null as has_crew
     from {access.own_reports(customer)}
     join {access.incidents_to_join(customer)} on incident.id = report.incident_id
     """

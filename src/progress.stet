@@ -1,0 +1,52 @@
+// Crews record how a repair is going.
+import error
+import json { Json }
+import sql { Row }
+import server/db { Page, Tx }
+import server/http { Created }
+import server/row
+import server/verbs { Verbs }
+import ./access { CrewId, IncidentId, UpdateId }
+import ./callers { Crew, Responder, Router }
+import ./directory { Paging }
+import ./incidents
+import ./lifecycle { Incident, Stage }
+
+pub fn add_routes(edit router: Router) {
+  router.change("POST /incidents/:id/progress", record_progress)
+  router.query("GET /incidents/:id/progress", list_progress)
+}
+
+type Note = Text where it.char_count() <= 2000, "must be at most 2000 characters"
+data NewUpdate is Json { stage: Stage, note: Note = "" }
+
+data Update is Json, Row {
+  id: UpdateId,
+  crew_id: CrewId,
+  stage: Stage,
+  note: Text,
+  recorded_at: Moment,
+}
+
+fn record_progress(crew: Crew, edit tx: Tx, id: IncidentId, new: NewUpdate) -> Created<Update> {
+  // The lock keeps the incident theirs until the commit.
+  assigned = access.incidents_to_repair(crew)
+  incident = error.found(tx.find_for_update<Incident>(assigned, id))
+  tx.save(assigned, incident, incident.advanced(new.stage))
+
+  Created(row.required(tx.execute_one<Update>("""
+    insert into {access.own_updates(crew)} (incident_id, crew_id, stage, note)
+    values ({id}, {crew.id}, {new.stage}, {new.note}) returning *
+    """)))
+}
+
+fn list_progress(
+  responder: Responder,
+  edit tx: Tx,
+  id: IncidentId,
+  paging: Paging,
+) -> Page<Update> {
+  scope = access.scope(responder)
+  incidents.check_visible(scope, edit tx, id)
+  tx.page<Update>(scope.updates.where("incident_id = {id}"), "id", paging.page())
+}

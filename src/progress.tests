@@ -1,0 +1,57 @@
+import tasks
+import server/scenarios
+import ./helpers { set_up_town, with_server }
+
+with scenarios
+
+test "customers see the stage of the repair, and only staff see the notes" {
+  with_server(() => {
+    town = set_up_town()
+    id = town.incident_id
+    _ = town.dee.assign(id, town.red)
+    expect town.red.record(id, "en_route").status() == 201
+    expect town.red.record(id, "repairing", "The gate code is 4417.").status() == 201
+    expect town.red.record(id, "closed").status() == 400
+
+    followed = town.ann.client.get("/reports/{town.anns}")
+    expect followed.text_at("stage") == "repairing" and not followed.contains("gate code")
+    expect town.ann.client.get("/incidents/{id}/progress").status() == 403
+
+    history = town.dee.client.get("/incidents/{id}/progress")
+    expect history.text_at("items.0.stage") == "en_route"
+    expect history.text_at("items.1.note") == "The gate code is 4417."
+  })
+}
+
+test "only the assigned crew records progress, and a new crew starts afresh" {
+  with_server(() => {
+    town = set_up_town()
+    id = town.incident_id
+    _ = town.dee.assign(id, town.red)
+    expect town.blue.record(id, "on_site").status() == 404
+    expect town.dee.record(id, "on_site").status() == 403
+    expect town.ann.record(id, "on_site").status() == 403
+
+    _ = town.red.record(id, "on_site")
+    expect town.dee.assign(id, town.red).text_at("stage") == "on_site"
+    expect town.dee.assign(id, town.blue).json_at("stage") == "null"
+    expect town.blue.client.get("/incidents/{id}/progress").int_at("items.size") == 1
+    expect town.red.client.get("/incidents/{id}/progress").status() == 404
+  })
+}
+
+test "progress that races with a new assignment isn't credited to the new crew" {
+  with_server(() => {
+    town = set_up_town()
+    id = town.incident_id
+    _ = town.dee.assign(id, town.red)
+    (recorded, assigned) = simulate(only: [], () => {
+      tasks.all(() => town.red.record(id, "on_site"), () => town.dee.assign(id, town.blue))
+    })
+
+    expect assigned.status() == 200 and recorded.status() is 201 | 404
+    expect town.dee.client.get("/incidents/{id}").json_at("stage") == "null"
+    saved = town.dee.client.get("/incidents/{id}/progress").int_at("items.size")
+    expect saved == if recorded.status() == 201 { 1 } else { 0 }
+  })
+}
