@@ -189,6 +189,12 @@ pub fn incidents_to_dispatch(_: Dispatcher) -> sql.Writable<Incidents, sql.Every
   Incidents.rows()
 }
 
+pub fn coverage_to_dispatch(_: Dispatcher) -> sql.Writable<Coverage, sql.Everyone> {
+  Coverage.rows()
+}
+
+pub fn feeders_to_lock(_: Dispatcher) -> sql.Writable<Feeders, sql.Everyone> { Feeders.rows() }
+
 pub fn incidents_to_repair(crew: Crew) -> sql.Writable<Incidents, sql.Everyone> {
   Incidents.rows().restrict_to("crew_id = {crew.id}")
 }

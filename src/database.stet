@@ -36,11 +36,15 @@ pub Migrations is db.Schema {
       """
         create table incident (
           id bigserial primary key,
-          status text not null default 'open' check (status in ('open')),
+          status text not null default 'open' check (status in ('open', 'closed')),
           opened_at timestamptz not null default now(),
           crew_id bigint references crew,
           stage text check (stage in ('en_route', 'on_site', 'repairing', 'repaired')),
-          constraint stage_has_crew check (stage is null or crew_id is not null));
+          closed_at timestamptz,
+          closed_by bigint references dispatcher,
+          constraint stage_has_crew check (stage is null or crew_id is not null),
+          constraint closed_by_dispatcher check ((status = 'closed') = (closed_by is not null)),
+          constraint closed_at_a_time check ((status = 'closed') = (closed_at is not null)));
         create index incident_by_crew on incident (crew_id, id);
         create index incident_by_status on incident (status, id);
         create table coverage (
@@ -82,6 +86,12 @@ pub Migrations is db.Schema {
         """,
     ),
     db_rules.on_delete("report_is_kept", "report", "false"),
+    db_rules.on_update("ended_incident_is_final", "incident", "old.status = 'open'"),
+    db_rules.on_insert(
+      "report_joins_open_incident",
+      "report",
+      "exists (select 1 from incident where incident.id = new.incident_id and status = 'open')",
+    ),
     db_rules.on_insert(
       "incident_is_no_duplicate",
       "incident",

@@ -2,20 +2,17 @@
 import error
 import json { Json }
 import server/db { Tx }
+import server/row
 import server/verbs { Verbs }
 import ./access { CrewId, IncidentId }
 import ./callers { Dispatcher, Router }
 import ./incidents { Summary }
-import ./lifecycle { Incident }
+import ./locks
 
 pub fn add_routes(edit router: Router) {
   router.change("PUT /incidents/:id/crew", assign_crew)
   router.change("DELETE /incidents/:id/crew", remove_crew)
-}
-
-fn lock_incident(dispatcher: Dispatcher, edit tx: Tx, id: IncidentId) -> Incident {
-  tx.find_for_update<Incident>(access.incidents_to_dispatch(dispatcher), id)
-    else fail error.not_found("There's no such incident.")
+  router.change("POST /incidents/:id/close", close)
 }
 
 // ## Crews
@@ -34,7 +31,19 @@ fn remove_crew(dispatcher: Dispatcher, edit tx: Tx, id: IncidentId) -> Summary {
 }
 
 fn set_crew(dispatcher: Dispatcher, edit tx: Tx, id: IncidentId, crew: CrewId?) -> Summary {
-  incident = lock_incident(dispatcher, edit tx, id)
+  incident = locks.incident(dispatcher, edit tx, id)
   tx.save(access.incidents_to_dispatch(dispatcher), incident, incident.assigned(crew))
+  incidents.summary(dispatcher.as_responder(), edit tx, id)
+}
+
+// ## Closing
+
+fn close(dispatcher: Dispatcher, edit tx: Tx, id: IncidentId) -> Summary {
+  incident = locks.incident(dispatcher, edit tx, id)
+  locks.feeders_of(dispatcher, edit tx, [id])
+
+  // `now()` is when the transaction began, which may be before a report that it then waited for.
+  now = row.required(tx.one<Moment>("select clock_timestamp()"))
+  tx.save(access.incidents_to_dispatch(dispatcher), incident, incident.closed(dispatcher, now))
   incidents.summary(dispatcher.as_responder(), edit tx, id)
 }

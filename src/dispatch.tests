@@ -1,5 +1,6 @@
+import tasks
 import server/scenarios
-import ./helpers { admin, ids_in, set_up_town, with_server }
+import ./helpers { admin, ids_in, refusal_of, set_up_town, with_server }
 
 with scenarios
 
@@ -36,5 +37,74 @@ test "only a dispatcher assigns, and only a crew can be assigned" {
 
     expect town.dee.assign(id, town.ann).status() == 404
     expect town.dee.assign(99, town.red).status() == 404
+  })
+}
+
+// ## Closing
+
+test "only a dispatcher closes an incident, even once it's repaired" {
+  with_server(() => {
+    town = set_up_town()
+    id = town.incident_id
+    _ = town.dee.assign(id, town.red)
+    _ = town.red.record(id, "repaired")
+    for client in [admin(), town.ann.client, town.red.client] {
+      expect client.post("/incidents/{id}/close", "").status() == 403
+    }
+
+    expect town.ann.client.get("/reports/{town.anns}").text_at("status") == "open"
+    expect town.dee.close(id).int_at("closed_by") == town.dee.id
+    expect town.ann.client.get("/reports/{town.anns}").text_at("status") == "closed"
+  })
+}
+
+test "a closed incident never changes, and the next report starts another" {
+  with_server(() => {
+    town = set_up_town()
+    id = town.incident_id
+    _ = town.dee.assign(id, town.red)
+    closed = town.dee.close(id)
+    expect town.dee.close(id).status() == 409
+    expect town.dee.assign(id, town.blue).status() == 409
+    expect town.red.record(id, "on_site").status() == 409
+
+    next = town.ann.file().incident_id
+    expect next != id and ids_in(town.dee.client.get("/incidents/unassigned")) == [next]
+    expect ids_in(town.dee.client.get("/incidents?status=closed")) == [id]
+    expect town.dee.client.get("/incidents/{id}").body == closed.body
+  })
+}
+
+test "a report that races with a close is counted in it, or starts a new incident" {
+  with_server(() => {
+    town = set_up_town()
+    id = town.incident_id
+    (closed, filed) =
+      simulate(only: [], () => tasks.all(() => town.dee.close(id), () => town.ann.file()))
+    joined = filed.incident_id == id
+    expect closed.int_at("reports") == if joined { 3 } else { 2 }
+    expect ids_in(town.dee.client.get("/incidents?status=open"))
+      == if joined { [] } else { [filed.incident_id] }
+  })
+}
+
+test "the database refuses a close by anyone else, and a change after the close" {
+  with_server(() => {
+    town = set_up_town()
+    expect refusal_of(["update incident set status = 'closed', closed_at = now()"])
+      .contains("closed_by_dispatcher")
+    expect refusal_of([
+      "update incident set status = 'closed', closed_at = now(), closed_by = {town.red.id}",
+    ]).contains("incident_closed_by_fkey")
+
+    _ = town.dee.close(town.incident_id)
+    expect refusal_of(["update incident set status = 'open', closed_at = null, closed_by = null"])
+      .contains("ended_incident_is_final")
+    expect refusal_of([
+      """
+        insert into report (customer_id, feeder_id, incident_id, description)
+        values ({town.ann.id}, {town.feeder_id}, {town.incident_id}, '')
+        """,
+    ]).contains("report_joins_open_incident")
   })
 }

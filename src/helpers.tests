@@ -111,3 +111,7 @@ pub fn Person.record(self, incident_id: Int, stage: Str, note: Str = "") -> Repl
   body = json.object().put("stage", stage).put("note", note)
   @client.post("/incidents/{incident_id}/progress", body.finish())
 }
+
+pub fn Person.close(self, incident_id: Int) -> Reply {
+  @client.post("/incidents/{incident_id}/close", "")
+}

@@ -6,7 +6,7 @@ import server/db { Page, Tx }
 import server/http
 import server/row
 import server/verbs { Verbs }
-import ./access { CrewId, CustomerId, IncidentId, ReportId, Scope }
+import ./access { CrewId, CustomerId, DispatcherId, IncidentId, ReportId, Scope }
 import ./callers { Dispatcher, Responder, Router }
 import ./directory { Paging }
 import ./lifecycle { Stage, Status }
@@ -24,6 +24,8 @@ pub data Summary {
   opened_at: Moment,
   crew_id: CrewId?,
   stage: Stage?,
+  closed_at: Moment?,
+  closed_by: DispatcherId?,
   feeders: List<Text>,
   reports: Int,
   customers: Int,  // Someone who has reported twice counts once.

@@ -1,26 +1,65 @@
 // The states of an incident, and how it may change. Nothing here touches the database.
+import error
 import json { Json }
 import sql { Row }
-import ./access { CrewId, IncidentId }
+import ./access { CrewId, DispatcherId, IncidentId }
+import ./callers { Dispatcher }
 
-pub type Status = open
+pub type Status = open | closed
 pub Status is Json, Row
 
 // How far the incident's crew has got. A repair can fail, so these may come in any order.
 pub type Stage = en_route | on_site | repairing | repaired
 pub Stage is Json, Row
 
-pub data Incident { id: IncidentId, status: Status, crew_id: CrewId?, stage: Stage? }
+pub data Incident {
+  id: IncidentId,
+  status: Status,
+  crew_id: CrewId?,
+  stage: Stage?,
+  closed_at: Moment?,
+  closed_by: DispatcherId?,
+}
+
 pub Incident is Row
+
+pub fn Incident.check_open(self) {
+  claim succeeds == (@status == :open)
+
+  match @status {
+    :open => {}
+    :closed => fail error.conflict("The incident is closed.", code: "incident_closed")
+  }
+}
 
 // Gives the incident to a crew, or with none, to nobody.
 pub fn Incident.assigned(self, crew_id: CrewId?) -> Incident {
-  claim result.crew_id == crew_id and result.id == @id and result.status == @status
+  claim succeeds == (@status == :open)
+  claim if succeeds { result.crew_id == crew_id and result.status == :open }
 
   // Customers are never told that a crew is on site because the last one was.
-  claim result.stage == if crew_id == @crew_id { @stage } else { none }
+  claim if succeeds {
+    result.stage == if crew_id == @crew_id { @stage } else { none }
+  }
 
+  @check_open()
   if crew_id == @crew_id { self } else { Incident { ..self, crew_id, stage: none } }
 }
 
-pub fn Incident.advanced(self, stage: Stage) -> Incident { Incident { ..self, stage } }
+pub fn Incident.advanced(self, stage: Stage) -> Incident {
+  claim succeeds == (@status == :open)
+
+  // Even a finished repair leaves the incident open, for a dispatcher to close.
+  claim if succeeds { result.status == :open and result.stage == stage }
+
+  @check_open()
+  Incident { ..self, stage }
+}
+
+pub fn Incident.closed(self, by: Dispatcher, now: Moment) -> Incident {
+  claim succeeds == (@status == :open)
+  claim if succeeds { result.status == :closed and result.closed_by == by.id }
+
+  @check_open()
+  Incident { ..self, status: :closed, closed_at: now, closed_by: by.id }
+}

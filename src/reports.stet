@@ -10,6 +10,7 @@ import ./access { FeederId, IncidentId, ReportId }
 import ./callers { Customer, Router }
 import ./directory { Paging }
 import ./lifecycle { Stage, Status }
+import ./locks
 
 pub fn add_routes(edit router: Router) {
   router.change("POST /reports", file_report)
@@ -58,7 +59,7 @@ data NewReport is Json { description: Description = "" }
 
 fn file_report(customer: Customer, edit tx: Tx, new: NewReport) -> Created<OwnReport> {
   // A feeder's reports take turns from here to the commit, so each sees what the last one started.
-  feeder = lock_feeder(customer, edit tx)
+  feeder = locks.own_feeder(customer, edit tx)
   check_quota(customer, edit tx)
   incident =
     find_open_incident(customer, edit tx, feeder) else start_incident(customer, edit tx, feeder)
@@ -68,10 +69,6 @@ fn file_report(customer: Customer, edit tx: Tx, new: NewReport) -> Created<OwnRe
     values ({customer.id}, {feeder}, {incident}, {new.description}) returning id
     """))
   Created(row.required(tx.find<OwnReport>(own_reports(customer), id)))
-}
-
-fn lock_feeder(customer: Customer, edit tx: Tx) -> FeederId {
-  row.required(tx.one<FeederId>("select id from {access.own_feeder(customer)} for no key update"))
 }
 
 fn check_quota(customer: Customer, edit tx: Tx) {
