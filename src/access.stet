@@ -193,6 +193,8 @@ pub fn coverage_to_dispatch(_: Dispatcher) -> sql.Writable<Coverage, sql.Everyon
   Coverage.rows()
 }
 
+pub fn reports_to_move(_: Dispatcher) -> sql.Writable<Reports, sql.Everyone> { Reports.rows() }
+pub fn updates_to_move(_: Dispatcher) -> sql.Writable<Updates, sql.Everyone> { Updates.rows() }
 pub fn feeders_to_lock(_: Dispatcher) -> sql.Writable<Feeders, sql.Everyone> { Feeders.rows() }
 
 pub fn incidents_to_repair(crew: Crew) -> sql.Writable<Incidents, sql.Everyone> {

@@ -36,12 +36,14 @@ pub Migrations is db.Schema {
       """
         create table incident (
           id bigserial primary key,
-          status text not null default 'open' check (status in ('open', 'closed')),
+          status text not null default 'open' check (status in ('open', 'closed', 'merged')),
           opened_at timestamptz not null default now(),
           crew_id bigint references crew,
           stage text check (stage in ('en_route', 'on_site', 'repairing', 'repaired')),
           closed_at timestamptz,
           closed_by bigint references dispatcher,
+          merged_into bigint references incident check (merged_into <> id),
+          constraint merged_somewhere check ((status = 'merged') = (merged_into is not null)),
           constraint stage_has_crew check (stage is null or crew_id is not null),
           constraint closed_by_dispatcher check ((status = 'closed') = (closed_by is not null)),
           constraint closed_at_a_time check ((status = 'closed') = (closed_at is not null)));
@@ -86,6 +88,21 @@ pub Migrations is db.Schema {
         """,
     ),
     db_rules.on_delete("report_is_kept", "report", "false"),
+
+    // A report needs its incident to be on a feeder, so none can be left behind in a merged one.
+    db_rules.always(
+      "merged_incident_is_empty",
+      "incident",
+      "(status = 'merged') = (not exists (select 1 from coverage where incident_id = incident.id))",
+    ),
+    db_rules.on_update(
+      "report_moves_while_open",
+      "report",
+      """
+        exists (select 1 from incident where incident.id = new.incident_id and status = 'open')
+        and exists (select 1 from incident where incident.id = old.incident_id and status <> 'closed')
+        """,
+    ),
     db_rules.on_update("ended_incident_is_final", "incident", "old.status = 'open'"),
     db_rules.on_insert(
       "report_joins_open_incident",

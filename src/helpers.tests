@@ -115,3 +115,12 @@ pub fn Person.record(self, incident_id: Int, stage: Str, note: Str = "") -> Repl
 pub fn Person.close(self, incident_id: Int) -> Reply {
   @client.post("/incidents/{incident_id}/close", "")
 }
+
+pub fn Person.merge(self, source: Int, target: Int) -> Reply {
+  @client.post("/incidents/{source}/merge", json.object().put("into", target).finish())
+}
+
+// Returns the ids of an incident's reports.
+pub fn Person.reports_in(self, incident_id: Int) -> List<Int> {
+  ids_in(@client.get("/incidents/{incident_id}/reports"))
+}

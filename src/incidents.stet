@@ -26,10 +26,11 @@ pub data Summary {
   stage: Stage?,
   closed_at: Moment?,
   closed_by: DispatcherId?,
+  merged_into: IncidentId?,
   feeders: List<Text>,
   reports: Int,
-  customers: Int,  // Someone who has reported twice counts once.
-  first_reported_at: Moment?,
+  customers: Int,              // Someone who has reported twice counts once.
+  first_reported_at: Moment?,  // A merged incident has no reports.
 }
 
 pub Summary is Row

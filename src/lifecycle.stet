@@ -5,7 +5,7 @@ import sql { Row }
 import ./access { CrewId, DispatcherId, IncidentId }
 import ./callers { Dispatcher }
 
-pub type Status = open | closed
+pub type Status = open | closed | merged
 pub Status is Json, Row
 
 // How far the incident's crew has got. A repair can fail, so these may come in any order.
@@ -19,6 +19,7 @@ pub data Incident {
   stage: Stage?,
   closed_at: Moment?,
   closed_by: DispatcherId?,
+  merged_into: IncidentId?,
 }
 
 pub Incident is Row
@@ -29,6 +30,7 @@ pub fn Incident.check_open(self) {
   match @status {
     :open => {}
     :closed => fail error.conflict("The incident is closed.", code: "incident_closed")
+    :merged => fail error.conflict("The incident has been merged.", code: "incident_merged")
   }
 }
 
@@ -62,4 +64,45 @@ pub fn Incident.closed(self, by: Dispatcher, now: Moment) -> Incident {
 
   @check_open()
   Incident { ..self, status: :closed, closed_at: now, closed_by: by.id }
+}
+
+pub data Merger { source: Incident, target: Incident }
+
+// Returns the two incidents as they are once `source` has become part of `target`.
+pub fn merge(source: Incident, target: Incident) -> Merger {
+  claim succeeds == (source.id != target.id and source.status == :open and target.status == :open)
+  claim if succeeds {
+    result.source.status == :merged and result.source.merged_into == target.id
+  }
+
+  claim if succeeds {
+    result.target.status == :open and result.target.id == target.id
+  }
+
+  // The target keeps its crew, or else takes the source's, along with how far that crew has got.
+  claim if succeeds {
+    kept = if target.crew_id is none { source } else { target }
+    result.target.crew_id == kept.crew_id and result.target.stage == kept.stage
+  }
+
+  // No customer who had a crew is left without one.
+  claim if succeeds and result.target.crew_id is none {
+    source.crew_id is none and target.crew_id is none
+  }
+
+  if source.id == target.id {
+    fail error.bad_request("An incident can't be merged into itself.")
+  }
+
+  source.check_open()
+  target.check_open()
+
+  Merger {
+    source: Incident { ..source, status: :merged, merged_into: target.id },
+    target: if target.crew_id is none {
+      Incident { ..target, crew_id: source.crew_id, stage: source.stage }
+    } else {
+      target
+    },
+  }
 }

@@ -23,6 +23,17 @@ pub fn incident(dispatcher: Dispatcher, edit tx: Tx, id: IncidentId) -> Incident
     else fail error.not_found("There's no such incident.")
 }
 
+pub fn two_incidents(
+  dispatcher: Dispatcher,
+  edit tx: Tx,
+  a: IncidentId,
+  b: IncidentId,
+) -> (Incident, Incident) {
+  low = incident(dispatcher, edit tx, min(a, b))
+  high = incident(dispatcher, edit tx, max(a, b))
+  if a < b { (low, high) } else { (high, low) }
+}
+
 // Keeps new reports out of these incidents, which have to be locked already.
 pub fn feeders_of(dispatcher: Dispatcher, edit tx: Tx, ids: [IncidentId]) {
   _ = tx.all<FeederId>("""

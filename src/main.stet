@@ -16,6 +16,7 @@ import ./directory
 import ./dispatch
 import ./incidents
 import ./progress
+import ./regroup
 import ./reports
 
 fn add_routes(edit router: Router) {
@@ -24,6 +25,7 @@ fn add_routes(edit router: Router) {
   incidents.add_routes(edit router)
   dispatch.add_routes(edit router)
   progress.add_routes(edit router)
+  regroup.add_routes(edit router)
   router.health("/healthz", () => true)
 }
 

@@ -1,0 +1,126 @@
+import tasks
+import server/scenarios
+import ./helpers {
+  Filed, add_customer, add_feeder, admin, count, ids_in, refusal_of, set_up_town, with_server,
+}
+
+with scenarios
+
+// ## Merging
+
+fn report_from_new_feeder(name: Str) -> Filed {
+  add_customer("cy of {name}", add_feeder(name)).file()
+}
+
+test "a merged incident's reports move, and its feeder's new reports follow them" {
+  with_server(() => {
+    town = set_up_town()
+    (north, south) = (town.incident_id, report_from_new_feeder("South"))
+    merged = town.dee.merge(north, south.incident_id)
+    expect merged.json_at("feeders") == `["North","South"]` and merged.int_at("customers") == 3
+    expect town.dee.reports_in(south.incident_id) == [town.anns, town.bos, south.id]
+
+    emptied = town.dee.client.get("/incidents/{north}")
+    expect emptied.text_at("status") == "merged" and emptied.int_at("reports") == 0
+    expect emptied.int_at("merged_into") == south.incident_id
+    expect ids_in(town.dee.client.get("/incidents/unassigned")) == [south.incident_id]
+    expect town.ann.client.get("/reports/{town.anns}").int_at("incident_id") == south.incident_id
+    expect town.bo.file().incident_id == south.incident_id
+  })
+}
+
+test "a merge keeps the target's crew, or else the source's, and all of the progress" {
+  with_server(() => {
+    town = set_up_town()
+    (south, east) =
+      (report_from_new_feeder("South").incident_id, report_from_new_feeder("East").incident_id)
+    _ = town.dee.assign(town.incident_id, town.red)
+    _ = town.red.record(town.incident_id, "on_site", "A line is down.")
+    _ = town.dee.assign(east, town.blue)
+
+    first = town.dee.merge(town.incident_id, south)
+    expect first.int_at("crew_id") == town.red.id and first.text_at("stage") == "on_site"
+
+    second = town.dee.merge(south, east)
+    expect second.int_at("crew_id") == town.blue.id and second.json_at("stage") == "null"
+    expect town.blue.client.get("/incidents/{east}/progress").contains("A line is down.")
+    expect town.red.record(south, "repairing").status() == 409
+    expect town.red.client.get("/incidents/{south}").int_at("merged_into") == east
+  })
+}
+
+test "only a dispatcher merges, and only two different open incidents" {
+  with_server(() => {
+    town = set_up_town()
+    (north, south) = (town.incident_id, report_from_new_feeder("South").incident_id)
+    for client in [admin(), town.ann.client, town.red.client] {
+      expect client.post("/incidents/{north}/merge", "\{\"into\":{south}\}").status() == 403
+    }
+
+    expect town.dee.merge(north, north).status() == 400
+    expect town.dee.merge(north, 99).status() == 404 and town.dee.merge(99, north).status() == 404
+    _ = town.dee.close(south)
+    expect town.dee.merge(north, south).status() == 409
+      and town.dee.merge(south, north).status() == 409
+    expect town.dee.reports_in(north) == [town.anns, town.bos]
+  })
+}
+
+test "a report that races with a merge ends up in the incident that's left" {
+  with_server(() => {
+    town = set_up_town()
+    south = report_from_new_feeder("South")
+    (merged, filed) = simulate(only: [], () => {
+      tasks.all(() => town.dee.merge(town.incident_id, south.incident_id), () => town.ann.file())
+    })
+
+    expect merged.status() == 200 and count("select count(*) from incident") == 2
+    expect town.dee.reports_in(south.incident_id) == [town.anns, town.bos, south.id, filed.id]
+  })
+}
+
+test "when two incidents are merged into each other at once, one is left with every report" {
+  with_server(() => {
+    town = set_up_town()
+    ids = [town.incident_id, report_from_new_feeder("South").incident_id]
+    statuses =
+      simulate(only: [], () => tasks.map_index(2, i => town.dee.merge(ids[i], ids[1 - i]).status()))
+    expect statuses.sorted() == [200, 409]
+    expect town.dee.reports_in(if statuses[0] == 200 { ids[1] } else { ids[0] }).size == 3
+  })
+}
+
+test "whatever fails, a merge happens entirely or not at all" {
+  with_server(() => {
+    town = set_up_town()
+    (north, south) = (town.incident_id, report_from_new_feeder("South"))
+    reply = simulate(() => town.dee.merge(north, south.incident_id))
+
+    is_merged = town.dee.client.get("/incidents/{north}").text_at("status") == "merged"
+    expect is_merged or reply.end is not :status(200)
+    (left, joined) = (town.dee.reports_in(north), town.dee.reports_in(south.incident_id))
+    if is_merged {
+      expect left.is_empty() and joined == [town.anns, town.bos, south.id]
+    } else {
+      expect left == [town.anns, town.bos] and joined == [south.id]
+    }
+  })
+}
+
+test "the database refuses to leave reports in a merged incident, or move a closed one's" {
+  with_server(() => {
+    town = set_up_town()
+    (north, south) = (town.incident_id, report_from_new_feeder("South").incident_id)
+    expect refusal_of([
+      "update incident set status = 'merged', merged_into = {south} where id = {north}",
+    ]).contains("merged_incident_is_empty")
+
+    _ = town.dee.close(north)
+    next = town.ann.file().incident_id
+    for target in [north, next] {
+      expect refusal_of([
+        "update report set incident_id = {target} where feeder_id = {town.feeder_id} and incident_id <> {target}",
+      ]).contains("report_moves_while_open")
+    }
+  })
+}
