@@ -43,6 +43,7 @@ pub Migrations is db.Schema {
           closed_at timestamptz,
           closed_by bigint references dispatcher,
           merged_into bigint references incident check (merged_into <> id),
+          split_from bigint references incident,
           constraint merged_somewhere check ((status = 'merged') = (merged_into is not null)),
           constraint stage_has_crew check (stage is null or crew_id is not null),
           constraint closed_by_dispatcher check ((status = 'closed') = (closed_by is not null)),
@@ -113,7 +114,7 @@ pub Migrations is db.Schema {
       "incident_is_no_duplicate",
       "incident",
       """
-        not exists (
+        new.split_from is not null or not exists (
           select 1 from coverage mine
           join coverage theirs on theirs.feeder_id = mine.feeder_id
           join incident other on other.id = theirs.incident_id

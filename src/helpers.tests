@@ -124,3 +124,8 @@ pub fn Person.merge(self, source: Int, target: Int) -> Reply {
 pub fn Person.reports_in(self, incident_id: Int) -> List<Int> {
   ids_in(@client.get("/incidents/{incident_id}/reports"))
 }
+
+pub fn Person.split(self, incident_id: Int, report_ids: [Int]) -> Reply {
+  body = json.object().put("report_ids", report_ids)
+  @client.post("/incidents/{incident_id}/split", body.finish())
+}

@@ -27,6 +27,7 @@ pub data Summary {
   closed_at: Moment?,
   closed_by: DispatcherId?,
   merged_into: IncidentId?,
+  split_from: IncidentId?,
   feeders: List<Text>,
   reports: Int,
   customers: Int,              // Someone who has reported twice counts once.

@@ -2,7 +2,7 @@
 import error
 import json { Json }
 import sql { Row }
-import ./access { CrewId, DispatcherId, IncidentId }
+import ./access { CrewId, DispatcherId, IncidentId, ReportId }
 import ./callers { Dispatcher }
 
 pub type Status = open | closed | merged
@@ -104,5 +104,18 @@ pub fn merge(source: Incident, target: Incident) -> Merger {
     } else {
       target
     },
+  }
+}
+
+// Fails unless the `named` reports may be split off from an incident that has those in `held`.
+pub fn check_split(held: Set<ReportId>, named: Set<ReportId>) {
+  claim succeeds == (every id in named { held.has(id) } and any id in held { not named.has(id) })
+
+  if not held.has_all(named) {
+    fail error.conflict("One of those reports isn't in the incident.", code: "report_elsewhere")
+  }
+
+  if named.has_all(held) {
+    fail error.conflict("A split has to leave a report behind.", code: "nothing_left")
   }
 }

@@ -124,3 +124,83 @@ test "the database refuses to leave reports in a merged incident, or move a clos
     }
   })
 }
+
+// ## Splitting
+
+test "a split moves the named reports to a new incident, which needs a crew" {
+  with_server(() => {
+    town = set_up_town()
+    id = town.incident_id
+    _ = town.dee.assign(id, town.red)
+
+    reply = town.dee.split(id, [town.bos, town.bos])
+    expect reply.status() == 201 and reply.int_at("split_from") == id
+    new_id = reply.int_at("id")
+    expect town.dee.reports_in(id) == [town.anns] and town.dee.reports_in(new_id) == [town.bos]
+    expect ids_in(town.dee.client.get("/incidents/unassigned")) == [new_id]
+    expect town.red.reports_in(id) == [town.anns]
+    expect town.bo.client.get("/reports/{town.bos}").json_at("has_crew") == "false"
+  })
+}
+
+test "an incident leaves a feeder when its last report from there is split off" {
+  with_server(() => {
+    town = set_up_town()
+    south = report_from_new_feeder("South")
+    _ = town.dee.merge(town.incident_id, south.incident_id)
+    north = town.dee.split(south.incident_id, [town.anns, town.bos])
+    expect north.json_at("feeders") == `["North"]`
+    expect town.dee.client.get("/incidents/{south.incident_id}").json_at("feeders") == `["South"]`
+
+    _ = town.dee.close(north.int_at("id"))
+    expect town.ann.file().incident_id > north.int_at("id")
+  })
+}
+
+test "only a dispatcher splits, and only some of an open incident's own reports" {
+  with_server(() => {
+    town = set_up_town()
+    (id, south) = (town.incident_id, report_from_new_feeder("South"))
+    for client in [admin(), town.ann.client, town.red.client] {
+      expect client.post("/incidents/{id}/split", "\{\"report_ids\":[{town.bos}]\}").status() == 403
+    }
+
+    expect town.dee.split(id, []).status() == 400
+    expect town.dee.split(99, [town.bos]).status() == 404
+    expect town.dee.split(id, [town.anns, town.bos]).status() == 409
+    expect town.dee.split(id, [town.bos, south.id]).status() == 409
+    expect town.dee.split(id, [town.bos, 99]).status() == 409
+    _ = town.dee.close(id)
+    expect town.dee.split(id, [town.bos]).status() == 409
+    expect town.dee.reports_in(id) == [town.anns, town.bos]
+    expect count("select count(*) from incident") == 2
+  })
+}
+
+test "two splits at once can't empty an incident" {
+  with_server(() => {
+    town = set_up_town()
+    reports = [town.anns, town.bos]
+    statuses = simulate(only: [], () => {
+      tasks.map_index(2, i => town.dee.split(town.incident_id, [reports[i]]).status())
+    })
+
+    expect statuses.sorted() == [201, 409] and town.dee.reports_in(town.incident_id).size == 1
+  })
+}
+
+test "whatever fails, a split happens entirely or not at all" {
+  with_server(() => {
+    town = set_up_town()
+    id = town.incident_id
+    reply = simulate(() => town.dee.split(id, [town.bos]))
+
+    match ids_in(town.dee.client.get("/incidents")) {
+      [_] => expect reply.end is not :status(201)
+        and town.dee.reports_in(id) == [town.anns, town.bos]
+      [new_id, _] =>
+        expect town.dee.reports_in(id) == [town.anns] and town.dee.reports_in(new_id) == [town.bos]
+      else => panic("one split made several incidents")
+    }
+  })
+}
