@@ -204,3 +204,34 @@ test "whatever fails, a split happens entirely or not at all" {
     }
   })
 }
+
+// ## New reports after a split
+
+test "after a split, a report joins its customer's own incident, or else the oldest" {
+  with_server(() => {
+    town = set_up_town()
+    (older, newer) = (town.incident_id, town.dee.split(town.incident_id, [town.bos]).int_at("id"))
+    expect town.bo.file().incident_id == newer and town.ann.file().incident_id == older
+    expect add_customer("cy", town.feeder_id).file().incident_id == older
+
+    _ = town.dee.close(older)
+    expect town.ann.file().incident_id == newer
+  })
+}
+
+test "a report that races with a split is in just one of the two incidents" {
+  with_server(() => {
+    town = set_up_town()
+    id = town.incident_id
+    (reply, filed) = simulate(only: [], () => {
+      tasks.all(() => town.dee.split(id, [town.bos]), () => town.bo.file())
+    })
+
+    (left, moved) = (town.dee.reports_in(id), town.dee.reports_in(reply.int_at("id")))
+    if filed.incident_id == id {
+      expect left == [town.anns, filed.id] and moved == [town.bos]
+    } else {
+      expect left == [town.anns] and moved == [town.bos, filed.id]
+    }
+  })
+}

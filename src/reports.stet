@@ -11,6 +11,7 @@ import ./callers { Customer, Router }
 import ./directory { Paging }
 import ./lifecycle { Stage, Status }
 import ./locks
+import ./routing { Candidate }
 
 pub fn add_routes(edit router: Router) {
   router.change("POST /reports", file_report)
@@ -61,8 +62,8 @@ fn file_report(customer: Customer, edit tx: Tx, new: NewReport) -> Created<OwnRe
   // A feeder's reports take turns from here to the commit, so each sees what the last one started.
   feeder = locks.own_feeder(customer, edit tx)
   check_quota(customer, edit tx)
-  incident =
-    find_open_incident(customer, edit tx, feeder) else start_incident(customer, edit tx, feeder)
+  chosen = routing.choose(open_incidents(customer, edit tx, feeder))
+  incident = chosen?.id else start_incident(customer, edit tx, feeder)
 
   id = row.required(tx.execute_one<ReportId>("""
     insert into {access.own_reports(customer)} (customer_id, feeder_id, incident_id, description)
@@ -82,9 +83,11 @@ fn check_quota(customer: Customer, edit tx: Tx) {
   }
 }
 
-fn find_open_incident(customer: Customer, edit tx: Tx, feeder: FeederId) -> IncidentId? {
-  tx.one<IncidentId>("""
-    select incident.id from {access.coverage_to_join(customer)}
+fn open_incidents(customer: Customer, edit tx: Tx, feeder: FeederId) -> List<Candidate> {
+  tx.all<Candidate>("""
+    select incident.id,
+      incident.id in (select incident_id from {access.own_reports(customer)}) as has_own_report
+    from {access.coverage_to_join(customer)}
     join {access.incidents_to_join(customer)} on incident.id = coverage.incident_id
     where feeder_id = {feeder} and status = 'open'
     """)

@@ -1,0 +1,29 @@
+// Which incident a new report joins. There's only a choice once a split has left several on a
+// feeder.
+import sql { Row }
+import ./access { IncidentId }
+
+// An open incident on the customer's feeder.
+pub data Candidate { id: IncidentId, has_own_report: Bool }
+pub Candidate is Row
+
+// Prefers an incident that the customer has already reported, since a dispatcher may have put them
+// there on purpose, and then the oldest. Returns none if the report has to start one.
+pub fn choose(open: [Candidate]) -> Candidate? {
+  claim if result is some(chosen) {
+    every other in open {
+      if other.has_own_report == chosen.has_own_report { chosen.id <= other.id }
+    }
+  }
+
+  // A report never starts a duplicate, or joins an incident that wasn't offered.
+  claim (result is none) == open.is_empty()
+  claim if result is some(chosen) { open.has(chosen) }
+
+  // Reporting again never has a customer counted in one more incident.
+  claim if result is some(chosen) and open.any(other => other.has_own_report) {
+    chosen.has_own_report
+  }
+
+  open.min_by(candidate => (not candidate.has_own_report, candidate.id))
+}
