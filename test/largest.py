@@ -1,0 +1,63 @@
+#!/usr/bin/env python3
+"""Calls each route that grows with the data, in a storm of 5,000 incidents, one of them huge."""
+import os
+import subprocess
+import time
+from concurrent.futures import ThreadPoolExecutor
+
+from service import ADMIN, servers
+
+FEEDERS, HUGE, OTHERS = 5000, 100_000, 100_000
+
+# The first HUGE customers are on feeder 1. Each feeder has the incident with its own id.
+SEED = f"""
+  insert into feeder (name) select 'F' || n from generate_series(1, {FEEDERS}) n;
+  insert into incident (status) select 'open' from feeder;
+  insert into coverage select id, id from feeder;
+  insert into account (role) select 'customer' from generate_series(1, {HUGE + OTHERS});
+  insert into customer
+    select id, 'name', 'address', case when id <= {HUGE} then 1 else 2 + id % {FEEDERS - 1} end
+    from account;
+  insert into report (customer_id, feeder_id, incident_id, description)
+    select id, feeder_id, feeder_id, 'The lights are out.' from customer order by id;
+  analyze feeder, incident, coverage, account, customer, report"""
+
+with servers(1) as [server]:
+    subprocess.run(["psql", "-q", os.environ["DATABASE_URL"], "-c", SEED], check=True)
+    dispatcher, customer = server.add_person("/dispatchers", name="dee"), server.token_for(1)
+    crew_id = server.ok(ADMIN, "POST", "/crews", {"name": "Red"})["id"]
+    crew = server.token_for(crew_id)
+
+    def timed(token, method, path, body=None):
+        began = time.monotonic()
+        reply = server.ok(token, method, path, body)
+        print(f"{time.monotonic() - began:7.3f} s  {method} {path}", flush=True)
+        return reply
+
+    queue = timed(dispatcher, "GET", "/incidents/unassigned")["items"]
+    assert len(queue) == FEEDERS and queue[0]["customers"] == HUGE
+    assert len(timed(dispatcher, "GET", "/incidents")["items"]) == 1000
+    assert len(timed(ADMIN, "GET", "/customers")["items"]) == 1000
+    assert timed(customer, "POST", "/reports", {"description": "🕯" * 2000})["incident_id"] == 1
+    assert len(timed(customer, "GET", "/reports")["items"]) == 2
+
+    timed(dispatcher, "PUT", "/incidents/1/crew", {"crew_id": crew_id})
+    timed(crew, "POST", "/incidents/1/progress", {"stage": "on_site", "note": "🕯" * 2000})
+    for token in [dispatcher, crew]:
+        assert len(timed(token, "GET", "/incidents/1/reports")["items"]) == 1000
+
+    most_that_fit = {"report_ids": list(range(1, 300_000))}
+    assert server.call(dispatcher, "POST", "/incidents/1/split", most_that_fit)[0] == 409
+    moved = timed(dispatcher, "POST", "/incidents/1/split", {"report_ids": list(range(1, HUGE + 1))})
+    assert moved["reports"] == HUGE
+
+    # Neighbors go on reporting while the merge holds their feeder.
+    neighbors = [server.token_for(n) for n in range(2, 42)]
+    with ThreadPoolExecutor(1 + len(neighbors)) as pool:
+        merge = pool.submit(timed, dispatcher, "POST", f"/incidents/{moved['id']}/merge", {"into": 1})
+        time.sleep(0.2)
+        list(pool.map(lambda token: server.ok(token, "POST", "/reports", {}), neighbors))
+        merge.result()
+
+    whole = timed(dispatcher, "POST", "/incidents/1/close")
+    assert (whole["reports"], whole["customers"]) == (HUGE + 1 + len(neighbors), HUGE)
