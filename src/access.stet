@@ -1,7 +1,8 @@
 // Which rows each caller may reach. A statement can't name a table, so it has to take its rows from
 // one of these functions.
+import json { Json }
 import keys
-import sql
+import sql { Row }
 import server/auth
 import server/http
 import server/row_ids { Id }
@@ -155,7 +156,6 @@ pub data Scope {
   coverage: sql.Rows<Coverage>,
   feeders: sql.Rows<Feeders>,
   reports: sql.Rows<Reports>,
-  customers: sql.Rows<Customers>,
   updates: sql.Rows<Updates>,
 }
 
@@ -167,18 +167,40 @@ pub fn scope(responder: Responder) -> Scope {
     coverage: Coverage.rows().read_only(),
     feeders: Feeders.rows().read_only(),
     reports: Reports.rows().read_only(),
-    customers: Customers.rows().read_only(),
     updates: Updates.rows().read_only(),
   }
 
   if responder.only_for is some(crew) {
     scope.incidents = scope.incidents.where("crew_id = {crew}")
     scope.reports = scope.reports.where("incident_id in (select i.id from {scope.incidents} i)")
-    scope.customers = scope.customers.where("id in (select r.customer_id from {scope.reports} r)")
     scope.updates = scope.updates.where("incident_id in (select i.id from {scope.incidents} i)")
   }
 
   scope
+}
+
+pub data Report {
+  id: ReportId,
+  customer_id: CustomerId,
+  customer: Text,
+  address: Text,
+  feeder: Text,
+  description: Text,
+  filed_at: Moment,
+}
+
+pub Report is Json, Row
+
+// Staff reach a customer's name and address through a report that they may see.
+pub fn Scope.reports_in(self, incident: IncidentId) -> sql.Rows<Report> {
+  """
+    select report.id, customer_id, customer.name as customer, address, feeder.name as feeder,
+      description, filed_at
+    from {@reports}
+    join {Customers.rows()} on customer.id = report.customer_id
+    join {@feeders} on feeder.id = report.feeder_id
+    where incident_id = {incident}
+    """
 }
 
 // ## What staff change

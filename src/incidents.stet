@@ -6,7 +6,7 @@ import server/db { Page, Tx }
 import server/http
 import server/row
 import server/verbs { Verbs }
-import ./access { CrewId, CustomerId, DispatcherId, IncidentId, ReportId, Scope }
+import ./access { CrewId, DispatcherId, IncidentId, Report, Scope }
 import ./callers { Dispatcher, Responder, Router }
 import ./directory { Paging }
 import ./lifecycle { Stage, Status }
@@ -85,26 +85,8 @@ pub fn check_visible(scope: Scope, edit tx: Tx, id: IncidentId) {
   _ = error.found(tx.one<IncidentId>("select id from {scope.incidents} where id = {id}"))
 }
 
-data Report is Json, Row {
-  id: ReportId,
-  customer_id: CustomerId,
-  customer: Text,
-  address: Text,
-  feeder: Text,
-  description: Text,
-  filed_at: Moment,
-}
-
 fn list_reports(responder: Responder, edit tx: Tx, id: IncidentId, paging: Paging) -> Page<Report> {
   scope = access.scope(responder)
   check_visible(scope, edit tx, id)
-  rows: sql.Rows<Report> = """
-    select report.id, customer_id, customer.name as customer, address, feeder.name as feeder,
-      description, filed_at
-    from {scope.reports}
-    join {scope.customers} on customer.id = report.customer_id
-    join {scope.feeders} on feeder.id = report.feeder_id
-    where incident_id = {id}
-    """
-  tx.page<Report>(rows, "id", paging.page())
+  tx.page<Report>(scope.reports_in(id), "id", paging.page())
 }
