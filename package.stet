@@ -7,4 +7,14 @@ limits src/main.stet
 
   // One file says which rows a statement can reach. Plain SQL can reach any (stet doc POSTGRES).
   only src/access may use server/tables
-  nobody may use db.unchecked
+
+  // These reach other people's rows, only to file a report or to take a lock.
+  only src/reports may use src/access.incidents_to_join, src/access.coverage_to_join
+  only src/locks may use src/access.own_feeder, src/access.feeders_to_lock
+
+  // Every route names a role from src/callers.
+  only src/callers may use http.SignedIn.admit, http.Anyone.admit
+
+  only src/access may use auth.by_hash_with_id, auth.by_proof_lookup_with_id
+  only src/main may use db.all_read_committed
+  nobody may use other opt-outs

@@ -72,6 +72,8 @@ pub Dispatcher is Caller<Identity> {
   checks = ["dispatcher"]
 
   fn admit(take by: SignedIn, _given: (), edit _tx: NoDatabase) -> Dispatcher {
+    claim succeeds == (by.id is :account(account) and account.role == :dispatcher)
+
     id = by.id.id_as(:dispatcher) else fail error.forbidden("Only a dispatcher may do this.")
     Dispatcher { id: DispatcherId(id) }
   }

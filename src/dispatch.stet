@@ -40,7 +40,7 @@ fn set_crew(dispatcher: Dispatcher, edit tx: Tx, id: IncidentId, crew: CrewId?) 
 
 fn close(dispatcher: Dispatcher, edit tx: Tx, id: IncidentId) -> Summary {
   incident = locks.incident(dispatcher, edit tx, id)
-  locks.feeders_of(dispatcher, edit tx, [id])
+  locks.feeders_of(dispatcher, edit tx, [incident.id])
 
   // `now()` is when the transaction began, which may be before a report that it then waited for.
   now = row.required(tx.one<Moment>("select clock_timestamp()"))

@@ -15,9 +15,32 @@ import ./database
 import ./directory
 import ./dispatch
 import ./incidents
+import ./lifecycle
+import ./locks
 import ./progress
 import ./regroup
 import ./reports
+
+// An incident is only closed once new reports are locked out of it.
+claim before lifecycle.Incident.closed(incident, _, _) inside db.change {
+  any locks.feeders_of(_, _, ids) returned _ { ids.has(incident.id) }
+}
+
+// Reports only leave an incident while new ones are locked out of it.
+claim before regroup.move_reports(_, _, from, _, _) inside db.change {
+  any locks.feeders_of(_, _, ids) returned _ { ids.has(from) }
+}
+
+// A report looks for an incident under its feeder's lock, and only starts one if it found none.
+claim before reports.open_incidents(_, _, feeder) inside db.change {
+  any locks.own_feeder(_, _) returned locked { locked == feeder }
+}
+
+claim before reports.start_incident(_, _, feeder) inside db.change {
+  any reports.open_incidents(_, _, searched) returned found {
+    searched == feeder and found.is_empty()
+  }
+}
 
 fn add_routes(edit router: Router) {
   directory.add_routes(edit router)
