@@ -12,3 +12,15 @@
 4. Once an incident is closed or merged away, it never changes, and takes no new report.
 5. Every open incident with no crew is in the dispatchers' queue, ranked by distinct customers. Reporting twice doesn't move me up.
 6. No other customer sees my reports. A crew sees, and records progress on, only the incidents that it's assigned.
+
+## Other rules
+- A crew is one account, with one token. It may be assigned several incidents at once, and an incident has at most one crew.
+- An account's role, and a customer's feeder, can't be changed. Nothing can be deleted. To shut someone out, issue a new token and don't give it to them.
+- A new report joins an open incident even if its crew has recorded `repaired`, so the dispatcher should look at the latest reports before closing.
+- Stages may be recorded in any order, since a repair can fail. Assigning another crew, or none, clears the stage and keeps the history.
+- A merge moves the progress history along with the reports. A split leaves it behind.
+- If both incidents in a merge have a crew, the source's is released. It can still see the merged incident, which says where it went, and gets 409 if it records progress there.
+- A report that arrives during a split, and so isn't named in it, may stay in the original incident.
+- A report or an incident that the caller may not see gets 404, as if it didn't exist. A route that isn't for the caller's role gets 403.
+- A customer may file 100 reports in any 24 hours, and then gets 429.
+- A name or an address has up to 200 characters and can't be blank, and feeders' names are unique. A description or a note has up to 2,000. A body has up to 64 KiB, or 2 MB for a split.

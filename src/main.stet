@@ -1,6 +1,10 @@
 // A service that groups customers' outage reports into incidents. Any number of copies can share
-// the database. database.stet has the tables, callers.stet the roles, and access.stet says which
-// rows each role may reach.
+// the database. NOTES.md has the rules that must always hold.
+//
+// - callers.stet has the roles, and access.stet says which rows each may reach.
+// - database.stet has the tables, and locks.stet says how writes take turns.
+// - lifecycle.stet and routing.stet make the decisions, on plain values.
+// - The other modules have the routes.
 
 import cores
 import keys
