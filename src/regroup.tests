@@ -1,10 +1,15 @@
 import tasks
-import server/scenarios
+import server/scenarios { Reply, wait }
 import ./helpers {
-  Filed, add_customer, add_feeder, admin, count, ids_in, refusal_of, set_up_town, with_server,
+  Filed, Town, add_customer, add_feeder, admin, count, ids_in, refusal_of, set_up_town, with_server,
 }
 
 with scenarios
+
+// A write runs on after its client is cut off, so it could commit between two of a test's reads.
+fn let_it_finish(reply: Reply) {
+  if reply.end is not :status(_) { wait(30s) }
+}
 
 // ## Merging
 
@@ -95,6 +100,7 @@ test "whatever fails, a merge happens entirely or not at all" {
     town = set_up_town()
     (north, south) = (town.incident_id, report_from_new_feeder("South"))
     reply = simulate(() => town.dee.merge(north, south.incident_id))
+    let_it_finish(reply)
 
     is_merged = town.dee.client.get("/incidents/{north}").text_at("status") == "merged"
     expect is_merged or reply.end is not :status(200)
@@ -189,19 +195,31 @@ test "two splits at once can't empty an incident" {
   })
 }
 
+fn expect_whole_split_or_none(town: Town, reply: Reply) {
+  let_it_finish(reply)
+  left = town.dee.reports_in(town.incident_id)
+  match ids_in(town.dee.client.get("/incidents")) {
+    [_] => expect reply.end is not :status(201) and left == [town.anns, town.bos]
+    [new_id, _] => expect left == [town.anns] and town.dee.reports_in(new_id) == [town.bos]
+    else => panic("one split made several incidents")
+  }
+}
+
 test "whatever fails, a split happens entirely or not at all" {
   with_server(() => {
     town = set_up_town()
-    id = town.incident_id
-    reply = simulate(() => town.dee.split(id, [town.bos]))
+    expect_whole_split_or_none(town, simulate(() => town.dee.split(town.incident_id, [town.bos])))
+  })
+}
 
-    match ids_in(town.dee.client.get("/incidents")) {
-      [_] => expect reply.end is not :status(201)
-        and town.dee.reports_in(id) == [town.anns, town.bos]
-      [new_id, _] =>
-        expect town.dee.reports_in(id) == [town.anns] and town.dee.reports_in(new_id) == [town.bos]
-      else => panic("one split made several incidents")
-    }
+test "a split whose client is cut off happens entirely or not at all" {
+  with_server(() => {
+    town = set_up_town()
+    reply = simulate(
+      replay: "random_fault(step, 1), random_fault(step, 4), order(3248624000), dice(812156)",
+      () => town.dee.split(town.incident_id, [town.bos]),
+    )
+    expect_whole_split_or_none(town, reply)
   })
 }
 
