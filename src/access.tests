@@ -51,5 +51,5 @@ test "each route keeps customers apart, and keeps each role to its own work" {
 
 test "no request breaks a rule or crashes" (seed: request_search.Seed) {
   set_time_limit(5m)
-  request_search.run(with_server, seed, set_up_customer)
+  request_search.run(with_server, seed, set_up_customer, requests: 300)
 }
