@@ -1,182 +1,240 @@
-// Compares the server with plain lists, after each step of a generated story. The model is written
-// from SPEC.md and README.md, and calls nothing of the server's.
-import server/scenarios
-import ./helpers { Person, add_crew, add_customer, add_dispatcher, add_feeder, ids_in, with_server }
+// A plain model of the service, for other tests to compare the server with. It's written from
+// SPEC.md, README.md and NOTES.md, and calls nothing of the server's.
+import json { Json }
 
-with scenarios
+// Customer n is on feeder n % 3.
+pub type Who = Int where 0 <= it < 5
+pub const feeder_names: List<Text> = ["A", "B", "C"]
+fn feeder_of(who: Who) -> Text { feeder_names[who % 3] }
 
-// Customer n is on feeder n % 3. A Pick counts back from the newest incident.
-type Who = Int where 0 <= it < 5
-type Pick = Int where 0 <= it < 4
+pub type Stage = en_route | on_site | repairing | repaired
+type Status = open | closed | merged
 
-type Step =
+// A request that writes. Each Int is one of the server's ids.
+pub type Action =
   | file(Who)
-  | merge(Pick, Pick)
-  | split(Pick, u8)  // Each bit says whether one of the incident's reports is named.
-  | close(Pick)
-  | assign(Pick)
-  | unassign(Pick)
+  | merge(source: Int, target: Int)
+  | split(incident: Int, reports: List<Int>)
+  | close(incident: Int)
+  | assign(incident: Int, crew: Int?)
+  | record(incident: Int, crew: Int, stage: Stage)
 
-type Story = List<Step> where it.size <= 24
-
-data ModelReport { id: Int, who: Who, incident: Int }
-
-data Model {
-  reports: List<ModelReport> = [],
-  incidents: List<Int> = [],
-  ended: Set<Int> = Set(),
-  crewed: Set<Int> = Set(),
+// The server's answer to an action. A refusal has only its status.
+pub data Answer {
+  status: Int,
+  id: Int = 0,        // the report, the update or the incident that it shows
+  incident: Int = 0,  // where a report went
+  reports: Int = 0,   // how many an incident has
 }
 
-data Cast { customers: List<Person>, dispatcher: Person, crew: Person }
-
-fn Model.pick(self, pick: Pick) -> Int { @incidents.reversed()[pick % @incidents.size] }
-fn Model.is_open(self, id: Int) -> Bool { not @ended.has(id) }
-
-fn Model.held_by(self, id: Int) -> List<ModelReport> {
-  @reports.filter(report => report.incident == id)
+data Incident {
+  id: Int,
+  status: Status = :open,
+  crew: Int? = none,
+  stage: Stage? = none,
+  merged_into: Int? = none,
+  split_from: Int? = none,
 }
 
-fn Model.file(edit self, cast: Cast, who: Who) {
-  on_feeder = @incidents.filter(id => {
-    @is_open(id) and @held_by(id).any(report => report.who % 3 == who % 3)
+data Report { id: Int, who: Who, incident: Int }
+data Update { id: Int, crew: Int, stage: Stage, incident: Int }
+
+pub type Model {
+  incidents: List<Incident> = [],
+  reports: List<Report> = [],
+  updates: List<Update> = [],
+}
+
+pub fn Model.new() -> Model { Model {} }
+pub fn Model.incident_ids(self) -> List<Int> { @incidents.map(incident => incident.id).sorted() }
+pub fn Model.report_ids(self) -> List<Int> { @reports.map(report => report.id) }
+pub fn Model.ids_held_by(self, id: Int) -> List<Int> { @held_by(id).map(report => report.id) }
+
+fn Model.at(self, id: Int) -> Int {
+  @incidents.find_where(incident => incident.id == id) else panic("there's no such incident")
+}
+
+fn Model.incident(self, id: Int) -> Incident { @incidents[@at(id)] }
+fn Model.is_open(self, id: Int) -> Bool { @incident(id).status == :open }
+
+fn Model.held_by(self, id: Int) -> List<Report> {
+  @reports.filter(report => report.incident == id).sorted_by(report => report.id)
+}
+
+// ## Writes
+
+// Carries out an action, and returns the answer that it should get. The server numbers new rows, so
+// their ids are taken from the answer that it `gave`.
+pub fn Model.apply(edit self, action: Action, gave: Answer) -> Answer {
+  match action {
+    :file(who) => @file(who, gave)
+    :merge(source, target) => @merge(source, target)
+    :split(id, named) => @split(id, named, gave.id)
+    :close(id) => @close(id)
+    :assign(id, crew) => @assign(id, crew)
+    :record(id, crew, stage) => @record(Update { id: gave.id, crew, stage, incident: id })
+  }
+}
+
+fn Model.showing(self, status: Int, id: Int) -> Answer {
+  Answer { status, id, reports: @held_by(id).size }
+}
+
+// Returns the new incident's id. If the server's isn't new, this is one that can't match it.
+fn Model.start(edit self, offered_id: Int, split_from: Int?) -> Int {
+  id = if @incident_ids().has(offered_id) { -1 } else { offered_id }
+  @incidents.push(Incident { id, split_from })
+  id
+}
+
+fn Model.file(edit self, who: Who, gave: Answer) -> Answer {
+  on_feeder = @incident_ids().filter(id => {
+    @is_open(id) and @held_by(id).any(report => feeder_of(report.who) == feeder_of(who))
   })
 
   own = on_feeder.filter(id => @held_by(id).any(report => report.who == who))
-
-  filed = cast.customers[who].file()
-  if (own + on_feeder).first() is some(id) {
-    expect filed.incident_id == id
-  } else {
-    expect not @incidents.has(filed.incident_id)
-    @incidents.push(filed.incident_id)
-  }
-
-  @reports.push(ModelReport { id: filed.id, who, incident: filed.incident_id })
+  incident = (own + on_feeder).first() else @start(gave.incident, none)
+  @reports.push(Report { id: gave.id, who, incident })
+  Answer { status: 201, id: gave.id, incident }
 }
 
-fn Model.merge(edit self, cast: Cast, source: Int, target: Int) {
-  status = cast.dispatcher.merge(source, target).status()
-  expect status
-    == if source == target {
-      400
-    } else if @is_open(source) and @is_open(target) {
-      200
-    } else {
-      409
-    }
-
-  if status != 200 { return }
+fn Model.merge(edit self, source: Int, target: Int) -> Answer {
+  if source == target { return Answer { status: 400 } }
+  if not @is_open(source) or not @is_open(target) { return Answer { status: 409 } }
 
   for edit report in @reports {
     if report.incident == source { report.incident = target }
   }
 
-  @ended.add(source)
-  if @crewed.has(source) { @crewed.add(target) }
-}
-
-fn Model.split(edit self, cast: Cast, id: Int, bits: u8) {
-  held = @held_by(id)
-  var named = List<Int>()
-  for at, report in held {
-    if ((bits >> (at % 8)) & 1) == 1 { named.push(report.id) }
+  for edit update in @updates {
+    if update.incident == source { update.incident = target }
   }
 
-  reply = cast.dispatcher.split(id, named)
-  expect reply.status()
-    == if named.is_empty() {
-      400
-    } else if @is_open(id) and named.size < held.size {
-      201
-    } else {
-      409
-    }
+  (from, to) = (@at(source), @at(target))
+  @incidents[from].status = :merged
+  @incidents[from].merged_into = target
+  if @incidents[to].crew is none {
+    @incidents[to].crew = @incidents[from].crew
+    @incidents[to].stage = @incidents[from].stage
+  }
 
-  if reply.status() != 201 { return }
+  @showing(200, target)
+}
 
-  @incidents.push(reply.int_at("id"))
+fn Model.split(edit self, id: Int, named: [Int], offered_id: Int) -> Answer {
+  if named.is_empty() { return Answer { status: 400 } }
+  held = @ids_held_by(id)
+  is_some_of_them = named.all(each => held.has(each)) and held.any(each => not named.has(each))
+  if not @is_open(id) or not is_some_of_them { return Answer { status: 409 } }
+
+  new_id = @start(offered_id, id)
   for edit report in @reports {
-    if named.has(report.id) { report.incident = reply.int_at("id") }
+    if named.has(report.id) { report.incident = new_id }
+  }
+
+  @showing(201, new_id)
+}
+
+fn Model.close(edit self, id: Int) -> Answer {
+  if not @is_open(id) { return Answer { status: 409 } }
+  at = @at(id)
+  @incidents[at].status = :closed
+  @showing(200, id)
+}
+
+fn Model.assign(edit self, id: Int, crew: Int?) -> Answer {
+  if not @is_open(id) { return Answer { status: 409 } }
+  at = @at(id)
+  if @incidents[at].crew != crew { @incidents[at].stage = none }
+  @incidents[at].crew = crew
+  @showing(200, id)
+}
+
+fn Model.record(edit self, update: Update) -> Answer {
+  at = @at(update.incident)
+  if @incidents[at].crew != some(update.crew) { return Answer { status: 404 } }
+  if not @is_open(update.incident) { return Answer { status: 409 } }
+  @incidents[at].stage = update.stage
+  @updates.push(update)
+  Answer { status: 201, id: update.id }
+}
+
+// ## Reads
+// These records are read from the server's JSON too. They leave out the times.
+
+pub data Summary is Json {
+  id: Int,
+  status: Status,
+  crew_id: Int?,
+  stage: Stage?,
+  merged_into: Int?,
+  split_from: Int?,
+  feeders: List<Text>,
+  reports: Int,
+  customers: Int,
+}
+
+pub data ReportLine is Json { id: Int, customer: Text, feeder: Text }
+pub data UpdateLine is Json { id: Int, crew_id: Int, stage: Stage }
+pub data IncidentView { summary: Summary, reports: List<ReportLine>, progress: List<UpdateLine> }
+
+pub data OwnReport is Json {
+  id: Int,
+  incident_id: Int,
+  status: Status,
+  has_crew: Bool,
+  stage: Stage?,
+}
+
+fn Model.summary(self, id: Int) -> Summary {
+  (incident, held) = (@incident(id), @held_by(id))
+  Summary {
+    id,
+    status: incident.status,
+    crew_id: incident.crew,
+    stage: incident.stage,
+    merged_into: incident.merged_into,
+    split_from: incident.split_from,
+    feeders: feeder_names.filter(name => held.any(report => feeder_of(report.who) == name)),
+    reports: held.size,
+    customers: Set.of(held.map(report => report.who)).size,
   }
 }
 
-// Checks the status of a change that any open incident accepts, and returns whether it was made.
-fn Model.accepts(self, id: Int, status: Int) -> Bool {
-  expect status == if @is_open(id) { 200 } else { 409 }
-  @is_open(id)
-}
-
-fn Model.play(edit self, cast: Cast, step: Step) {
-  dee = cast.dispatcher
-  match step {
-    :file(who) => @file(cast, who)
-    :merge(source, target) => @merge(cast, @pick(source), @pick(target))
-    :split(pick, bits) => @split(cast, @pick(pick), bits)
-    :close(pick) => {
-      id = @pick(pick)
-      if @accepts(id, dee.close(id).status()) { @ended.add(id) }
-    }
-    :assign(pick) => {
-      id = @pick(pick)
-      if @accepts(id, dee.assign(id, cast.crew).status()) { @crewed.add(id) }
-    }
-    :unassign(pick) => {
-      id = @pick(pick)
-      status = dee.client.delete("/incidents/{id}/crew").status()
-      if @accepts(id, status) { @crewed.retain(other => other != id) }
-    }
-  }
-}
-
-fn Model.queue(self) -> List<Int> {
-  @incidents.filter(id => @is_open(id) and not @crewed.has(id)).sorted_by(id => {
-    held = @held_by(id)
-    (-Set.of(held.map(report => report.who)).size, held[0].id)
+// Returns all that a dispatcher sees, newest first.
+pub fn Model.seen_by_dispatcher(self) -> List<IncidentView> {
+  @incident_ids().reversed().map(id => IncidentView {
+    summary: @summary(id),
+    reports: @held_by(id).map(report => {
+      ReportLine { id: report.id, customer: "c{report.who}", feeder: feeder_of(report.who) }
+    }),
+    progress: @updates
+      .filter(update => update.incident == id)
+      .map(update => UpdateLine { id: update.id, crew_id: update.crew, stage: update.stage })
+      .sorted_by(line => line.id),
   })
 }
 
-fn check_story(story: [Step]) {
-  with_server(() => {
-    feeders = ["A", "B", "C"].map(name => add_feeder(name))
-    cast = Cast {
-      customers: List.filled_by(5, n => add_customer("c{n}", feeders[n % 3])),
-      dispatcher: add_dispatcher("dee"),
-      crew: add_crew("Red"),
-    }
+pub fn Model.seen_by_crew(self, crew: Int) -> List<IncidentView> {
+  @seen_by_dispatcher().filter(view => view.summary.crew_id == some(crew))
+}
 
-    var model = Model {}
-    for who in [0, 1, 3, 4] { model.file(cast, who) }
-    for step in story {
-      model.play(cast, step)
-      expect ids_in(cast.dispatcher.client.get("/incidents/unassigned")) == model.queue()
-      for id in model.incidents {
-        expect cast.dispatcher.reports_in(id) == model.held_by(id).map(report => report.id)
-      }
+pub fn Model.seen_by_customer(self, who: Who) -> List<OwnReport> {
+  @reports.filter(report => report.who == who).sorted_by(report => -report.id).map(report => {
+    incident = @incident(report.incident)
+    OwnReport {
+      id: report.id,
+      incident_id: incident.id,
+      status: incident.status,
+      has_crew: incident.crew is not none,
+      stage: incident.stage,
     }
   })
 }
 
-test "the server agrees with plain lists" (story: Story) {
-  set_time_limit(120s)
-  check_story(story)
-}
-
-test "the server agrees with plain lists through merges and splits across feeders" {
-  check_story([
-    :file(2),
-    :assign(0),
-    :merge(0, 1),
-    :merge(1, 2),
-    :split(2, 0b0011),
-    :file(0),
-    :file(3),
-    :file(2),
-    :unassign(3),
-    :close(0),
-    :file(1),
-    :split(3, 0b0001),
-    :close(0),
-    :file(4),
-  ])
+pub fn Model.queue(self) -> List<Summary> {
+  @incident_ids()
+    .filter(id => @is_open(id) and @incident(id).crew is none)
+    .map(id => @summary(id))
+    .sorted_by(summary => (-summary.customers, @held_by(summary.id)[0].id))
 }

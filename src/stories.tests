@@ -1,0 +1,106 @@
+// Compares the server with the model, after each step of a story.
+import server/scenarios
+import ./cast { Cast, set_up_cast }
+import ./helpers { with_server }
+import ./model { Action, Model, Stage, Who }
+
+with scenarios
+
+// A Pick counts back from the newest incident.
+type Pick = Int where 0 <= it < 4
+type Van = red | blue
+
+type Step =
+  | file(Who)
+  | merge(Pick, Pick)
+  | split(Pick, u8)  // Each bit says whether one of the incident's reports is named.
+  | close(Pick)
+  | assign(Pick, Van)
+  | unassign(Pick)
+  | record(Pick, Stage)  // Both crews try, whichever is assigned.
+
+type Story = List<Step> where it.size <= 24
+
+fn Step.actions(self, cast: Cast, model: Model) -> List<Action> {
+  ids = model.incident_ids().reversed()
+  picked = List.filled_by(4, pick => ids[pick % ids.size])
+  match self {
+    :file(who) => [:file(who)]
+    :merge(source, target) => [:merge(picked[source], picked[target])]
+    :split(pick, bits) => {
+      var named = List<Int>()
+      for at, id in model.ids_held_by(picked[pick]) {
+        if ((bits >> (at % 8)) & 1) == 1 { named.push(id) }
+      }
+
+      [:split(picked[pick], named)]
+    }
+    :close(pick) => [:close(picked[pick])]
+    :assign(pick, :red) => [:assign(picked[pick], cast.red.id)]
+    :assign(pick, :blue) => [:assign(picked[pick], cast.blue.id)]
+    :unassign(pick) => [:assign(picked[pick], none)]
+    :record(pick, stage) =>
+      [cast.red.id, cast.blue.id].map(crew => { Action.record(picked[pick], crew, stage) })
+  }
+}
+
+fn check_story(story: [Step]) {
+  with_server(() => {
+    cast = set_up_cast()
+    var model = Model()
+    for who in [0, 1, 3, 4] { cast.play(edit model, :file(who)) }
+    for step in story {
+      for action in step.actions(cast, model) { cast.play(edit model, action) }
+      cast.expect_same_lists(model)
+    }
+
+    cast.expect_same_by_id(model)
+  })
+}
+
+test "the server agrees with plain lists" (story: Story) {
+  set_time_limit(120s)
+  check_story(story)
+}
+
+test "the server agrees with plain lists through merges and splits across feeders" {
+  check_story([
+    :file(2),
+    :assign(0, :red),
+    :merge(0, 1),
+    :merge(1, 2),
+    :split(2, 0b0011),
+    :file(0),
+    :file(3),
+    :file(2),
+    :unassign(3),
+    :close(0),
+    :file(1),
+    :split(3, 0b0001),
+    :close(0),
+    :file(4),
+  ])
+}
+
+test "the server agrees with plain lists as two crews' incidents change hands" {
+  check_story([
+    :file(2),
+    :assign(0, :red),
+    :record(0, :on_site),
+    :assign(2, :blue),
+    :record(2, :en_route),
+    :merge(0, 1),  // The target has no crew, so it takes Red.
+    :record(1, :repairing),
+    :merge(1, 2),  // The target keeps Blue.
+    :record(1, :repaired),
+    :split(2, 0b0110),
+    :assign(0, :red),
+    :record(0, :repaired),
+    :assign(3, :blue),
+    :assign(3, :red),
+    :record(3, :on_site),
+    :unassign(3),
+    :close(0),
+    :record(0, :repairing),
+  ])
+}
