@@ -1,21 +1,39 @@
 // The model's people, on the real server. They send its actions, and read back what it predicts.
 import json { Json }
+import sql
 import server/scenarios { Reply }
-import ./helpers { Person, add_crew, add_customer, add_dispatcher, add_feeder }
-import ./model {
-  Action, Answer, IncidentView, Model, OwnReport, ReportLine, Summary, UpdateLine, feeder_names,
-}
+import ./helpers { Person, with_rows, with_token }
+import ./model { Action, Answer, IncidentView, Model, OwnReport, ReportLine, Summary, UpdateLine }
 
 pub data Cast { customers: List<Person>, dee: Person, red: Person, blue: Person }
 
-pub fn set_up_cast() -> Cast {
-  feeders = feeder_names.map(name => add_feeder(name))
-  Cast {
-    customers: List.filled_by(5, n => add_customer("c{n}", feeders[n % 3])),
-    dee: add_dispatcher("dee"),
-    red: add_crew("Red"),
-    blue: add_crew("Blue"),
-  }
+// They're entered by SQL, since the shorter a test is, the more faults and orders it gets.
+const directory: [Sql] = [
+  "insert into feeder (name) values ('A'), ('B'), ('C')",
+  """
+    insert into account (id, role, token_hash)
+    select id, case when id < 6 then 'customer' when id = 6 then 'dispatcher' else 'crew' end,
+      sha256(('token-of-account-' || id)::bytea)
+    from generate_series(1, 8) id
+    """,
+  "insert into customer select n + 1, 'c' || n, 'here', n % 3 + 1 from generate_series(0, 4) n",
+  "insert into dispatcher values (6, 'dee')",
+  "insert into crew values (7, 'Red'), (8, 'Blue')",
+]
+
+fn account(id: Int, name: Str) -> Person {
+  Person { id, client: with_token(name, "token-of-account-{id}") }
+}
+
+pub fn with_cast(scene: fn(Cast)) {
+  with_rows(directory, () => {
+    scene(Cast {
+      customers: List.filled_by(5, n => account(n + 1, "c{n}")),
+      dee: account(6, "dee"),
+      red: account(7, "Red"),
+      blue: account(8, "Blue"),
+    })
+  })
 }
 
 fn Cast.crew(self, id: Int) -> Person {
@@ -50,9 +68,35 @@ pub fn Cast.ask(self, action: Action) -> Answer {
 }
 
 // Carries out an action on both the server and the model, and expects the same answer.
-pub fn Cast.play(self, edit model: Model, action: Action) {
+pub fn Cast.play(self, edit model: Model, action: Action) -> Answer {
   answer = @ask(action)
   expect answer == model.apply(action, answer)
+  answer
+}
+
+// Two open incidents, between which a merge or a split has to write to every table.
+pub data Storm {
+  model: Model,
+  wide: Int,        // This is on feeders A and B, and Red is on site.
+  narrow: Int,      // This is on feeder C. Blue recorded progress there, and was then called away.
+  on_a: List<Int>,  // the reports of customers 0 and 3
+  on_b: Int,        // customer 1's
+}
+
+pub fn Cast.set_up_storm(self) -> Storm {
+  var model = Model()
+  filed = List.filled_by(4, who => @play(edit model, :file(who)))
+  (wide, narrow) = (filed[0].incident, filed[2].incident)
+  actions: List<Action> = [
+    :merge(filed[1].incident, wide),
+    :assign(wide, @red.id),
+    :record(wide, @red.id, :on_site),
+    :assign(narrow, @blue.id),
+    :record(narrow, @blue.id, :en_route),
+    :assign(narrow, none),
+  ]
+  for action in actions { _ = @play(edit model, action) }
+  Storm { model, wide, narrow, on_a: [filed[0].id, filed[3].id], on_b: filed[1].id }
 }
 
 // ## Reads

@@ -10,8 +10,12 @@ import ./main
 
 const admin_token: Str = "the admin's token for tests"
 
-pub fn with_server(scene: fn()) {
-  test_db.run(main.main, database.Migrations.steps, settings: ["ADMIN_TOKEN={admin_token}"], scene)
+pub fn with_server(scene: fn()) { with_rows([], scene) }
+
+// Starts the server on a database that has some rows already.
+pub fn with_rows(inserts: [Sql], scene: fn()) {
+  settings: [Str] = ["ADMIN_TOKEN={admin_token}"]
+  test_db.run(main.main, database.Migrations.steps, settings: settings, inserts: inserts, scene)
 }
 
 pub fn with_token(name: Str, token: Str) -> TestClient {

@@ -4,7 +4,7 @@ import json { Json }
 
 // Customer n is on feeder n % 3.
 pub type Who = Int where 0 <= it < 5
-pub const feeder_names: List<Text> = ["A", "B", "C"]
+const feeder_names: List<Text> = ["A", "B", "C"]
 fn feeder_of(who: Who) -> Text { feeder_names[who % 3] }
 
 pub type Stage = en_route | on_site | repairing | repaired

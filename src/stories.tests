@@ -1,7 +1,6 @@
 // Compares the server with the model, after each step of a story.
 import server/scenarios
-import ./cast { Cast, set_up_cast }
-import ./helpers { with_server }
+import ./cast { Cast, with_cast }
 import ./model { Action, Model, Stage, Who }
 
 with scenarios
@@ -45,12 +44,11 @@ fn Step.actions(self, cast: Cast, model: Model) -> List<Action> {
 }
 
 fn check_story(story: [Step]) {
-  with_server(() => {
-    cast = set_up_cast()
+  with_cast(cast => {
     var model = Model()
-    for who in [0, 1, 3, 4] { cast.play(edit model, :file(who)) }
+    for who in [0, 1, 3, 4] { _ = cast.play(edit model, :file(who)) }
     for step in story {
-      for action in step.actions(cast, model) { cast.play(edit model, action) }
+      for action in step.actions(cast, model) { _ = cast.play(edit model, action) }
       cast.expect_same_lists(model)
     }
 

@@ -1,0 +1,107 @@
+// Whatever fails, a write happens entirely or not at all.
+import sql
+import server/scenarios { Reply, wait }
+import server/test_db
+import ./cast { Cast, Storm, incident_views, with_cast }
+import ./helpers { count, refusal_of }
+import ./model { Action, Answer }
+
+with scenarios
+
+// Returns every column of every row that's about an outage.
+fn stored_rows() -> List<List<Text?>> {
+  test_db.rows("""
+    select to_jsonb(incident)::text from incident
+    union all select to_jsonb(coverage)::text from coverage
+    union all select to_jsonb(report)::text from report
+    union all select to_jsonb(progress)::text from progress
+    order by 1
+    """)
+}
+
+// ## Crashes and lost messages
+
+// Expects an action either to leave every row as it was, or to do all that the model does.
+fn expect_whole_or_none(cast: Cast, storm: Storm, action: Action, send: fn() -> Reply) {
+  before = stored_rows()
+  reply = send()
+
+  // A write runs on after its client is cut off, so it could commit between two of the reads.
+  if reply.end is not :status(_) { wait(30s) }
+
+  var model = copy storm.model
+  if stored_rows() == before {
+    expect reply.end is not :status(200 | 201)
+
+    // The failure has left nothing locked, so another try works.
+    _ = cast.play(edit model, action)
+  } else {
+    newest = count("select max(id) from incident")
+    _ = model.apply(action, Answer { status: 0, id: newest })
+  }
+
+  expect incident_views(cast.dee) == model.seen_by_dispatcher()
+}
+
+test "whatever fails, a merge moves its reports, feeders, crew, stage and progress, or nothing" {
+  with_cast(cast => {
+    storm = cast.set_up_storm()
+    merge = Action.merge(storm.wide, storm.narrow)
+    expect_whole_or_none(cast, storm, merge, () => simulate(() => cast.send(merge)))
+  })
+}
+
+test "whatever fails, a split moves its reports and their feeders, or nothing" {
+  with_cast(cast => {
+    storm = cast.set_up_storm()
+    split = Action.split(storm.wide, [storm.on_a[0], storm.on_b])
+    expect_whole_or_none(cast, storm, split, () => simulate(() => cast.send(split)))
+  })
+}
+
+// ## A refusal partway through
+
+type Table = incident | coverage | report | progress
+
+// Has a table refuse every new or changed row from now on.
+table jam(which: Table) -> Sql {
+  :incident => "alter table incident add check (false) not valid"
+  :coverage => "alter table coverage add check (false) not valid"
+  :report   => "alter table report add check (false) not valid"
+  :progress => "alter table progress add check (false) not valid"
+}
+
+fn expect_undone(cast: Cast, action: Action, jammed: Table) {
+  before = stored_rows()
+  expect refusal_of([jam(jammed)]) == "nothing was refused"
+  expect cast.send(action).status() == 400  // server/db answers so for any failed check.
+  expect stored_rows() == before
+}
+
+test "a merge that one table refuses changes none of the others" {
+  jammed = each(Table.all)
+  with_cast(cast => {
+    storm = cast.set_up_storm()
+    expect_undone(cast, :merge(storm.wide, storm.narrow), jammed)
+  })
+}
+
+test "a split that one table refuses changes none of the others" {
+  jammed = each(Table.incident, :coverage, :report)
+  with_cast(cast => {
+    storm = cast.set_up_storm()
+    expect_undone(cast, :split(storm.wide, [storm.on_b]), jammed)
+  })
+}
+
+test "a report that can't be saved starts no incident" {
+  jammed = each(Table.coverage, :report)
+  with_cast(cast => expect_undone(cast, :file(0), jammed))
+}
+
+test "progress that can't be saved doesn't change the stage" {
+  with_cast(cast => {
+    storm = cast.set_up_storm()
+    expect_undone(cast, :record(storm.wide, cast.red.id, :repaired), :progress)
+  })
+}
