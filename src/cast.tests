@@ -36,6 +36,20 @@ pub fn with_cast(scene: fn(Cast)) {
   })
 }
 
+fn keyed(person: Person, key: Str) -> Person {
+  Person { id: person.id, client: person.client.with_header("idempotency-key", key) }
+}
+
+// Returns the same people, who now all send this idempotency key.
+pub fn Cast.under_key(self, key: Str) -> Cast {
+  Cast {
+    customers: @customers.map(customer => keyed(customer, key)),
+    dee: keyed(@dee, key),
+    red: keyed(@red, key),
+    blue: keyed(@blue, key),
+  }
+}
+
 fn Cast.crew(self, id: Int) -> Person {
   if id == @red.id { @red } else { @blue }
 }

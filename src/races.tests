@@ -1,0 +1,126 @@
+// Requests that are sent at once have to be answered, and to leave the incidents, just as the model
+// would if it took them one at a time, in some order.
+import tasks
+import server/scenarios { wait }
+import ./cast { Cast, Storm, incident_views, with_cast }
+import ./model { Action, Answer, IncidentView, Model }
+
+with scenarios
+
+data Call { action: Action, answer: Answer }
+
+// Returns whether some order of the calls gives their answers, and ends with what was `seen`.
+fn Model.explains(self, calls: [Call], seen: [IncidentView]) -> Bool {
+  if calls.is_empty() { return @seen_by_dispatcher() == seen }
+  for at, call in calls {
+    var next = copy self
+    if next.apply(call.action, call.answer) == call.answer
+        and next.explains(calls[..at] + calls[at + 1..], seen) {
+      return true
+    }
+  }
+
+  false
+}
+
+// Sends the first action `lead` before the others, or after them if that's negative.
+fn send_together(cast: Cast, actions: [Action], lead: Duration) -> List<Call> {
+  tasks.map_index(actions.size, at => {
+    delay = if at == 0 { 0s - lead } else { lead }
+    if delay > 0s { wait(delay) }
+    Call { action: actions[at], answer: cast.ask(actions[at]) }
+  })
+}
+
+// A simulation only has time for a few orders, so this also slides the first request past the
+// others. A write takes about five trips to the database, of some 10 ms each on the test's clock.
+fn race(choose: fn(Cast, Storm) -> List<Action>) {
+  lead = 10ms * each(-5..=5)
+  with_cast(cast => {
+    storm = cast.set_up_storm()
+    actions = choose(cast, storm)
+    calls = simulate(only: [], () => send_together(cast, actions, lead))
+    expect storm.model.explains(calls, incident_views(cast.dee))
+  })
+}
+
+// ## With new reports
+// Customer 0 is on feeder A, 1 and 4 are on B, and 2 is on C.
+
+test "reports on both of its feeders race with an incident's close" {
+  race((_, storm) => [:close(storm.wide), :file(0), :file(4)])
+}
+
+test "reports on both of the source's feeders race with a merge" {
+  race((_, storm) => [:merge(storm.wide, storm.narrow), :file(0), :file(4)])
+}
+
+test "reports on both of the target's feeders race with a merge" {
+  race((_, storm) => [:merge(storm.narrow, storm.wide), :file(0), :file(4)])
+}
+
+test "reports race with a split that takes an incident off one of its feeders" {
+  race((_, storm) => [:split(storm.wide, [storm.on_a[0], storm.on_b]), :file(0), :file(4)])
+}
+
+// ## With a close
+
+test "a merge races with the close of its source" {
+  race((_, storm) => [:merge(storm.wide, storm.narrow), :close(storm.wide)])
+}
+
+test "a merge races with the close of its target" {
+  race((_, storm) => [:merge(storm.wide, storm.narrow), :close(storm.narrow)])
+}
+
+test "a merge races with the close of its target, and a report on a feeder that it brings" {
+  race((_, storm) => [:merge(storm.wide, storm.narrow), :close(storm.narrow), :file(4)])
+}
+
+test "a split races with a close" {
+  race((_, storm) => [:split(storm.wide, [storm.on_b]), :close(storm.wide)])
+}
+
+// ## With other changes
+
+test "a split races with a merge of the same incident" {
+  race((_, storm) => [:split(storm.wide, [storm.on_b]), :merge(storm.wide, storm.narrow)])
+}
+
+test "progress races with a merge" {
+  race((cast, storm) => {
+    [:merge(storm.wide, storm.narrow), :record(storm.wide, cast.red.id, :repaired)]
+  })
+}
+
+test "progress races with a close" {
+  race((cast, storm) => [:close(storm.wide), :record(storm.wide, cast.red.id, :repaired)])
+}
+
+test "a merge races with a crew's assignment to its target" {
+  race((cast, storm) => [:merge(storm.wide, storm.narrow), :assign(storm.narrow, cast.blue.id)])
+}
+
+// ## While things fail
+
+// Whatever became of the first try, each request is sent again under its idempotency key.
+fn race_with_faults(choose: fn(Storm) -> Action) {
+  with_cast(cast => {
+    storm = cast.set_up_storm()
+    keyed = cast.under_key("k")
+    actions: List<Action> = [choose(storm), :file(4)]
+    simulate(() => _ = tasks.map_index(2, at => keyed.send(actions[at])))
+    wait(30s)  // A write runs on after its client is cut off.
+
+    calls = actions.map(action => Call { action, answer: keyed.ask(action) })
+    expect storm.model.explains(calls, incident_views(cast.dee))
+  })
+}
+
+test "whatever fails, a merge and a report that race each happen once" {
+  race_with_faults(storm => :merge(storm.wide, storm.narrow))
+}
+
+test "whatever fails, a split and a report that race each happen once" {
+  race_with_faults(storm => :split(storm.wide, [storm.on_b]))
+}
