@@ -4,6 +4,7 @@
 - **May incidents on different feeders be merged?** Taken as yes, since one fault upstream can darken several feeders. An incident is *on* every feeder that one of its reports comes from.
 - **Who enters feeders and people?** The spec doesn't say. An administrator does, and has no part in handling outages.
 - **Must a repair be recorded before an incident is closed?** Taken as no, since a false alarm has to be closed too. A report that arrives just before the close is closed with the rest, even if the dispatcher hasn't seen it.
+- **May people learn how busy the service is?** Taken as yes. Reports, incidents and progress are numbered in order, so someone who adds two can tell how many were added in between, though not by whom, where or what they say. A customer can also tell that their incident was started by someone else. Hiding the counts would take random ids, which changes the API.
 
 ## Rules that must always hold
 1. My report is never lost. It's in exactly one incident, even if a merge or a split fails halfway or races with it.
