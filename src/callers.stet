@@ -25,6 +25,15 @@ fn Identity.id_as(self, role: Role) -> Int? {
   if self is :account(account) and account.role == role { account.id } else { none }
 }
 
+// The claims below use these two, and not `id_as`, so that a slip there can't change them too.
+spec fn Identity.has_role(self, role: Role) -> Bool {
+  self is :account(account) and account.role == role
+}
+
+spec fn Identity.account_id(self) -> Int {
+  if self is :account(account) { account.id } else { 0 }
+}
+
 pub type Router = http.Router<Identity>
 type SignedIn = http.SignedIn<Identity>
 
@@ -35,6 +44,8 @@ pub Admin is Caller<Identity> {
   checks = ["admin"]
 
   fn admit(take by: SignedIn, _given: (), edit _tx: NoDatabase) -> Admin {
+    claim succeeds == (by.id is :admin)
+
     if by.id is not :admin { fail error.forbidden("Only the administrator may do this.") }
     Admin {}
   }
@@ -47,6 +58,8 @@ pub Office is Caller<Identity> {
   checks = ["office"]
 
   fn admit(take by: SignedIn, _given: (), edit _tx: NoDatabase) -> Office {
+    claim succeeds == (by.id is :admin or by.id.has_role(:dispatcher))
+
     if by.id is not :admin and by.id.id_as(:dispatcher) is none {
       fail error.forbidden("Only the administrator or a dispatcher may do this.")
     }
@@ -61,6 +74,9 @@ pub Customer is Caller<Identity> {
   checks = ["customer"]
 
   fn admit(take by: SignedIn, _given: (), edit _tx: NoDatabase) -> Customer {
+    claim succeeds == by.id.has_role(:customer)
+    claim if succeeds { result.id == CustomerId(by.id.account_id()) }
+
     id = by.id.id_as(:customer) else fail error.forbidden("Only a customer may do this.")
     Customer { id: CustomerId(id) }
   }
@@ -72,7 +88,8 @@ pub Dispatcher is Caller<Identity> {
   checks = ["dispatcher"]
 
   fn admit(take by: SignedIn, _given: (), edit _tx: NoDatabase) -> Dispatcher {
-    claim succeeds == (by.id is :account(account) and account.role == :dispatcher)
+    claim succeeds == by.id.has_role(:dispatcher)
+    claim if succeeds { result.id == DispatcherId(by.id.account_id()) }
 
     id = by.id.id_as(:dispatcher) else fail error.forbidden("Only a dispatcher may do this.")
     Dispatcher { id: DispatcherId(id) }
@@ -85,6 +102,9 @@ pub Crew is Caller<Identity> {
   checks = ["crew"]
 
   fn admit(take by: SignedIn, _given: (), edit _tx: NoDatabase) -> Crew {
+    claim succeeds == by.id.has_role(:crew)
+    claim if succeeds { result.id == CrewId(by.id.account_id()) }
+
     id = by.id.id_as(:crew) else fail error.forbidden("Only a crew may do this.")
     Crew { id: CrewId(id) }
   }
@@ -97,6 +117,12 @@ pub Responder is Caller<Identity> {
   checks = ["responder"]
 
   fn admit(take by: SignedIn, _given: (), edit _tx: NoDatabase) -> Responder {
+    claim succeeds == (by.id.has_role(:dispatcher) or by.id.has_role(:crew))
+
+    // Only a dispatcher is let in without a limit, and a crew is limited to its own id.
+    claim if succeeds { (result.only_for is none) == by.id.has_role(:dispatcher) }
+    claim if succeeds and result.only_for is some(crew) { crew == CrewId(by.id.account_id()) }
+
     if by.id.id_as(:dispatcher) is not none { return Responder { only_for: none } }
     id = by.id.id_as(:crew) else fail error.forbidden("Only a dispatcher or a crew may do this.")
     Responder { only_for: CrewId(id) }
