@@ -150,18 +150,28 @@ pub Updates is row_ids.Table {
 
 // ## What staff see
 
+fn assigned_to(crew: CrewId) -> sql.Where<Incidents> { "crew_id = {crew}" }
+
 // The incidents that someone may see, and the tables to join to them for their details.
-pub data Scope {
-  incidents: sql.Rows<Incidents>,
-  coverage: sql.Rows<Coverage>,
-  feeders: sql.Rows<Feeders>,
-  reports: sql.Rows<Reports>,
+pub type Scope {
+  pub readonly incidents: sql.Rows<Incidents>,
+  pub readonly coverage: sql.Rows<Coverage>,
+  pub readonly feeders: sql.Rows<Feeders>,
+  pub readonly reports: sql.Rows<Reports>,
   updates: sql.Rows<Updates>,
 }
 
 // A dispatcher sees everything. A crew sees the incidents that it's assigned, and who reported
 // them.
 pub fn scope(responder: Responder) -> Scope {
+  claim if responder.only_for is some(crew) {
+    any assigned_to(whom) returned theirs {
+      whom == crew and any sql.Rows<Incidents>.where(_, condition) returned narrowed {
+        identical(condition, theirs) and identical(narrowed, result.incidents)
+      }
+    }
+  }
+
   var scope = Scope {
     incidents: Incidents.rows().read_only(),
     coverage: Coverage.rows().read_only(),
@@ -171,7 +181,7 @@ pub fn scope(responder: Responder) -> Scope {
   }
 
   if responder.only_for is some(crew) {
-    scope.incidents = scope.incidents.where("crew_id = {crew}")
+    scope.incidents = scope.incidents.where(assigned_to(crew))
     scope.reports = scope.reports.where("incident_id in (select i.id from {scope.incidents} i)")
     scope.updates = scope.updates.where("incident_id in (select i.id from {scope.incidents} i)")
   }
@@ -203,6 +213,10 @@ pub fn Scope.reports_in(self, incident: IncidentId) -> sql.Rows<Report> {
     """
 }
 
+pub fn Scope.updates_in(self, incident: IncidentId) -> sql.Rows<Updates> {
+  @updates.where("incident_id = {incident}")
+}
+
 // ## What staff change
 
 pub fn crews_to_assign(_: Dispatcher) -> sql.Rows<Crews> { Crews.rows().read_only() }
@@ -220,7 +234,7 @@ pub fn updates_to_move(_: Dispatcher) -> sql.Writable<Updates, sql.Everyone> { U
 pub fn feeders_to_lock(_: Dispatcher) -> sql.Writable<Feeders, sql.Everyone> { Feeders.rows() }
 
 pub fn incidents_to_repair(crew: Crew) -> sql.Writable<Incidents, sql.Everyone> {
-  Incidents.rows().restrict_to("crew_id = {crew.id}")
+  Incidents.rows().restrict_to(assigned_to(crew.id))
 }
 
 pub fn own_updates(crew: Crew) -> sql.Writable<Updates, sql.Everyone> {

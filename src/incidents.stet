@@ -9,7 +9,7 @@ import server/verbs { Verbs }
 import ./access { CrewId, DispatcherId, IncidentId, Report, Scope }
 import ./callers { Dispatcher, Responder, Router }
 import ./directory { Paging }
-import ./lifecycle { Stage, Status }
+import ./lifecycle { Incident, Stage, Status }
 
 pub fn add_routes(edit router: Router) {
   router.read("GET /incidents", list_incidents)
@@ -56,12 +56,30 @@ pub fn summary(responder: Responder, edit tx: Tx, id: IncidentId) -> Summary {
   row.required(tx.find<Summary>(summaries(access.scope(responder)), id))
 }
 
+// A dispatcher may see any incident, and a crew only one that it's assigned.
+spec fn may_see(responder: Responder, assigned: CrewId?) -> Bool {
+  responder.only_for is none or responder.only_for == assigned
+}
+
+// A proof can't see which rows a query leaves out, so this checks each one that it returned.
+fn check_in_scope(responder: Responder, assigned: CrewId?) {
+  if responder.only_for is some(crew) and assigned != some(crew) {
+    panic("a crew's scope has an incident that isn't its own")
+  }
+}
+
 data Filter is http.Query { status: Status? = none }
 
 fn list_incidents(responder: Responder, filter: Filter, paging: Paging) -> Page<Summary> {
+  claim if succeeds {
+    every item in result.items { may_see(responder, item.crew_id) }
+  }
+
   var rows = summaries(access.scope(responder))
   if filter.status is some(status) { rows = rows.where("status = {status}") }
-  db.page<Summary>(rows, "id desc", paging.page())
+  page = db.page<Summary>(rows, "id desc", paging.page())
+  for item in page.items { check_in_scope(responder, item.crew_id) }
+  page
 }
 
 data Queue is Json { items: List<Summary> }
@@ -77,16 +95,23 @@ fn list_unassigned(dispatcher: Dispatcher) -> Queue {
 }
 
 fn show_incident(responder: Responder, id: IncidentId) -> Summary {
-  error.found(db.find<Summary>(summaries(access.scope(responder)), id))
+  claim if succeeds { may_see(responder, result.crew_id) }
+
+  found = error.found(db.find<Summary>(summaries(access.scope(responder)), id))
+  check_in_scope(responder, found.crew_id)
+  found
 }
 
 // Someone else's incident gets 404, as if it didn't exist.
-pub fn check_visible(scope: Scope, edit tx: Tx, id: IncidentId) {
-  _ = error.found(tx.one<IncidentId>("select id from {scope.incidents} where id = {id}"))
+pub fn find_visible(responder: Responder, edit tx: Tx, id: IncidentId) -> Incident {
+  claim if succeeds { may_see(responder, result.crew_id) }
+
+  found = error.found(tx.find<Incident>(access.scope(responder).incidents, id))
+  check_in_scope(responder, found.crew_id)
+  found
 }
 
 fn list_reports(responder: Responder, edit tx: Tx, id: IncidentId, paging: Paging) -> Page<Report> {
-  scope = access.scope(responder)
-  check_visible(scope, edit tx, id)
-  tx.page<Report>(scope.reports_in(id), "id", paging.page())
+  incident = find_visible(responder, edit tx, id)
+  tx.page<Report>(access.scope(responder).reports_in(incident.id), "id", paging.page())
 }

@@ -3,7 +3,7 @@ import error
 import json { Json }
 import sql { Row }
 import ./access { CrewId, DispatcherId, IncidentId, ReportId }
-import ./callers { Dispatcher }
+import ./callers { Crew, Dispatcher }
 
 pub type Status = open | closed | merged
 pub Status is Json, Row
@@ -48,12 +48,13 @@ pub fn Incident.assigned(self, crew_id: CrewId?) -> Incident {
   if crew_id == @crew_id { self } else { Incident { ..self, crew_id, stage: none } }
 }
 
-pub fn Incident.advanced(self, stage: Stage) -> Incident {
-  claim succeeds == (@status == :open)
+pub fn Incident.advanced(self, by: Crew, stage: Stage) -> Incident {
+  claim succeeds == (@status == :open and @crew_id == some(by.id))
 
   // Even a finished repair leaves the incident open, for a dispatcher to close.
   claim if succeeds { result.status == :open and result.stage == stage }
 
+  if @crew_id != some(by.id) { fail error.not_found() }
   @check_open()
   Incident { ..self, stage }
 }

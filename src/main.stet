@@ -46,6 +46,24 @@ claim before reports.start_incident(_, _, feeder) inside db.change {
   }
 }
 
+// Progress is only recorded on an open incident, by the crew that's assigned to it.
+claim never uses access.own_updates except [progress.add_update]
+
+claim before progress.add_update(crew, _, id, _) inside db.change {
+  any db.Tx.find_for_update<lifecycle.Incident>(_, _, _) returned some(locked) {
+    locked.id == id and locked.status == :open and locked.crew_id == some(crew.id)
+  }
+}
+
+// Who reported an incident, and its crews' notes, are only read for someone who may see it.
+claim before access.Scope.reports_in(_, id) inside http.run_route {
+  any incidents.find_visible(_, _, _) returned found { found.id == id }
+}
+
+claim before access.Scope.updates_in(_, id) inside http.run_route {
+  any incidents.find_visible(_, _, _) returned found { found.id == id }
+}
+
 fn add_routes(edit router: Router) {
   directory.add_routes(edit router)
   reports.add_routes(edit router)

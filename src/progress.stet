@@ -32,12 +32,15 @@ fn record_progress(crew: Crew, edit tx: Tx, id: IncidentId, new: NewUpdate) -> C
   // The lock keeps the incident theirs until the commit.
   assigned = access.incidents_to_repair(crew)
   incident = error.found(tx.find_for_update<Incident>(assigned, id))
-  tx.save(assigned, incident, incident.advanced(new.stage))
+  tx.save(assigned, incident, incident.advanced(crew, new.stage))
+  Created(add_update(crew, edit tx, incident.id, new))
+}
 
-  Created(row.required(tx.execute_one<Update>("""
+fn add_update(crew: Crew, edit tx: Tx, id: IncidentId, new: NewUpdate) -> Update {
+  row.required(tx.execute_one<Update>("""
     insert into {access.own_updates(crew)} (incident_id, crew_id, stage, note)
     values ({id}, {crew.id}, {new.stage}, {new.note}) returning *
-    """)))
+    """))
 }
 
 fn list_progress(
@@ -46,7 +49,6 @@ fn list_progress(
   id: IncidentId,
   paging: Paging,
 ) -> Page<Update> {
-  scope = access.scope(responder)
-  incidents.check_visible(scope, edit tx, id)
-  tx.page<Update>(scope.updates.where("incident_id = {id}"), "id", paging.page())
+  incident = incidents.find_visible(responder, edit tx, id)
+  tx.page<Update>(access.scope(responder).updates_in(incident.id), "id", paging.page())
 }
