@@ -35,6 +35,28 @@ claim before regroup.move_reports(_, _, from, _, _) inside db.change {
   any locks.feeders_of(_, _, ids) returned _ { ids.has(from) }
 }
 
+// A merge moves all of its source's reports to its target. A split moves just those that its check
+// accepted, given the reports that it found in that incident, to an incident that it has started.
+claim never uses access.reports_to_move except [regroup.move_reports, regroup.reports_in]
+
+claim before regroup.move_reports(_, _, from, to, which) inside db.change {
+  match which {
+    :all => any lifecycle.merge(source, target) returned _ { source.id == from and target.id == to }
+    :only(ids) => is_accepted_split(from, ids)
+      and any regroup.start_split(_, _, parent) returned started {
+        parent == from and started == to
+      }
+  }
+}
+
+spec fn is_accepted_split(from: access.IncidentId, ids: [access.ReportId]) -> Bool {
+  any regroup.reports_in(_, _, searched) returned found {
+    searched == from and any lifecycle.check_split(held, named) returned _ {
+      held == Set.of(found) and named == Set.of(ids)
+    }
+  }
+}
+
 // A report looks for an incident under its feeder's lock, and only starts one if it found none.
 claim before reports.open_incidents(_, _, feeder) inside db.change {
   any locks.own_feeder(_, _) returned locked { locked == feeder }

@@ -1,12 +1,11 @@
 // Dispatchers move reports between incidents. Each change is one transaction, so it happens
 // entirely or not at all.
 import json { Json }
-import sql
 import server/db { Tx }
 import server/http { Created }
 import server/row
 import server/verbs { Verbs }
-import ./access { IncidentId, ReportId, Reports }
+import ./access { IncidentId, ReportId }
 import ./callers { Dispatcher, Router }
 import ./incidents { Summary }
 import ./lifecycle
@@ -28,7 +27,7 @@ fn merge(dispatcher: Dispatcher, edit tx: Tx, id: IncidentId, body: MergeRequest
   merged = lifecycle.merge(source, target)
   locks.feeders_of(dispatcher, edit tx, [source.id, target.id])
 
-  move_reports(dispatcher, edit tx, source.id, target.id, access.reports_to_move(dispatcher))
+  move_reports(dispatcher, edit tx, source.id, target.id, :all)
   tx.execute("""
     update {access.updates_to_move(dispatcher)} set incident_id = {target.id}
     where incident_id = {source.id}
@@ -49,31 +48,48 @@ fn split(
   id: IncidentId,
   body: SplitRequest,
 ) -> Created<Summary> {
+  // It moves the reports that were asked for, once, and never succeeds without doing so.
+  claim before move_reports(_, _, from, _, which) {
+    from == id and which is :only(ids) and ids == body.report_ids
+  }
+
+  claim if succeeds { move_reports.calls.size == 1 and move_reports returned _ }
+
   locks.incident(dispatcher, edit tx, id).check_open()
   locks.feeders_of(dispatcher, edit tx, [id])
 
-  reports = access.reports_to_move(dispatcher)
-  held = tx.all<ReportId>("select id from {reports} where incident_id = {id}")
-  lifecycle.check_split(Set.of(held), Set.of(body.report_ids))
+  lifecycle.check_split(Set.of(reports_in(dispatcher, edit tx, id)), Set.of(body.report_ids))
 
-  new_id = row.required(
-    tx.execute_one<IncidentId>(
-      "insert into {access.incidents_to_dispatch(dispatcher)} (split_from) values ({id}) returning id"
-    )
-  )
-  move_reports(dispatcher, edit tx, id, new_id, reports.where("id = any({body.report_ids})"))
+  new_id = start_split(dispatcher, edit tx, id)
+  move_reports(dispatcher, edit tx, id, new_id, :only(body.report_ids))
   Created(incidents.summary(dispatcher.as_responder(), edit tx, new_id))
 }
 
-// Moves those of `from`'s reports that are among `chosen`, and leaves each incident on just the
-// feeders that its reports come from.
+fn reports_in(dispatcher: Dispatcher, edit tx: Tx, id: IncidentId) -> List<ReportId> {
+  tx.all<ReportId>("select id from {access.reports_to_move(dispatcher)} where incident_id = {id}")
+}
+
+fn start_split(dispatcher: Dispatcher, edit tx: Tx, from: IncidentId) -> IncidentId {
+  row.required(tx.execute_one<IncidentId>("""
+    insert into {access.incidents_to_dispatch(dispatcher)} (split_from) values ({from})
+    returning id
+    """))
+}
+
+// Which of an incident's reports to move. It's a plain value, so that claims can read it.
+pub type Which = all | only([ReportId])
+
+// Leaves each incident on just the feeders that its reports come from.
 fn move_reports(
   dispatcher: Dispatcher,
   edit tx: Tx,
   from: IncidentId,
   to: IncidentId,
-  chosen: sql.Writable<Reports, sql.Everyone>,
+  which: Which,
 ) {
+  var chosen = access.reports_to_move(dispatcher)
+  if which is :only(ids) { chosen = chosen.where("id = any({ids})") }
+
   coverage = access.coverage_to_dispatch(dispatcher)
   tx.execute("""
     insert into {coverage} (incident_id, feeder_id)
