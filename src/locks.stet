@@ -29,6 +29,10 @@ pub fn two_incidents(
   a: IncidentId,
   b: IncidentId,
 ) -> (Incident, Incident) {
+  claim before incident(_, _, id) {
+    every incident(_, _, earlier) returned _ { earlier <= id }
+  }
+
   low = incident(dispatcher, edit tx, min(a, b))
   high = incident(dispatcher, edit tx, max(a, b))
   if a < b { (low, high) } else { (high, low) }

@@ -9,6 +9,7 @@
 import cores
 import keys
 import settings
+import sql
 import system
 import server/config
 import server/db { Db }
@@ -24,15 +25,51 @@ import ./locks
 import ./progress
 import ./regroup
 import ./reports
+import ./routing
+
+// ## Changing an incident
+
+// An incident is locked before its feeders are, so that it can't come to be on any others.
+claim before locks.feeders_of(_, _, ids) inside db.change {
+  every id in ids {
+    any locks.incident(_, _, asked) returned locked { asked == id or locked.id == id }
+  }
+}
+
+// An incident is only saved while it's locked and open. It's only saved as closed by a dispatcher's
+// decision, and as merged once all of its reports have been moved to where it says they went.
+claim before db.Tx.save<access.Incidents, sql.Everyone, lifecycle.Incident>(
+  _, _, was, now,
+) inside db.change {
+  was.status == :open
+    and now.id == was.id
+    and (any db.Tx.find_for_update<lifecycle.Incident>(_, _, _) returned some(locked) {
+      locked == was
+    })
+    and match now.status {
+      :open => true
+      :closed => any lifecycle.Incident.closed(_, _, _) returned closed { closed == now }
+      :merged => any regroup.move_reports(_, _, from, to, which) returned _ {
+        from == was.id and now.merged_into == some(to) and which is :all
+      }
+    }
+}
 
 // An incident is only closed once new reports are locked out of it.
 claim before lifecycle.Incident.closed(incident, _, _) inside db.change {
   any locks.feeders_of(_, _, ids) returned _ { ids.has(incident.id) }
 }
 
+// ## Moving reports
+
 // Reports only leave an incident while new ones are locked out of it.
 claim before regroup.move_reports(_, _, from, _, _) inside db.change {
   any locks.feeders_of(_, _, ids) returned _ { ids.has(from) }
+}
+
+// So none can arrive between a split's look at them and its move.
+claim before regroup.reports_in(_, _, id) inside db.change {
+  any locks.feeders_of(_, _, ids) returned _ { ids.has(id) }
 }
 
 // A merge moves all of its source's reports to its target. A split moves just those that its check
@@ -57,6 +94,8 @@ spec fn is_accepted_split(from: access.IncidentId, ids: [access.ReportId]) -> Bo
   }
 }
 
+// ## Filing a report
+
 // A report looks for an incident under its feeder's lock, and only starts one if it found none.
 claim before reports.open_incidents(_, _, feeder) inside db.change {
   any locks.own_feeder(_, _) returned locked { locked == feeder }
@@ -67,6 +106,22 @@ claim before reports.start_incident(_, _, feeder) inside db.change {
     searched == feeder and found.is_empty()
   }
 }
+
+// It's then saved in the incident that was chosen among those found, or in the one that it started.
+claim before reports.add_report(_, _, feeder, incident, _) inside db.change {
+  any reports.open_incidents(_, _, searched) returned found {
+    searched == feeder
+      and if found.is_empty() {
+        any reports.start_incident(_, _, on) returned started {
+          on == feeder and started == incident
+        }
+      } else {
+        routing.choose(found) is some(chosen) and chosen.id == incident
+      }
+  }
+}
+
+// ## Crews
 
 // Progress is only recorded on an open incident, by the crew that's assigned to it.
 claim never uses access.own_updates except [progress.add_update]
@@ -85,6 +140,8 @@ claim before access.Scope.reports_in(_, id) inside http.run_route {
 claim before access.Scope.updates_in(_, id) inside http.run_route {
   any incidents.find_visible(_, _, _) returned found { found.id == id }
 }
+
+// ## Starting
 
 fn add_routes(edit router: Router) {
   directory.add_routes(edit router)

@@ -23,6 +23,12 @@ pub fn add_routes(edit router: Router) {
 data MergeRequest is Json { into: IncidentId }
 
 fn merge(dispatcher: Dispatcher, edit tx: Tx, id: IncidentId, body: MergeRequest) -> Summary {
+  // The incident in the path goes into the one in the body, whichever was locked first.
+  claim before lifecycle.merge(gone, kept) {
+    (any locks.incident(_, _, asked) returned found { asked == id and found == gone })
+      and any locks.incident(_, _, asked) returned found { asked == body.into and found == kept }
+  }
+
   (source, target) = locks.two_incidents(dispatcher, edit tx, id, body.into)
   merged = lifecycle.merge(source, target)
   locks.feeders_of(dispatcher, edit tx, [source.id, target.id])

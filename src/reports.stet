@@ -59,17 +59,29 @@ type Description = Text where it.char_count() <= 2000, "must be at most 2000 cha
 data NewReport is Json { description: Description = "" }
 
 fn file_report(customer: Customer, edit tx: Tx, new: NewReport) -> Created<OwnReport> {
+  claim if succeeds { add_report.calls.size == 1 and add_report returned _ }
+
   // A feeder's reports take turns from here to the commit, so each sees what the last one started.
   feeder = locks.own_feeder(customer, edit tx)
   check_quota(customer, edit tx)
   chosen = routing.choose(open_incidents(customer, edit tx, feeder))
   incident = chosen?.id else start_incident(customer, edit tx, feeder)
 
-  id = row.required(tx.execute_one<ReportId>("""
-    insert into {access.own_reports(customer)} (customer_id, feeder_id, incident_id, description)
-    values ({customer.id}, {feeder}, {incident}, {new.description}) returning id
-    """))
+  id = add_report(customer, edit tx, feeder, incident, new.description)
   Created(row.required(tx.find<OwnReport>(own_reports(customer), id)))
+}
+
+fn add_report(
+  customer: Customer,
+  edit tx: Tx,
+  feeder: FeederId,
+  incident: IncidentId,
+  description: Str,
+) -> ReportId {
+  row.required(tx.execute_one<ReportId>("""
+    insert into {access.own_reports(customer)} (customer_id, feeder_id, incident_id, description)
+    values ({customer.id}, {feeder}, {incident}, {description}) returning id
+    """))
 }
 
 fn check_quota(customer: Customer, edit tx: Tx) {
