@@ -121,5 +121,25 @@ pub Migrations is db.Schema {
           where mine.incident_id = new.id and other.id <> new.id and other.status = 'open')
         """,
     ),
+    db_rules.on_delete("incident_is_kept", "incident", "false"),
+    db_rules.on_delete("progress_is_kept", "progress", "false"),
+    db_rules.on_insert(
+      "progress_is_by_assigned_crew",
+      "progress",
+      """
+        exists (
+          select 1 from incident
+          where incident.id = new.incident_id and status = 'open' and incident.crew_id = new.crew_id)
+        """,
+    ),
+    db_rules.on_update(
+      "progress_moves_with_merge",
+      "progress",
+      """
+        exists (
+          select 1 from incident
+          where incident.id = old.incident_id and merged_into = new.incident_id)
+        """,
+    ),
   ]
 }

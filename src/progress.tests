@@ -1,6 +1,6 @@
 import tasks
 import server/scenarios
-import ./helpers { set_up_town, with_server }
+import ./helpers { Person, refusal_of, set_up_town, with_server }
 
 with scenarios
 
@@ -53,5 +53,40 @@ test "progress that races with a new assignment isn't credited to the new crew" 
     expect town.dee.client.get("/incidents/{id}").json_at("stage") == "null"
     saved = town.dee.client.get("/incidents/{id}/progress").int_at("items.size")
     expect saved == if recorded.status() == 201 { 1 } else { 0 }
+  })
+}
+
+test "the database refuses progress by another crew, or on an incident that has ended" {
+  with_server(() => {
+    town = set_up_town()
+    id = town.incident_id
+    _ = town.dee.assign(id, town.red)
+    expect refusal_of([progress_by(town.red, id)]) == "nothing was refused"
+    expect refusal_of([progress_by(town.blue, id)]).contains("progress_is_by_assigned_crew")
+
+    _ = town.dee.close(id)
+    expect refusal_of([progress_by(town.red, id)]).contains("progress_is_by_assigned_crew")
+  })
+}
+
+fn progress_by(crew: Person, incident_id: Int) -> Sql {
+  """
+    insert into progress (incident_id, crew_id, stage, note)
+    values ({incident_id}, {crew.id}, 'on_site', '')
+    """
+}
+
+test "the database refuses to lose progress, or to change it except by a merge" {
+  with_server(() => {
+    town = set_up_town()
+    id = town.incident_id
+    _ = town.dee.assign(id, town.red)
+    _ = town.red.record(id, "on_site")
+    other = town.dee.split(id, [town.bos]).int_at("id")
+
+    expect refusal_of(["delete from progress"]).contains("progress_is_kept")
+    expect refusal_of(["update progress set note = 'x'"]).contains("progress_moves_with_merge")
+    expect refusal_of(["update progress set incident_id = {other}"])
+      .contains("progress_moves_with_merge")
   })
 }

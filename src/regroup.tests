@@ -131,6 +131,14 @@ test "the database refuses to leave reports in a merged incident, or move a clos
   })
 }
 
+test "the database refuses to delete an incident that was merged away" {
+  with_server(() => {
+    town = set_up_town()
+    _ = town.dee.merge(town.incident_id, report_from_new_feeder("South").incident_id)
+    expect refusal_of(["delete from incident where status = 'merged'"]).contains("incident_is_kept")
+  })
+}
+
 // ## Splitting
 
 test "a split moves the named reports to a new incident, which needs a crew" {
