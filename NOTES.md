@@ -12,7 +12,8 @@
 3. Only a dispatcher closes, merges or splits an incident, or assigns its crew.
 4. Once an incident is closed or merged away, it never changes, and takes no new report.
 5. Every open incident with no crew is in the dispatchers' queue, ranked by distinct customers. Reporting twice doesn't move me up.
-6. No other customer sees my reports. A crew sees, and records progress on, only the incidents that it's assigned.
+6. No other customer sees my reports. A crew sees, and records progress on, only the incidents that it's assigned. No count, order or refusal gives the rest away, apart from the numbering above.
+7. Recorded progress is never lost or rewritten.
 
 ## Other rules
 - A crew is one account, with one token. It may be assigned several incidents at once, and an incident has at most one crew.

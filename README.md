@@ -52,17 +52,29 @@ A list is `{items, next}`, and takes `?limit=` up to 1,000 and `?after=` a page'
 **When a split leaves several open incidents on a feeder,** a new report joins the oldest of those that its customer has already reported, or else the oldest of all.
 
 ## What's proved, and what isn't
+A proof knows which calls are made, in what order and with which values, but not what a SQL statement does. So each of these stops where the statement begins, and a new statement that wrote the same rows another way would get past it.
+
 Proved:
-- A report starts an incident only if a search of its feeder found none open. That search follows the call that locks the feeder, in the same transaction.
-- The choice among the incidents that were found follows the rule above. That the report is then saved there is only tested.
-- Closing an incident, or moving reports out of it, follows the call that locks its feeders, in the same transaction.
-- The check for dispatchers admits exactly the accounts with that role.
-- The decisions to assign a crew, record progress, close and merge accept only open incidents. Progress leaves an incident open, and a merge leaves it a crew if either had one.
-- The check on a split accepts it only if every named report is among those found in the incident, and one is left.
+- **Filing.** A report's feeder is locked, and then searched for open incidents, in the same transaction. It starts an incident only if none was found. Otherwise it's saved in the one that the rule above picks from those found. A request that succeeds has saved one report.
+- **Locks.** An incident is locked before its feeders, and a merge locks its two in order of id. Closing an incident, or moving reports out of it, follows the lock on its feeders.
+- **Saving an incident.** It's only saved if it was open when it was locked. It's only saved as closed by a dispatcher's close, and as merged after the call that moves all of its reports to the incident that it names.
+- **Splitting.** The check accepts a split only if every named report was found in the incident, and one is left. The route moves the reports that were named and accepted, to an incident that it has just started, and doesn't succeed without that move.
+- **Merging.** The incident in the path goes into the one in the body. Both have to be open, and the one that's left is given a crew if either had one.
+- **Crews.** Only an open incident can be assigned a crew. Progress is only recorded on an open incident, by the crew that it had when it was locked, and leaves it open.
+- **Roles.** Each check on a caller admits exactly the roles that it's for, and acts under that account's own id. Of those who may look at incidents, only a dispatcher goes without the filter on the assigned crew.
+
+Checked on every call: each incident that a crew's read returns is assigned to that crew, or the request fails. It's proved that showing and listing incidents make that check, and that it comes before an incident's reports or progress are listed.
 
 Checked by the database on every write, even another program's:
 - Each report is in exactly one incident, isn't deleted, and is never in one that was merged away.
-- A closed or merged incident's row can't be updated, and it takes no new reports. A closed one names a dispatcher who closed it.
+- A closed or merged incident's row can't be updated, and it takes no new reports. A closed one names a dispatcher who closed it. No incident is deleted.
 - Unless it comes from a split, an incident can't start on a feeder that has an open one.
+- Progress is only added to an open incident, in the name of its crew. It isn't deleted, and only changes as it follows a merge.
 
-Only tested: what each SQL statement does, which includes the locks, finding open incidents and the ranking; which role each route takes, and who sees what; and that a merge or a split happens entirely or not at all. The tests use simulated races, crashes and lost replies, a plain model, two real copies of the server in a storm, and an incident of 100,000 reports. Merging or splitting that many takes about 3 s, during which reports on its feeders wait.
+Only tested:
+- **What each SQL statement does,** which includes the locks, the filters, the moves and the ranking. After each step of a generated story, a plain model is compared with what a dispatcher, two crews and five customers see.
+- **Races.** Merges, splits, closes, progress and new reports, on incidents that span several feeders, have to end as the model would in some order. A sample of their timings is tried, and two real copies of the server go through a storm.
+- **That a write happens entirely or not at all.** After a simulated crash or lost message, a merge or a split has left every row as it was, or done all that the model does. Each is also made to fail at each of its tables. A sample of the faults is tried.
+- **Who a token belongs to, and which role each route takes.**
+- **That replies don't depend on what a customer or a crew may not see.** Five scenes are played with a secret and without it, or with another, and outsiders have to get the same bytes. That leaves out how long a reply takes. Ids are counted up, so they do tell how many reports, incidents and progress entries there have been (NOTES.md).
+- **Size.** Merging or splitting an incident of 100,000 reports takes about 3 s, during which reports on its feeders wait.
