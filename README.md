@@ -59,9 +59,9 @@ Proved:
 - **Locks.** An incident is locked before its feeders, and a merge locks its two in order of id. Closing an incident, or moving reports out of it, follows the lock on its feeders.
 - **Saving an incident.** It's only saved if it was open when it was locked. It's only saved as closed by a dispatcher's close, and as merged after the call that moves all of its reports to the incident that it names.
 - **Splitting.** The check accepts a split only if every named report was found in the incident, and one is left. The route moves the reports that were named and accepted, to an incident that it has just started, and doesn't succeed without that move.
-- **Merging.** The incident in the path goes into the one in the body. Both have to be open, and the one that's left is given a crew if either had one.
+- **Merging.** The incident in the path goes into the one in the body. Both have to be open, and the one that's left is saved with a crew if either had one.
 - **Crews.** Only an open incident can be assigned a crew. Progress is only recorded on an open incident, by the crew that it had when it was locked, and leaves it open.
-- **Roles.** Each check on a caller admits exactly the roles that it's for, and acts under that account's own id. Of those who may look at incidents, only a dispatcher goes without the filter on the assigned crew.
+- **Roles.** Each check on a caller admits exactly the roles that it's for, and passes on that account's own id. Of those who may look at incidents, only a dispatcher goes without the filter on the assigned crew.
 
 Checked on every call: each incident that a crew's read returns is assigned to that crew, or the request fails. It's proved that showing and listing incidents make that check, and that it comes before an incident's reports or progress are listed.
 

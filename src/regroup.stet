@@ -1,6 +1,7 @@
 // Dispatchers move reports between incidents. Each change is one transaction, so it happens
 // entirely or not at all.
 import json { Json }
+import sql
 import server/db { Tx }
 import server/http { Created }
 import server/row
@@ -8,7 +9,7 @@ import server/verbs { Verbs }
 import ./access { IncidentId, ReportId }
 import ./callers { Dispatcher, Router }
 import ./incidents { Summary }
-import ./lifecycle
+import ./lifecycle { Incident }
 import ./locks
 
 pub fn add_routes(edit router: Router) {
@@ -20,6 +21,12 @@ pub fn add_routes(edit router: Router) {
   })
 }
 
+spec fn is_saved(incident: Incident) -> Bool {
+  any Tx.save<access.Incidents, sql.Everyone, Incident>(_, _, _, saved) returned _ {
+    saved == incident
+  }
+}
+
 data MergeRequest is Json { into: IncidentId }
 
 fn merge(dispatcher: Dispatcher, edit tx: Tx, id: IncidentId, body: MergeRequest) -> Summary {
@@ -27,6 +34,13 @@ fn merge(dispatcher: Dispatcher, edit tx: Tx, id: IncidentId, body: MergeRequest
   claim before lifecycle.merge(gone, kept) {
     (any locks.incident(_, _, asked) returned found { asked == id and found == gone })
       and any locks.incident(_, _, asked) returned found { asked == body.into and found == kept }
+  }
+
+  // It never succeeds without saving both of them as it decided.
+  claim if succeeds {
+    any lifecycle.merge(_, _) returned decided {
+      is_saved(decided.source) and is_saved(decided.target)
+    }
   }
 
   (source, target) = locks.two_incidents(dispatcher, edit tx, id, body.into)
