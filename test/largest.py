@@ -1,11 +1,9 @@
 #!/usr/bin/env python3
 """Calls each route that grows with the data, in a storm of 5,000 incidents, one of them huge."""
-import os
-import subprocess
 import time
 from concurrent.futures import ThreadPoolExecutor
 
-from service import ADMIN, servers
+from service import ADMIN, psql, servers
 
 FEEDERS, HUGE, OTHERS = 5000, 100_000, 100_000
 
@@ -23,7 +21,7 @@ SEED = f"""
   analyze feeder, incident, coverage, account, customer, report"""
 
 with servers(1) as [server]:
-    subprocess.run(["psql", "-q", os.environ["DATABASE_URL"], "-c", SEED], check=True)
+    psql(SEED)
     dispatcher, customer = server.add_person("/dispatchers", name="dee"), server.token_for(1)
     crew_id = server.ok(ADMIN, "POST", "/crews", {"name": "Red"})["id"]
     crew = server.token_for(crew_id)

@@ -9,6 +9,10 @@ import time
 ADMIN = "the-administrators-token-for-scripts"
 
 
+def psql(statements):
+    subprocess.run(["psql", "-q", os.environ["DATABASE_URL"], "-c", statements], check=True)
+
+
 class Server:
     def __init__(self, port):
         self.port = port
