@@ -37,6 +37,8 @@ pub data Summary {
 pub Summary is Row
 pub Summary is Json { writes_null = true }
 
+// A merged incident has no reports, so they aren't looked for. Once most reports are in one
+// incident, Postgres would read them all for each of those that were merged into it.
 fn summaries(scope: Scope) -> sql.Rows<Summary> {
   """
     select incident.*, tally.*, array(
@@ -46,7 +48,7 @@ fn summaries(scope: Scope) -> sql.Rows<Summary> {
     from {scope.incidents} cross join lateral (
       select count(*) as reports, count(distinct customer_id) as customers,
         min(filed_at) as first_reported_at
-      from {scope.reports} where report.incident_id = incident.id
+      from {scope.reports} where report.incident_id = incident.id and incident.status <> 'merged'
     ) tally
     """
 }

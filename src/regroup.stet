@@ -100,6 +100,9 @@ fn start_split(dispatcher: Dispatcher, edit tx: Tx, from: IncidentId) -> Inciden
 pub type Which = all | only([ReportId])
 
 // Leaves each incident on just the feeders that its reports come from.
+//
+// In a storm, Postgres may expect one report where there are thousands, and would then repeat a
+// search for each row. So each subquery here is of a form that it only runs once (test/wide.py).
 fn move_reports(
   dispatcher: Dispatcher,
   edit tx: Tx,
@@ -108,7 +111,11 @@ fn move_reports(
   which: Which,
 ) {
   var chosen = access.reports_to_move(dispatcher)
-  if which is :only(ids) { chosen = chosen.where("id = any({ids})") }
+  if which is :only(ids) {
+    // `is true` keeps this from being made a join, and the inner `select` hides the list's length.
+    // Between them, the ids are always hashed.
+    chosen = chosen.where("(id in (select unnest((select {ids}::bigint[])))) is true")
+  }
 
   coverage = access.coverage_to_dispatch(dispatcher)
   tx.execute("""
@@ -118,8 +125,8 @@ fn move_reports(
     """)
   tx.execute("update {chosen} set incident_id = {to} where incident_id = {from}")
   tx.execute("""
-    delete from {coverage} where incident_id = {from} and not exists (
-      select 1 from {access.reports_to_move(dispatcher)}
-      where report.incident_id = coverage.incident_id and report.feeder_id = coverage.feeder_id)
+    delete from {coverage} where incident_id = {from} and feeder_id <> all(array(
+      select distinct report.feeder_id from {access.reports_to_move(dispatcher)}
+      where report.incident_id = {from}))
     """)
 }

@@ -14,12 +14,12 @@ def psql(statements):
 
 
 class Server:
-    def __init__(self, port):
-        self.port = port
+    def __init__(self, port, database_url):
+        self.port, self.database_url = port, database_url
         self.start()
 
     def start(self):
-        env = dict(os.environ, PORT=str(self.port), ADMIN_TOKEN=ADMIN)
+        env = dict(os.environ, PORT=str(self.port), ADMIN_TOKEN=ADMIN, DATABASE_URL=self.database_url)
         with open(f"server-{self.port}.log", "a") as log:
             self.process = subprocess.Popen([os.environ["PROGRAM"]], env=env, stdout=log, stderr=log)
 
@@ -72,12 +72,15 @@ class Server:
 
 
 @contextlib.contextmanager
-def servers(count):
+def servers(count, url_options=""):
     """Runs copies of the program on one database."""
+    url = os.environ["DATABASE_URL"]
+    if url_options:
+        url += ("&" if "?" in url else "?") + url_options
     copies = []
     try:
         for offset in range(count):
-            copies.append(Server(int(os.environ["PORT"]) + offset))
+            copies.append(Server(int(os.environ["PORT"]) + offset, url))
         for server in copies:
             server.wait_until_ready()
         yield copies

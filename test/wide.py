@@ -24,7 +24,7 @@ SEED = f"""
   analyze feeder, account, customer;
   insert into incident (status) values ('open');
   insert into incident (status, merged_into) select 'merged', 1 from feeder where id > 1;
-  insert into coverage select 1, id from feeder"""
+  insert into coverage values (1, 1)"""
 
 
 def add_reports(count):
@@ -38,6 +38,7 @@ def add_reports(count):
 
 def slow_calls(server, analyzed):
     psql(SEED)
+    psql("insert into coverage select 1, id from feeder where id > 1")
     add_reports(3)
     psql("analyze incident, coverage, report")
     allowed = 5 * add_reports(REPORTS - 3)
@@ -85,12 +86,8 @@ too_slow = []
 for analyzed, plans in itertools.product(["before the storm", "after the storm"], ["generic", "custom"]):
     print(f"Analyzed {analyzed}, with {plans} plans:", flush=True)
     schema = f"{analyzed.split()[0]}_{plans}"
-    psql(f"""
-      create schema {schema};
-      do $$ begin
-        execute format('alter database %I set search_path = {schema}', current_database());
-        execute format('alter database %I set plan_cache_mode = force_{plans}_plan', current_database());
-      end $$""")
-    with servers(1) as [server]:
+    os.environ["PGOPTIONS"] = f"-c search_path={schema}"  # Only psql reads this.
+    psql(f"create schema {schema}")
+    with servers(1, f"schema={schema}&options=-c%20plan_cache_mode%3Dforce_{plans}_plan") as [server]:
         too_slow += slow_calls(server, analyzed)
 assert not too_slow, too_slow
