@@ -1,0 +1,31 @@
+#!/usr/bin/env python3
+"""Splits the most reports that fit in a request off an incident of 1,500,000.
+
+It takes about a minute, so the gate leaves it out. After `stet build`, run it on a new database:
+
+    DATA=$(mktemp -d) PROGRAM=tmp/main PORT=8080 kit/bin/with-database slow/blackout.py
+"""
+import os
+import sys
+
+sys.path.insert(0, os.path.join(os.path.dirname(__file__), "..", "test"))
+from service import psql, servers
+
+REPORTS, NAMED = 1_500_000, 299_999
+
+SEED = f"""
+  insert into feeder (name) values ('North');
+  insert into account (role) select 'customer' from generate_series(1, {REPORTS // 100});
+  insert into customer select id, 'name', 'address', 1 from account;
+  insert into incident (status) values ('open');
+  insert into coverage values (1, 1);
+  insert into report (customer_id, feeder_id, incident_id, description)
+    select id, 1, 1, 'Dark.' from customer, generate_series(1, 100);
+  analyze report"""
+
+with servers(1) as [server]:
+    psql(SEED)
+    dee = server.add_person("/dispatchers", name="dee")
+    split = server.ok(dee, "POST", "/incidents/1/split", {"report_ids": list(range(1, NAMED + 1))})
+    assert split["reports"] == NAMED
+    assert server.ok(dee, "GET", "/incidents/1")["reports"] == REPORTS - NAMED
