@@ -15,8 +15,9 @@ import ./locks
 pub fn add_routes(edit router: Router) {
   router.change("POST /incidents/:id/merge", merge)
 
-  // This has room for the ids of some 200,000 reports.
-  router.with(http.Options { max_body: 2_000_000 }, group => {
+  // This has room for the ids of some 200,000 reports, and time to compare them with a million
+  // more.
+  router.with(http.Options { max_body: 2_000_000, cpu: 3s }, group => {
     group.change("POST /incidents/:id/split", split)
   })
 }
