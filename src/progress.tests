@@ -90,3 +90,40 @@ test "the database refuses to lose progress, or to change it except by a merge" 
       .contains("progress_moves_with_merge")
   })
 }
+
+// Merges an incident that has progress, as another program might, and then runs `last`.
+fn expect_of_merge(last: [Sql], expected: Str) {
+  with_server(() => {
+    town = set_up_town()
+    id = town.incident_id
+    _ = town.dee.assign(id, town.red)
+    _ = town.red.record(id, "on_site", "A line is down.")
+    other = town.dee.split(id, [town.bos]).int_at("id")
+
+    merge: List<Sql> = [
+      "update report set incident_id = {other}",
+      "delete from coverage where incident_id = {id}",
+      "update incident set status = 'merged', merged_into = {other} where id = {id}",
+    ]
+    expect refusal_of(merge + last).contains(expected)
+  })
+}
+
+test "the database lets a merge move progress as it is" {
+  expect_of_merge(["update progress set incident_id = 2"], "nothing was refused")
+}
+
+test "the database refuses a merge that leaves progress behind" {
+  expect_of_merge([], "merged_incident_has_no_progress")
+}
+
+test "the database refuses a merge that rewrites progress" {
+  rewrites: List<Sql> = [
+    "update progress set incident_id = 2, id = 99",
+    "update progress set incident_id = 2, crew_id = (select max(id) from crew)",
+    "update progress set incident_id = 2, stage = 'repaired'",
+    "update progress set incident_id = 2, note = 'All is well.'",
+    "update progress set incident_id = 2, recorded_at = recorded_at - interval '1 hour'",
+  ]
+  expect_of_merge([rewrites[each(0..5)]], "progress_is_not_rewritten")
+}
