@@ -141,5 +141,18 @@ pub Migrations is db.Schema {
           where incident.id = old.incident_id and merged_into = new.incident_id)
         """,
     ),
+    db_rules.on_update(
+      "progress_is_not_rewritten",
+      "progress",
+      """
+        new.id = old.id and new.crew_id = old.crew_id and new.stage = old.stage
+        and new.note = old.note and new.recorded_at = old.recorded_at
+        """,
+    ),
+    db_rules.always(
+      "merged_incident_has_no_progress",
+      "incident",
+      "status <> 'merged' or not exists (select 1 from progress where incident_id = incident.id)",
+    ),
   ]
 }
