@@ -1,12 +1,14 @@
 // What dispatchers do to incidents.
 import error
 import json { Json }
+import sql
 import server/db { Tx }
 import server/row
 import server/verbs { Verbs }
 import ./access { CrewId, IncidentId }
 import ./callers { Dispatcher, Router }
 import ./incidents { Summary }
+import ./lifecycle { Incident }
 import ./locks
 
 pub fn add_routes(edit router: Router) {
@@ -31,6 +33,12 @@ fn remove_crew(dispatcher: Dispatcher, edit tx: Tx, id: IncidentId) -> Summary {
 }
 
 fn set_crew(dispatcher: Dispatcher, edit tx: Tx, id: IncidentId, crew: CrewId?) -> Summary {
+  claim if succeeds {
+    any Tx.save<access.Incidents, sql.Everyone, Incident>(_, _, _, saved) returned _ {
+      saved.crew_id == crew
+    }
+  }
+
   incident = locks.incident(dispatcher, edit tx, id)
   tx.save(access.incidents_to_dispatch(dispatcher), incident, incident.assigned(crew))
   incidents.summary(dispatcher.as_responder(), edit tx, id)
@@ -39,6 +47,15 @@ fn set_crew(dispatcher: Dispatcher, edit tx: Tx, id: IncidentId, crew: CrewId?) 
 // ## Closing
 
 fn close(dispatcher: Dispatcher, edit tx: Tx, id: IncidentId) -> Summary {
+  // It never succeeds without saving the incident that was asked for as closed, in their name.
+  claim if succeeds {
+    any Tx.save<access.Incidents, sql.Everyone, Incident>(_, _, was, saved) returned _ {
+      saved.status == :closed
+        and saved.closed_by == some(dispatcher.id)
+        and any locks.incident(_, _, asked) returned locked { asked == id and locked == was }
+    }
+  }
+
   incident = locks.incident(dispatcher, edit tx, id)
   locks.feeders_of(dispatcher, edit tx, [incident.id])
 

@@ -36,6 +36,19 @@ claim before locks.feeders_of(_, _, ids) inside db.change {
   }
 }
 
+// So that two writes can't wait for each other, incidents are locked in order of id, and then all
+// of their feeders at once. These name the handlers, since `db.change` may run one again.
+claim before locks.incident(_, _, id) inside regroup.merge,
+    regroup.split,
+    dispatch.close,
+    dispatch.set_crew {
+  locks.feeders_of never called and every locks.incident(_, _, earlier) returned _ { earlier <= id }
+}
+
+claim before locks.feeders_of(_, _, _) inside regroup.merge, regroup.split, dispatch.close {
+  locks.feeders_of never called
+}
+
 // An incident is only saved while it's locked and open. It's only saved as closed by a dispatcher's
 // decision, and as merged once all of its reports have been moved to where it says they went.
 claim before db.Tx.save<access.Incidents, sql.Everyone, lifecycle.Incident>(
@@ -55,6 +68,15 @@ claim before db.Tx.save<access.Incidents, sql.Everyone, lifecycle.Incident>(
     }
 }
 
+// Only a dispatcher, who alone can call `locks.incident`, changes an incident's crew. One that ends
+// keeps its crew, who can then still see it.
+claim before db.Tx.save<access.Incidents, sql.Everyone, lifecycle.Incident>(
+  _, _, was, now,
+) inside db.change {
+  now.crew_id == was.crew_id
+    or (now.status == :open and any locks.incident(_, _, _) returned locked { locked == was })
+}
+
 // An incident is only closed once new reports are locked out of it.
 claim before lifecycle.Incident.closed(incident, _, _) inside db.change {
   any locks.feeders_of(_, _, ids) returned _ { ids.has(incident.id) }
@@ -70,6 +92,13 @@ claim before regroup.move_reports(_, _, from, _, _) inside db.change {
 // So none can arrive between a split's look at them and its move.
 claim before regroup.reports_in(_, _, id) inside db.change {
   any locks.feeders_of(_, _, ids) returned _ { ids.has(id) }
+}
+
+// They never leave one that has ended.
+claim before regroup.move_reports(_, _, from, _, _) inside db.change {
+  any locks.incident(_, _, asked) returned locked {
+    (asked == from or locked.id == from) and locked.status == :open
+  }
 }
 
 // A merge moves all of its source's reports to its target. A split moves just those that its check

@@ -60,6 +60,7 @@ data NewReport is Json { description: Description = "" }
 
 fn file_report(customer: Customer, edit tx: Tx, new: NewReport) -> Created<OwnReport> {
   claim if succeeds { add_report.calls.size == 1 and add_report returned _ }
+  claim start_incident.calls.size <= 1
 
   // A feeder's reports take turns from here to the commit, so each sees what the last one started.
   feeder = locks.own_feeder(customer, edit tx)
