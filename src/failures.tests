@@ -3,7 +3,7 @@ import sql
 import server/scenarios { Reply, wait }
 import server/test_db
 import ./cast { Cast, Storm, incident_views, with_cast }
-import ./helpers { count, refusal_of }
+import ./helpers { admin, count, refusal_of }
 import ./model { Action, Answer }
 
 with scenarios
@@ -103,5 +103,22 @@ test "progress that can't be saved doesn't change the stage" {
   with_cast(cast => {
     storm = cast.set_up_storm()
     expect_undone(cast, :record(storm.wide, cast.red.id, :repaired), :progress)
+  })
+}
+
+// ## A refusal of the caller
+
+// The access test can't try this, since a merge only works once.
+test "a merge by anyone but a dispatcher changes no row, and shows nothing" {
+  with_cast(cast => {
+    storm = cast.set_up_storm()
+    before = stored_rows()
+    for client in [cast.customers[0].client, cast.red.client, cast.blue.client, admin()] {
+      reply = client.post("/incidents/{storm.wide}/merge", "\{\"into\":{storm.narrow}\}")
+      expect reply.status() == 403 and reply.body == `{"error":"Only a dispatcher may do this."}`
+      expect stored_rows() == before
+    }
+
+    expect cast.dee.merge(storm.wide, storm.narrow).status() == 200
   })
 }
