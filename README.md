@@ -47,7 +47,7 @@ call "$ann" /reports/1
 | Administrator or dispatcher | `GET /feeders`, `/customers`, `/crews`, `/dispatchers` | |
 | Anyone | `GET /healthz` | |
 
-A list is `{items, next}`, and takes `?limit=` up to 1,000 and `?after=` a page's `next`. The unassigned incidents come all at once. Send an `Idempotency-Key` header with a write to make it safe to retry.
+A list is `{items, next}`, and takes `?limit=` up to 1,000 and `?after=` a page's `next`. The unassigned incidents come all at once. Send an `Idempotency-Key` header with a write to make it safe to retry for a day. Issuing a token ignores that, and gives a new one each time.
 
 **When a split leaves several open incidents on a feeder,** a new report joins the oldest of those that its customer has already reported, or else the oldest of all.
 
@@ -55,12 +55,12 @@ A list is `{items, next}`, and takes `?limit=` up to 1,000 and `?after=` a page'
 A proof knows which calls are made, in what order and with which values, but not what a SQL statement does. So each of these stops where the statement begins, and a new statement that wrote the same rows another way would get past it.
 
 Proved:
-- **Filing.** A report's feeder is locked, and then searched for open incidents, in the same transaction. It starts an incident only if none was found. Otherwise it's saved in the one that the rule above picks from those found. A request that succeeds has saved one report.
-- **Locks.** An incident is locked before its feeders, and a merge locks its two in order of id. Closing an incident, or moving reports out of it, follows the lock on its feeders.
-- **Saving an incident.** It's only saved if it was open when it was locked. It's only saved as closed by a dispatcher's close, and as merged after the call that moves all of its reports to the incident that it names.
-- **Splitting.** The check accepts a split only if every named report was found in the incident, and one is left. The route moves the reports that were named and accepted, to an incident that it has just started, and doesn't succeed without that move.
+- **Filing.** A report's feeder is locked, and then searched for open incidents, in the same transaction. It starts at most one incident, and only if none was found. Otherwise it's saved in the one that the rule above picks from those found. A request that succeeds has saved one report, unless it repeats an earlier one's key.
+- **Locks.** A dispatcher's write locks its incidents in order of id, and only then their feeders, all at once. Closing an incident, or moving reports out of it, follows the lock on its feeders.
+- **Saving an incident.** It's only saved if it was open when it was locked. It's only saved as closed by a dispatcher, and as merged after the call that moves all of its reports to the incident that it names. A close that succeeds has saved the incident in its path as closed, in that dispatcher's name.
+- **Splitting.** The check accepts a split only if every named report was found in the incident, and one is left. The route moves the reports that were named and accepted, from an open incident to one that it has just started, and doesn't succeed without that move.
 - **Merging.** The incident in the path goes into the one in the body. Both have to be open, and the one that's left is saved with a crew if either had one.
-- **Crews.** Only an open incident can be assigned a crew. Progress is only recorded on an open incident, by the crew that it had when it was locked, and leaves it open.
+- **Crews.** Only a dispatcher changes an incident's crew, and only if it's open and stays so. Progress is only recorded on an open incident, by the crew that it had when it was locked, and leaves it open.
 - **Roles.** Each check on a caller admits exactly the roles that it's for, and passes on that account's own id. Of those who may look at incidents, only a dispatcher goes without the filter on the assigned crew.
 
 Checked on every call: each incident that a crew's read returns is assigned to that crew, or the request fails. It's proved that showing and listing incidents make that check, and that it comes before an incident's reports or progress are listed.
@@ -69,7 +69,7 @@ Checked by the database on every write, even another program's:
 - Each report is in exactly one incident, isn't deleted, and is never in one that was merged away.
 - A closed or merged incident's row can't be updated, and it takes no new reports. A closed one names a dispatcher who closed it. No incident is deleted.
 - Unless it comes from a split, an incident can't start on a feeder that has an open one.
-- Progress is only added to an open incident, in the name of its crew. It isn't deleted, and only changes as it follows a merge.
+- Progress is only added to an open incident, in the name of its crew. It isn't deleted or rewritten. It only moves with a merge, and can't be left behind by one.
 
 Only tested:
 - **What each SQL statement does,** which includes the locks, the filters, the moves and the ranking. After each step of a generated story, a plain model is compared with what a dispatcher, two crews and five customers see.
@@ -77,4 +77,4 @@ Only tested:
 - **That a write happens entirely or not at all.** After a simulated crash or lost message, a merge or a split has left every row as it was, or done all that the model does. Each is also made to fail at each of its tables. A sample of the faults is tried.
 - **Who a token belongs to, and which role each route takes.**
 - **That replies don't depend on what a customer or a crew may not see.** Five scenes are played with a secret and without it, or with another, and outsiders have to get the same bytes. That leaves out how long a reply takes. Ids are counted up, so they do tell how many reports, incidents and progress entries there have been (NOTES.md).
-- **Size.** Merging or splitting an incident of 100,000 reports takes about 3 s, during which reports on its feeders wait.
+- **Size.** Merging or splitting an incident of 100,000 reports takes 3 to 6 s, during which reports on its feeders wait, and other writes may too (NOTES.md). The routes are timed on 4,000 feeders, with stale statistics and reused query plans. slow/blackout.py splits an incident of 1,500,000 reports.
