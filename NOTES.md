@@ -1,12 +1,7 @@
 # Notes
 
 ## Open questions about the spec
-- **May incidents on different feeders be merged?** Taken as yes, since one fault upstream can darken several feeders. An incident is *on* every feeder that one of its reports comes from.
-- **Who enters feeders and people?** The spec doesn't say. An administrator does, whose own token can't handle outages. But they can issue a dispatcher's token and use it, and a close is then recorded in that dispatcher's name. Preventing that would take a separate way to sign in.
-- **Must a repair be recorded before an incident is closed?** Taken as no, since a false alarm has to be closed too. A report that arrives just before the close is closed with the rest, even if the dispatcher hasn't seen it.
-- **May people learn how busy the service is?** Taken as yes. Reports, incidents and progress are numbered in order, so someone who adds two can tell how many were added in between, though not by whom, where or what they say. A customer can also tell that their incident was started by someone else. Hiding the counts would take random ids, which changes the API.
-- **Should someone who's still in the dark be told `repaired`?** For now they are, if their report joins a repaired incident that's still open, or a merge puts it in one. That incident has a crew, so it isn't in the dispatchers' queue either, and the dispatcher has to look at the latest reports before closing. The alternative is for a new report or a merge to clear that stage.
-- **How large can an incident get?** Taken as up to a few hundred thousand reports. While a merge or a split runs, each report that waits for it holds a database connection. Once 14 do (`SQL_POOL` less two), all of that server's writes wait, even on other feeders. A merge that moves about a million reports gets 503 after 30 s and changes nothing, so merge the smaller incident into the larger. Going further would take a merge that doesn't rewrite each report.
+None.
 
 ## Rules that must always hold
 1. My report is never lost. It's in exactly one incident, even if a merge or a split fails halfway or races with it.
@@ -14,10 +9,15 @@
 3. Only a dispatcher closes, merges or splits an incident, or assigns its crew.
 4. Once an incident is closed or merged away, it never changes, and takes no new report.
 5. Every open incident with no crew is in the dispatchers' queue, ranked by distinct customers. Reporting twice doesn't move me up.
-6. No other customer sees my reports. A crew sees, and records progress on, only the incidents that it's assigned. No count, order or refusal gives the rest away, apart from the numbering above.
+6. No other customer sees my reports. A crew sees, and records progress on, only the incidents that it's assigned. No count, order or refusal gives the rest away, apart from the numbering below.
 7. Recorded progress is never lost or rewritten.
 
 ## Other rules
+- Incidents on different feeders may be merged. An incident is *on* every feeder that one of its reports comes from.
+- The administrator enters feeders and people, and is trusted with everyone's tokens. Their own token can't handle outages.
+- A dispatcher may close an incident with no recorded repair. A report that arrives just before the close is closed with the rest.
+- Ids count up, and so show how busy the service is: how many reports, incidents and progress entries there have been. A customer can also tell that their incident was started by someone else.
+- An incident may have a few hundred thousand reports, and other writes may wait some seconds while it's merged or split, even on other feeders.
 - A crew is one account, with one token. It may be assigned several incidents at once, and an incident has at most one crew.
 - An account's role, and a customer's feeder, can't be changed. Nothing can be deleted. To shut someone out, issue a new token and don't give it to them. A request that they've already begun may still finish.
 - Stages may be recorded in any order, since a repair can fail. Assigning another crew, or none, clears the stage and keeps the history.

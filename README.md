@@ -51,6 +51,8 @@ A list is `{items, next}`, and takes `?limit=` up to 1,000 and `?after=` a page'
 
 **When a split leaves several open incidents on a feeder,** a new report joins the oldest of those that its customer has already reported, or else the oldest of all.
 
+**An incident may have up to a few hundred thousand reports,** and other writes may wait some seconds while it's merged or split. Merge the smaller incident into the larger, since a merge takes time for each report that it moves. Nothing refuses a larger incident, but a merge that moves about a million reports gets 503 after 30 s, and changes nothing.
+
 ## What's proved, and what isn't
 A proof knows which calls are made, in what order and with which values, but not what a SQL statement does. So each of these stops where the statement begins, and a new statement that wrote the same rows another way would get past it.
 
