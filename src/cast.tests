@@ -128,12 +128,14 @@ pub fn incident_views(person: Person) -> List<IncidentView> {
   })
 }
 
+pub fn own_reports(customer: Person) -> List<OwnReport> { items<OwnReport>(customer, "/reports") }
+
 pub fn Cast.expect_same_lists(self, model: Model) {
   expect incident_views(@dee) == model.seen_by_dispatcher()
   expect items<Summary>(@dee, "/incidents/unassigned") == model.queue()
   for crew in [@red, @blue] { expect incident_views(crew) == model.seen_by_crew(crew.id) }
   for who, customer in @customers {
-    expect items<OwnReport>(customer, "/reports") == model.seen_by_customer(who)
+    expect own_reports(customer) == model.seen_by_customer(who)
   }
 }
 

@@ -67,6 +67,10 @@ pub fn Incident.closed(self, by: Dispatcher, now: Moment) -> Incident {
   Incident { ..self, status: :closed, closed_at: now, closed_by: by.id }
 }
 
+spec fn Incident.has_busy_crew(self) -> Bool {
+  @crew_id is not none and @stage is not some(:repaired)
+}
+
 pub data Merger { source: Incident, target: Incident }
 
 // Returns the two incidents as they are once `source` has become part of `target`.
@@ -89,6 +93,17 @@ pub fn merge(source: Incident, target: Incident) -> Merger {
   // No customer who had a crew is left without one.
   claim if succeeds and result.target.crew_id is none {
     source.crew_id is none and target.crew_id is none
+  }
+
+  // No customer is told `repaired` because someone else's fault was.
+  claim if succeeds and result.target.stage is some(:repaired) {
+    source.stage is some(:repaired) and target.stage is some(:repaired)
+  }
+
+  // A crew that hasn't finished is only released in favor of another that hasn't.
+  claim if succeeds and (source.has_busy_crew() or target.has_busy_crew()) {
+    (source.has_busy_crew() and result.target.crew_id == source.crew_id)
+      or (target.has_busy_crew() and result.target.crew_id == target.crew_id)
   }
 
   if source.id == target.id {

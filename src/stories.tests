@@ -1,6 +1,6 @@
 // Compares the server with the model, after each step of a story.
 import server/scenarios
-import ./cast { Cast, with_cast }
+import ./cast { Cast, own_reports, with_cast }
 import ./model { Action, Model, Stage, Who }
 
 with scenarios
@@ -43,12 +43,29 @@ fn Step.actions(self, cast: Cast, model: Model) -> List<Action> {
   }
 }
 
+// Checks what customers are told against what crews did, whatever the model makes of a stage.
+// `mended` has each report that was in an incident when a crew recorded `repaired` there.
+fn expect_true_repairs(cast: Cast, mended: Set<Int>) {
+  for customer in cast.customers {
+    for report in own_reports(customer) {
+      if report.stage is some(:repaired) { expect mended.has(report.id) }
+    }
+  }
+}
+
 fn check_story(story: [Step]) {
   with_cast(cast => {
-    var model = Model()
+    var model = Model(), mended = Set<Int>()
     for who in [0, 1, 3, 4] { _ = cast.play(edit model, :file(who)) }
     for step in story {
-      for action in step.actions(cast, model) { _ = cast.play(edit model, action) }
+      for action in step.actions(cast, model) {
+        answer = cast.play(edit model, action)
+        if action is :record(id, _, :repaired) and answer.status == 201 {
+          mended.extend(model.ids_held_by(id))
+        }
+      }
+
+      expect_true_repairs(cast, mended)
       cast.expect_same_lists(model)
     }
 
@@ -59,6 +76,34 @@ fn check_story(story: [Step]) {
 test "the server agrees with plain lists" (story: Story) {
   set_time_limit(120s)
   check_story(story)
+}
+
+// A drawn story seldom gets as far as a repair, so these begin after one.
+type Sequel = List<Step> where it.size <= 8
+
+test "the server agrees with plain lists after a repair" (other: Stage, sequel: Sequel) {
+  set_time_limit(120s)
+  opening: List<Step> = [
+    :file(2),
+    :assign(0, :red),
+    :record(0, :repaired),
+    :assign(1, :blue),
+    :record(1, other),
+  ]
+  check_story(opening + sequel)
+}
+
+test "the server agrees with plain lists as a repaired incident is merged with any other" {
+  set_time_limit(120s)
+  others: List<List<Step>> = [
+    [],
+    [:assign(1, :blue)],
+    [:assign(1, :blue), :record(1, :repairing)],
+    [:assign(1, :blue), :record(1, :repaired)],
+    [:assign(1, :red), :record(1, :en_route)],
+  ]
+  repair: List<Step> = [:assign(0, :red), :record(0, :repaired)]
+  check_story(repair + others[each(0..5)] + [each(Step.merge(0, 1), :merge(1, 0))])
 }
 
 test "the server agrees with plain lists through merges and splits across feeders" {
