@@ -11,6 +11,7 @@ None.
 5. Every open incident with no crew is in the dispatchers' queue, ranked by distinct customers. Reporting twice doesn't move me up.
 6. No other customer sees my reports. A crew sees, and records progress on, only the incidents that it's assigned. No count, order or refusal gives the rest away, apart from the numbering below.
 7. Recorded progress is never lost or rewritten.
+8. A merge never releases a crew that hasn't finished in favor of one that has.
 
 ## Other rules
 - Incidents on different feeders may be merged. An incident is *on* every feeder that one of its reports comes from.
@@ -22,7 +23,7 @@ None.
 - An account's role, and a customer's feeder, can't be changed. Nothing can be deleted. To shut someone out, issue a new token and don't give it to them. A request that they've already begun may still finish.
 - Stages may be recorded in any order, since a repair can fail. Assigning another crew, or none, clears the stage and keeps the history.
 - A merge moves the progress history along with the reports. A split leaves it behind.
-- If both incidents in a merge have a crew, the source's is released. It can still see the merged incident, which says where it went, and gets 409 if it records progress there.
+- An incident that's merged away keeps its crew and stage. That crew can still see it, and where it went, and gets 409 if it records progress there. A crew that a merge replaces on the incident that's left loses sight of it.
 - A report that arrives during a split, and so isn't named in it, may stay in the original incident.
 - A report or an incident that the caller may not see gets 404, as if it didn't exist. A route that isn't for the caller's role gets 403.
 - A customer may file 100 reports in any 24 hours, and then gets 429.

@@ -35,7 +35,7 @@ call "$ann" /reports/1
 | | `GET /reports`, `GET /reports/:id` | Their own reports, each with its incident's `status`, `has_crew` and `stage` |
 | Dispatcher | `GET /incidents/unassigned` | Every open incident with no crew, by most distinct customers and then by earliest report |
 | | `PUT`, `DELETE /incidents/:id/crew` | `{crew_id}` assigns a crew, and DELETE removes it |
-| | `POST /incidents/:id/merge` | `{into}`. Moves every report there. That incident keeps its crew, or else takes this one's |
+| | `POST /incidents/:id/merge` | `{into}`. Moves every report there. Which crew it then has is below |
 | | `POST /incidents/:id/split` | `{report_ids}`. Moves those to a new incident with no crew. At least one has to stay |
 | | `POST /incidents/:id/close` | Closes it for good |
 | Crew | `POST /incidents/:id/progress` | `{stage, note?}`. A stage is `en_route`, `on_site`, `repairing` or `repaired` |
@@ -50,6 +50,8 @@ call "$ann" /reports/1
 A list is `{items, next}`, and takes `?limit=` up to 1,000 and `?after=` a page's `next`. The unassigned incidents come all at once. Send an `Idempotency-Key` header with a write to make it safe to retry for a day. Issuing a token ignores that, and gives a new one each time.
 
 **When a split leaves several open incidents on a feeder,** a new report joins the oldest of those that its customer has already reported, or else the oldest of all.
+
+**The incident that a merge leaves** keeps its crew and stage, or if it has no crew, takes the other's. But if just one of the two is `repaired`, it has the unrepaired one's crew and stage, whichever way round they're merged. If that one has no crew, it has the repaired one's crew, and a null stage.
 
 **An incident may have up to a few hundred thousand reports,** and other writes may wait some seconds while it's merged or split. Merge the smaller incident into the larger, since a merge takes time for each report that it moves. Nothing refuses a larger incident, but a merge that moves about a million reports gets 503 after 30 s, and changes nothing.
 

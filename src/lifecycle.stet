@@ -24,6 +24,8 @@ pub data Incident {
 
 pub Incident is Row
 
+fn Incident.is_repaired(self) -> Bool { @stage is some(:repaired) }
+
 pub fn Incident.check_open(self) {
   claim succeeds == (@status == :open)
 
@@ -84,10 +86,25 @@ pub fn merge(source: Incident, target: Incident) -> Merger {
     result.target.status == :open and result.target.id == target.id
   }
 
-  // The target keeps its crew, or else takes the source's, along with how far that crew has got.
-  claim if succeeds {
+  // If both are repaired, or neither is, the target keeps its crew, or else takes the source's,
+  // along with how far that crew has got.
+  claim if succeeds and (source.stage is some(:repaired)) == (target.stage is some(:repaired)) {
     kept = if target.crew_id is none { source } else { target }
     result.target.crew_id == kept.crew_id and result.target.stage == kept.stage
+  }
+
+  // If just one is, the other's crew carries on. If it has none, the repaired one's starts afresh.
+  claim if succeeds and (source.stage is some(:repaired)) != (target.stage is some(:repaired)) {
+    (done, other) = if source.stage is some(:repaired) { (source, target) } else { (target, source) }
+    if other.crew_id is none {
+      result.target.crew_id == done.crew_id and result.target.stage is none
+    } else {
+      result.target.crew_id == other.crew_id and result.target.stage == other.stage
+    }
+  }
+
+  claim if succeeds {
+    result.source.crew_id == source.crew_id and result.source.stage == source.stage
   }
 
   // No customer who had a crew is left without one.
@@ -113,14 +130,21 @@ pub fn merge(source: Incident, target: Incident) -> Merger {
   source.check_open()
   target.check_open()
 
+  (crew_id, stage) = merged_crew_and_stage(source, target)
   Merger {
     source: Incident { ..source, status: :merged, merged_into: target.id },
-    target: if target.crew_id is none {
-      Incident { ..target, crew_id: source.crew_id, stage: source.stage }
-    } else {
-      target
-    },
+    target: Incident { ..target, crew_id, stage },
   }
+}
+
+fn merged_crew_and_stage(source: Incident, target: Incident) -> (CrewId?, Stage?) {
+  if source.is_repaired() == target.is_repaired() {
+    kept = if target.crew_id is none { source } else { target }
+    return (kept.crew_id, kept.stage)
+  }
+
+  (done, other) = if source.is_repaired() { (source, target) } else { (target, source) }
+  if other.crew_id is none { (done.crew_id, none) } else { (other.crew_id, other.stage) }
 }
 
 // Fails unless the `named` reports may be split off from an incident that has those in `held`.

@@ -113,7 +113,13 @@ fn Model.merge(edit self, source: Int, target: Int) -> Answer {
   (from, to) = (@at(source), @at(target))
   @incidents[from].status = :merged
   @incidents[from].merged_into = target
-  if @incidents[to].crew is none {
+  both = [@incident(source), @incident(target)]
+  repaired = both.filter(incident => incident.stage is some(:repaired))
+  unrepaired = both.filter(incident => incident.stage is not some(:repaired))
+  if repaired is [done] and unrepaired is [other] {
+    @incidents[to].crew = other.crew else done.crew
+    @incidents[to].stage = if other.crew is none { none } else { other.stage }
+  } else if @incidents[to].crew is none {
     @incidents[to].crew = @incidents[from].crew
     @incidents[to].stage = @incidents[from].stage
   }
