@@ -1,6 +1,6 @@
 // Nobody who may still be in the dark is told `repaired`.
 import server/scenarios { Reply }
-import ./helpers { Person, add_crew, add_customer, add_dispatcher, add_feeder, with_server }
+import ./helpers { Person, add_crew, add_customer, add_dispatcher, add_feeder, ids_in, with_server }
 
 with scenarios
 
@@ -55,6 +55,87 @@ fn told(customer: Person) -> Text {
   stage_at(reports, "items.0.stage")
 }
 
+// ## New reports
+
+test "a report clears `repaired` for everyone, until the crew records it again" {
+  with_server(() => {
+    county = set_up_county()
+    County { dee, red, ann, bo, a, c, .. } = county
+    county.send_crew(red, a, "repaired")
+
+    reply = bo.client.post("/reports", `{"description":"Wire down and sparking"}`)
+    expect reply.status() == 201 and reply.int_at("incident_id") == a
+    expect reply.json_at("has_crew") == "true" and reply.json_at("stage") == "null"
+    expect told(ann) == "null"
+    for person in [dee, red] {
+      expect crew_and_stage(incident(person, a)) == (red.id, "null")
+    }
+
+    expect ids_in(dee.client.get("/incidents/unassigned")) == [c]
+    expect progress_count(dee, a) == 1
+
+    expect red.record(a, "repaired").status() == 201
+    expect told(ann) == "repaired" and told(bo) == "repaired"
+  })
+}
+
+test "a second report clears `repaired` too, and splitting it off doesn't bring that back" {
+  with_server(() => {
+    county = set_up_county()
+    County { dee, red, ann, bo, a, .. } = county
+    county.send_crew(red, a, "repairing")
+    expect bo.client.post("/reports", `{}`).text_at("stage") == "repairing"
+    _ = red.record(a, "repaired")
+
+    second = ann.file()
+    summary = incident(dee, a)
+    expect crew_and_stage(summary) == (red.id, "null")
+    expect summary.int_at("reports") == 3 and summary.int_at("customers") == 2
+
+    expect dee.split(a, [second.id]).status() == 201
+    expect crew_and_stage(incident(dee, a)) == (red.id, "null")
+  })
+}
+
+test "a retried or a refused report clears nothing" {
+  with_server(() => {
+    county = set_up_county()
+    County { dee, red, bo, a, .. } = county
+    keyed = bo.client.with_header("idempotency-key", "k")
+    first = keyed.post("/reports", `{}`)
+    county.send_crew(red, a, "repaired")
+
+    expect keyed.post("/reports", `{}`).body == first.body
+    expect bo.client.post("/reports", `{"description":"` + "x".repeat(2001) + `"}`).status() == 400
+    summary = incident(dee, a)
+    expect summary.int_at("reports") == 2 and crew_and_stage(summary) == (red.id, "repaired")
+  })
+}
+
+test "a report over the daily limit clears nothing" {
+  with_server(() => {
+    county = set_up_county()
+    County { red, ann, a, .. } = county
+    for _ in 1..100 { _ = ann.file() }
+    county.send_crew(red, a, "repaired")
+
+    expect ann.client.post("/reports", `{}`).status() == 429 and told(ann) == "repaired"
+  })
+}
+
+test "of two repaired incidents on a feeder, a report only clears the one that it joins" {
+  with_server(() => {
+    county = set_up_county()
+    County { dee, red, blue, ann, bo, a, .. } = county
+    bos = dee.split(a, [bo.file().id]).int_at("id")
+    county.send_crew(red, a, "repaired")
+    county.send_crew(blue, bos, "repaired")
+
+    expect bo.file().incident_id == bos
+    expect told(bo) == "null" and told(ann) == "repaired"
+  })
+}
+
 // ## Merges
 
 test "a crew that's at work takes over the repaired incident that its own is merged into" {
@@ -106,5 +187,18 @@ test "a crew that has recorded nothing takes over a repaired incident in a merge
     county.send_crew(blue, c, "repaired")
 
     expect crew_and_stage(dee.merge(a, c)) == (red.id, "null")
+  })
+}
+
+test "a merge of two repaired incidents is repaired, until someone on either reports" {
+  with_server(() => {
+    county = set_up_county()
+    County { dee, red, blue, bo, a, c, .. } = county
+    county.send_crew(red, a, "repaired")
+    county.send_crew(blue, c, "repaired")
+
+    expect crew_and_stage(dee.merge(a, c)) == (blue.id, "repaired")
+    expect bo.file().incident_id == c
+    expect crew_and_stage(incident(dee, c)) == (blue.id, "null")
   })
 }
