@@ -3,7 +3,9 @@ import json { Json }
 import sql
 import server/scenarios { Reply }
 import ./helpers { Person, with_rows, with_token }
-import ./model { Action, Answer, IncidentView, Model, OwnReport, ReportLine, Summary, UpdateLine }
+import ./model {
+  Action, Answer, IncidentView, Model, OwnReport, ReportLine, Stage, Summary, UpdateLine,
+}
 
 pub data Cast { customers: List<Person>, dee: Person, red: Person, blue: Person }
 
@@ -68,7 +70,14 @@ pub fn Cast.send(self, action: Action) -> Reply {
   }
 }
 
-data Shown is Json { id: Int = 0, incident_id: Int = 0, reports: Int = 0 }
+data Shown is Json {
+  id: Int = 0,
+  incident_id: Int = 0,
+  reports: Int = 0,
+  has_crew: Bool = false,
+  crew_id: Int? = none,
+  stage: Stage? = none,
+}
 
 pub fn Cast.ask(self, action: Action) -> Answer {
   reply = @send(action)
@@ -78,6 +87,8 @@ pub fn Cast.ask(self, action: Action) -> Answer {
     id: shown.id,
     incident: shown.incident_id,
     reports: shown.reports,
+    has_crew: shown.has_crew or shown.crew_id is not none,
+    stage: shown.stage,
   }
 }
 
@@ -91,20 +102,20 @@ pub fn Cast.play(self, edit model: Model, action: Action) -> Answer {
 // Two open incidents, between which a merge or a split has to write to every table.
 pub data Storm {
   model: Model,
-  wide: Int,        // This is on feeders A and B, and Red is on site.
+  wide: Int,        // This is on feeders A and B, and Red has recorded a stage there.
   narrow: Int,      // This is on feeder C. Blue recorded progress there, and was then called away.
   on_a: List<Int>,  // the reports of customers 0 and 3
   on_b: Int,        // customer 1's
 }
 
-pub fn Cast.set_up_storm(self) -> Storm {
+pub fn Cast.set_up_storm(self, stage: Stage = :on_site) -> Storm {
   var model = Model()
   filed = List.filled_by(4, who => @play(edit model, :file(who)))
   (wide, narrow) = (filed[0].incident, filed[2].incident)
   actions: List<Action> = [
     :merge(filed[1].incident, wide),
     :assign(wide, @red.id),
-    :record(wide, @red.id, :on_site),
+    :record(wide, @red.id, stage),
     :assign(narrow, @blue.id),
     :record(narrow, @blue.id, :en_route),
     :assign(narrow, none),
@@ -134,9 +145,7 @@ pub fn Cast.expect_same_lists(self, model: Model) {
   expect incident_views(@dee) == model.seen_by_dispatcher()
   expect items<Summary>(@dee, "/incidents/unassigned") == model.queue()
   for crew in [@red, @blue] { expect incident_views(crew) == model.seen_by_crew(crew.id) }
-  for who, customer in @customers {
-    expect own_reports(customer) == model.seen_by_customer(who)
-  }
+  for who, customer in @customers { expect own_reports(customer) == model.seen_by_customer(who) }
 }
 
 // Asks for every id. Each person gets what's in their list, and 404 for all the rest.

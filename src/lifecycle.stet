@@ -95,7 +95,12 @@ pub fn merge(source: Incident, target: Incident) -> Merger {
 
   // If just one is, the other's crew carries on. If it has none, the repaired one's starts afresh.
   claim if succeeds and (source.stage is some(:repaired)) != (target.stage is some(:repaired)) {
-    (done, other) = if source.stage is some(:repaired) { (source, target) } else { (target, source) }
+    (done, other) = if source.stage is some(:repaired) {
+      (source, target)
+    } else {
+      (target, source)
+    }
+
     if other.crew_id is none {
       result.target.crew_id == done.crew_id and result.target.stage is none
     } else {

@@ -150,6 +150,28 @@ claim before reports.add_report(_, _, feeder, incident, _) inside db.change {
   }
 }
 
+// ## Saying `repaired`
+
+// An incident only becomes repaired when its crew says so.
+claim before db.Tx.save<access.Incidents, sql.Everyone, lifecycle.Incident>(
+  _, _, was, now,
+) inside db.change {
+  if now.stage is some(:repaired) and was.stage is not some(:repaired) {
+    any lifecycle.Incident.advanced(_, _, _) returned advanced { advanced == now }
+  }
+}
+
+// A report never joins an incident that was found repaired, until that's been saved as unrepaired.
+claim before reports.add_report(_, _, _, _, _) inside db.change {
+  any reports.open_incidents(_, _, _) returned found {
+    if routing.choose(found) is some(chosen) and chosen.stage is some(:repaired) {
+      any db.Tx.save<access.Incidents, sql.Everyone, lifecycle.Incident>(_, _, _, now) returned _ {
+        now.stage is not some(:repaired)
+      }
+    }
+  }
+}
+
 // ## Crews
 
 // Progress is only recorded on an open incident, by the crew that's assigned to it.

@@ -25,6 +25,8 @@ pub data Answer {
   id: Int = 0,        // the report, the update or the incident that it shows
   incident: Int = 0,  // where a report went
   reports: Int = 0,   // how many an incident has
+  has_crew: Bool = false,
+  stage: Stage? = none,
 }
 
 data Incident {
@@ -77,7 +79,8 @@ pub fn Model.apply(edit self, action: Action, gave: Answer) -> Answer {
 }
 
 fn Model.showing(self, status: Int, id: Int) -> Answer {
-  Answer { status, id, reports: @held_by(id).size }
+  Incident { crew, stage, .. } = @incident(id)
+  Answer { status, id, reports: @held_by(id).size, has_crew: crew is not none, stage }
 }
 
 // Returns the new incident's id. If the server's isn't new, this is one that can't match it.
@@ -95,7 +98,17 @@ fn Model.file(edit self, who: Who, gave: Answer) -> Answer {
   own = on_feeder.filter(id => @held_by(id).any(report => report.who == who))
   incident = (own + on_feeder).first() else @start(gave.incident, none)
   @reports.push(Report { id: gave.id, who, incident })
-  Answer { status: 201, id: gave.id, incident }
+
+  at = @at(incident)
+  edit joined = @incidents[at]
+  if joined.stage is some(:repaired) { joined.stage = none }
+  Answer {
+    status: 201,
+    id: gave.id,
+    incident,
+    has_crew: joined.crew is not none,
+    stage: joined.stage,
+  }
 }
 
 fn Model.merge(edit self, source: Int, target: Int) -> Answer {
@@ -162,7 +175,7 @@ fn Model.record(edit self, update: Update) -> Answer {
   if not @is_open(update.incident) { return Answer { status: 409 } }
   @incidents[at].stage = update.stage
   @updates.push(update)
-  Answer { status: 201, id: update.id }
+  Answer { status: 201, id: update.id, has_crew: true, stage: update.stage }
 }
 
 // ## Reads

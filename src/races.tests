@@ -3,7 +3,7 @@
 import tasks
 import server/scenarios { wait }
 import ./cast { Cast, Storm, incident_views, with_cast }
-import ./model { Action, Answer, IncidentView, Model }
+import ./model { Action, Answer, IncidentView, Model, Stage }
 
 with scenarios
 
@@ -34,10 +34,10 @@ fn send_together(cast: Cast, actions: [Action], lead: Duration) -> List<Call> {
 
 // A simulation only has time for a few orders, so this also slides the first request past the
 // others. A write takes about five trips to the database, of some 10 ms each on the test's clock.
-fn race(choose: fn(Cast, Storm) -> List<Action>) {
+fn race(stage: Stage = :on_site, choose: fn(Cast, Storm) -> List<Action>) {
   lead = 10ms * each(-5..=5)
   with_cast(cast => {
-    storm = cast.set_up_storm()
+    storm = cast.set_up_storm(stage)
     actions = choose(cast, storm)
     calls = simulate(only: [], () => send_together(cast, actions, lead))
     expect storm.model.explains(calls, incident_views(cast.dee))
@@ -61,6 +61,44 @@ test "reports on both of the target's feeders race with a merge" {
 
 test "reports race with a split that takes an incident off one of its feeders" {
   race((_, storm) => [:split(storm.wide, [storm.on_a[0], storm.on_b]), :file(0), :file(4)])
+}
+
+test "reports race with a crew's repair" {
+  race((cast, storm) => [:record(storm.wide, cast.red.id, :repaired), :file(0), :file(4)])
+}
+
+test "a report races with its incident's first assignment" {
+  race((cast, storm) => [:assign(storm.narrow, cast.blue.id), :file(2)])
+}
+
+// ## With reports that clear a repair
+
+test "reports on a repaired incident race with more progress" {
+  race(:repaired, (cast, storm) => [
+    :record(storm.wide, cast.red.id, :repairing),
+    :file(0),
+    :file(4),
+  ])
+}
+
+test "reports on a repaired incident race with an assignment" {
+  race(:repaired, (cast, storm) => [:assign(storm.wide, cast.blue.id), :file(0), :file(4)])
+}
+
+test "reports on both incidents race with the merge of a repaired one" {
+  race(:repaired, (_, storm) => [:merge(storm.wide, storm.narrow), :file(2), :file(4)])
+}
+
+test "reports on both incidents race with a merge into a repaired one" {
+  race(:repaired, (_, storm) => [:merge(storm.narrow, storm.wide), :file(2), :file(4)])
+}
+
+test "reports on a repaired incident race with its split" {
+  race(:repaired, (_, storm) => [:split(storm.wide, [storm.on_b]), :file(1), :file(4)])
+}
+
+test "reports on a repaired incident race with its close" {
+  race(:repaired, (_, storm) => [:close(storm.wide), :file(0), :file(4)])
 }
 
 // ## With a close

@@ -2,9 +2,10 @@
 // feeder.
 import sql { Row }
 import ./access { IncidentId }
+import ./lifecycle { Stage }
 
 // An open incident on the customer's feeder.
-pub data Candidate { id: IncidentId, has_own_report: Bool }
+pub data Candidate { id: IncidentId, has_own_report: Bool, stage: Stage? }
 pub Candidate is Row
 
 // Prefers an incident that the customer has already reported, since a dispatcher may have put them

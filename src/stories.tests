@@ -106,6 +106,10 @@ test "the server agrees with plain lists as a repaired incident is merged with a
   check_story(repair + others[each(0..5)] + [each(Step.merge(0, 1), :merge(1, 0))])
 }
 
+test "the server agrees with plain lists as anyone reports after a repair on two feeders" {
+  check_story([:merge(0, 1), :assign(1, :red), :record(1, :repaired), :file(each(0..5))])
+}
+
 test "the server agrees with plain lists through merges and splits across feeders" {
   check_story([
     :file(2),
