@@ -231,7 +231,15 @@ pub fn coverage_to_dispatch(_: Dispatcher) -> sql.Writable<Coverage, sql.Everyon
 
 pub fn reports_to_move(_: Dispatcher) -> sql.Writable<Reports, sql.Everyone> { Reports.rows() }
 pub fn updates_to_move(_: Dispatcher) -> sql.Writable<Updates, sql.Everyone> { Updates.rows() }
-pub fn feeders_to_lock(_: Dispatcher) -> sql.Writable<Feeders, sql.Everyone> { Feeders.rows() }
+
+pub fn feeders_to_lock(
+  _: Responder,
+  incidents: [IncidentId],
+) -> sql.Writable<Feeders, sql.Everyone> {
+  Feeders.rows().where(
+    "id in (select c.feeder_id from {Coverage.rows()} c where c.incident_id = any({incidents}))"
+  )
+}
 
 pub fn incidents_to_repair(crew: Crew) -> sql.Writable<Incidents, sql.Everyone> {
   Incidents.rows().restrict_to(assigned_to(crew.id))

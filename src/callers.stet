@@ -130,3 +130,4 @@ pub Responder is Caller<Identity> {
 }
 
 pub fn Dispatcher.as_responder(self) -> Responder { Responder { only_for: none } }
+pub fn Crew.as_responder(self) -> Responder { Responder { only_for: @id } }

@@ -39,7 +39,7 @@ fn set_crew(dispatcher: Dispatcher, edit tx: Tx, id: IncidentId, crew: CrewId?) 
     }
   }
 
-  incident = locks.incident(dispatcher, edit tx, id)
+  incident = locks.one_incident(dispatcher, edit tx, id)
   tx.save(access.incidents_to_dispatch(dispatcher), incident, incident.assigned(crew))
   incidents.summary(dispatcher.as_responder(), edit tx, id)
 }
@@ -56,8 +56,7 @@ fn close(dispatcher: Dispatcher, edit tx: Tx, id: IncidentId) -> Summary {
     }
   }
 
-  incident = locks.incident(dispatcher, edit tx, id)
-  locks.feeders_of(dispatcher, edit tx, [incident.id])
+  incident = locks.one_incident(dispatcher, edit tx, id)
 
   // `now()` is when the transaction began, which may be before a report that it then waited for.
   now = row.required(tx.one<Moment>("select clock_timestamp()"))

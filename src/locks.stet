@@ -1,26 +1,43 @@
-// The row locks that make writes take turns. Each lasts until the commit.
+// The locks that make writes take turns. Each lasts until the commit. They're always taken in this
+// order, and each kind in order of id, so two writes can't deadlock.
 //
-// - An incident's lock guards its row, and the set of feeders that it's on.
-// - A feeder's lock guards which open incidents are on it, and where its reports are.
+// 1. An incident's turn keeps other staff from changing it, or the set of feeders that it's on.
+// 2. A feeder's lock guards the open incidents that are on it, and where its reports are.
+// 3. An incident's row is locked to be saved.
 //
-// Incidents are always locked before feeders, and each kind in order of id, so two writes can't
-// deadlock. A new report only takes its feeder's lock, so feeders don't wait for each other.
+// A crew or a dispatcher takes all three, with every feeder that the incident is on. So a new
+// report only needs its own feeder's lock to keep them out, and feeders don't wait for each other.
 import error
 import server/db { Tx }
 import server/row
 import ./access { FeederId, IncidentId }
-import ./callers { Customer, Dispatcher }
+import ./callers { Crew, Customer, Dispatcher, Responder }
 import ./lifecycle { Incident }
+
+// ## For a new report
 
 pub fn own_feeder(customer: Customer, edit tx: Tx) -> FeederId {
   row.required(tx.one<FeederId>("select id from {access.own_feeder(customer)} for no key update"))
 }
 
-// The lock is the kind that doesn't hold up a foreign key's check. A stronger one would deadlock
-// with a new report, which holds its feeder while it refers to the incident.
-pub fn incident(dispatcher: Dispatcher, edit tx: Tx, id: IncidentId) -> Incident {
-  tx.find_for_update<Incident>(access.incidents_to_dispatch(dispatcher), id)
-    else fail error.not_found("There's no such incident.")
+// ## For staff
+
+pub fn assigned_incident(crew: Crew, edit tx: Tx, id: IncidentId) -> Incident {
+  // A crew gets the same plain 404 from every route.
+  turn(crew.as_responder(), edit tx, id) catch error.Error { status: 404, .. } {
+    fail error.not_found()
+  }
+
+  feeders_of(crew.as_responder(), edit tx, [id])
+
+  // It may have gone to another crew while this one waited.
+  error.found(tx.find_for_update<Incident>(access.incidents_to_repair(crew), id))
+}
+
+pub fn one_incident(dispatcher: Dispatcher, edit tx: Tx, id: IncidentId) -> Incident {
+  turn(dispatcher.as_responder(), edit tx, id)
+  feeders_of(dispatcher.as_responder(), edit tx, [id])
+  incident(dispatcher, edit tx, id)
 }
 
 pub fn two_incidents(
@@ -29,21 +46,33 @@ pub fn two_incidents(
   a: IncidentId,
   b: IncidentId,
 ) -> (Incident, Incident) {
-  claim before incident(_, _, id) {
-    every incident(_, _, earlier) returned _ { earlier <= id }
+  claim before turn(_, _, id) {
+    every turn(_, _, earlier) returned _ { earlier <= id }
   }
 
-  low = incident(dispatcher, edit tx, min(a, b))
-  high = incident(dispatcher, edit tx, max(a, b))
-  if a < b { (low, high) } else { (high, low) }
+  turn(dispatcher.as_responder(), edit tx, min(a, b))
+  turn(dispatcher.as_responder(), edit tx, max(a, b))
+  feeders_of(dispatcher.as_responder(), edit tx, [a, b])
+  (incident(dispatcher, edit tx, a), incident(dispatcher, edit tx, b))
 }
 
-// Keeps new reports out of these incidents, which have to be locked already.
-pub fn feeders_of(dispatcher: Dispatcher, edit tx: Tx, ids: [IncidentId]) {
-  _ = tx.all<FeederId>("""
-    select id from {access.feeders_to_lock(dispatcher)}
-    where id in (
-      select feeder_id from {access.coverage_to_dispatch(dispatcher)} where incident_id = any({ids}))
-    order by id for no key update
+// This is an advisory lock, since one on the row would deadlock with a report that holds a feeder
+// and has to clear the stage. It fails if the incident isn't there yet, as nothing is then locked.
+fn turn(responder: Responder, edit tx: Tx, id: IncidentId) {
+  taken = tx.one<Text>("""
+    select pg_advisory_xact_lock(hashtextextended(current_schema() || '.incident', id))::text
+    from {access.scope(responder).incidents} where id = {id}
     """)
+  if taken is none { fail error.not_found("There's no such incident.") }
+}
+
+// Keeps new reports out of these incidents.
+fn feeders_of(responder: Responder, edit tx: Tx, ids: [IncidentId]) {
+  tx.execute(
+    "select id from {access.feeders_to_lock(responder, ids)} order by id for no key update"
+  )
+}
+
+fn incident(dispatcher: Dispatcher, edit tx: Tx, id: IncidentId) -> Incident {
+  row.required(tx.find_for_update<Incident>(access.incidents_to_dispatch(dispatcher), id))
 }

@@ -29,24 +29,34 @@ import ./routing
 
 // ## Changing an incident
 
-// An incident is locked before its feeders are, so that it can't come to be on any others.
+// An incident's turn is taken before its feeders are locked, so that it can't come to be on others.
 claim before locks.feeders_of(_, _, ids) inside db.change {
   every id in ids {
-    any locks.incident(_, _, asked) returned locked { asked == id or locked.id == id }
+    any locks.turn(_, _, asked) returned _ { asked == id }
   }
 }
 
-// So that two writes can't wait for each other, incidents are locked in order of id, and then all
-// of their feeders at once. These name the handlers, since `db.change` may run one again.
-claim before locks.incident(_, _, id) inside regroup.merge,
+// So that two writes can't wait for each other, turns are taken in order of id, then all of the
+// feeders at once, and only then rows. These name the handlers, since `db.change` may run one
+// again.
+claim before locks.turn(_, _, id) inside regroup.merge,
     regroup.split,
     dispatch.close,
-    dispatch.set_crew {
-  locks.feeders_of never called and every locks.incident(_, _, earlier) returned _ { earlier <= id }
+    dispatch.set_crew,
+    progress.record_progress {
+  locks.feeders_of never called and every locks.turn(_, _, earlier) returned _ { earlier <= id }
 }
 
-claim before locks.feeders_of(_, _, _) inside regroup.merge, regroup.split, dispatch.close {
-  locks.feeders_of never called
+claim before locks.feeders_of(_, _, _) inside regroup.merge,
+    regroup.split,
+    dispatch.close,
+    dispatch.set_crew,
+    progress.record_progress {
+  locks.feeders_of never called and db.Tx.find_for_update<lifecycle.Incident> never called
+}
+
+claim before locks.own_feeder(_, _) inside reports.file_report {
+  db.Tx.find_for_update<lifecycle.Incident> never called
 }
 
 // An incident is only saved while it's locked and open. It's only saved as closed by a dispatcher's
@@ -77,17 +87,33 @@ claim before db.Tx.save<access.Incidents, sql.Everyone, lifecycle.Incident>(
     or (now.status == :open and any locks.incident(_, _, _) returned locked { locked == was })
 }
 
+// Whether this incident's feeders were locked, by its own id or the one that it was found by.
+spec fn keeps_reports_out(id: access.IncidentId) -> Bool {
+  any locks.feeders_of(_, _, ids) returned _ {
+    ids.has(id)
+      or (any locks.incident(_, _, asked) returned locked { ids.has(asked) and locked.id == id })
+      or any locks.assigned_incident(_, _, asked) returned locked {
+        ids.has(asked) and locked.id == id
+      }
+  }
+}
+
+// An incident only changes while new reports are locked out of it.
+claim before db.Tx.save<access.Incidents, sql.Everyone, lifecycle.Incident>(
+  _, _, was, _,
+) inside db.change {
+  keeps_reports_out(was.id)
+}
+
 // An incident is only closed once new reports are locked out of it.
 claim before lifecycle.Incident.closed(incident, _, _) inside db.change {
-  any locks.feeders_of(_, _, ids) returned _ { ids.has(incident.id) }
+  keeps_reports_out(incident.id)
 }
 
 // ## Moving reports
 
 // Reports only leave an incident while new ones are locked out of it.
-claim before regroup.move_reports(_, _, from, _, _) inside db.change {
-  any locks.feeders_of(_, _, ids) returned _ { ids.has(from) }
-}
+claim before regroup.move_reports(_, _, from, _, _) inside db.change { keeps_reports_out(from) }
 
 // So none can arrive between a split's look at them and its move.
 claim before regroup.reports_in(_, _, id) inside db.change {
@@ -220,7 +246,7 @@ fn main() {
   http_config.validate(host)
 
   // A whole neighborhood reports at once. Serializable transactions would keep conflicting and
-  // running again, so writes wait their turn at row locks instead.
+  // running again, so writes wait their turn at locks instead.
   var opened = db.open_from_settings(db.all_read_committed())
   opened.migrate<database.Migrations>()
 

@@ -1,5 +1,4 @@
 // Crews record how a repair is going.
-import error
 import json { Json }
 import sql { Row }
 import server/db { Page, Tx }
@@ -10,7 +9,8 @@ import ./access { CrewId, IncidentId, UpdateId }
 import ./callers { Crew, Responder, Router }
 import ./directory { Paging }
 import ./incidents
-import ./lifecycle { Incident, Stage }
+import ./lifecycle { Stage }
+import ./locks
 
 pub fn add_routes(edit router: Router) {
   router.change("POST /incidents/:id/progress", record_progress)
@@ -30,9 +30,8 @@ data Update is Json, Row {
 
 fn record_progress(crew: Crew, edit tx: Tx, id: IncidentId, new: NewUpdate) -> Created<Update> {
   // The lock keeps the incident theirs until the commit.
-  assigned = access.incidents_to_repair(crew)
-  incident = error.found(tx.find_for_update<Incident>(assigned, id))
-  tx.save(assigned, incident, incident.advanced(crew, new.stage))
+  incident = locks.assigned_incident(crew, edit tx, id)
+  tx.save(access.incidents_to_repair(crew), incident, incident.advanced(crew, new.stage))
   Created(add_update(crew, edit tx, incident.id, new))
 }
 

@@ -33,9 +33,9 @@ fn send_together(cast: Cast, actions: [Action], lead: Duration) -> List<Call> {
 }
 
 // A simulation only has time for a few orders, so this also slides the first request past the
-// others. A write takes about five trips to the database, of some 10 ms each on the test's clock.
+// others. A write takes about six trips to the database, of some 10 ms each on the test's clock.
 fn race(stage: Stage = :on_site, choose: fn(Cast, Storm) -> List<Action>) {
-  lead = 10ms * each(-5..=5)
+  lead = 10ms * each(-6..=6)
   with_cast(cast => {
     storm = cast.set_up_storm(stage)
     actions = choose(cast, storm)

@@ -46,7 +46,6 @@ fn merge(dispatcher: Dispatcher, edit tx: Tx, id: IncidentId, body: MergeRequest
 
   (source, target) = locks.two_incidents(dispatcher, edit tx, id, body.into)
   merged = lifecycle.merge(source, target)
-  locks.feeders_of(dispatcher, edit tx, [source.id, target.id])
 
   move_reports(dispatcher, edit tx, source.id, target.id, :all)
   tx.execute("""
@@ -76,9 +75,7 @@ fn split(
 
   claim if succeeds { move_reports.calls.size == 1 and move_reports returned _ }
 
-  locks.incident(dispatcher, edit tx, id).check_open()
-  locks.feeders_of(dispatcher, edit tx, [id])
-
+  locks.one_incident(dispatcher, edit tx, id).check_open()
   lifecycle.check_split(Set.of(reports_in(dispatcher, edit tx, id)), Set.of(body.report_ids))
 
   new_id = start_split(dispatcher, edit tx, id)
