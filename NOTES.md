@@ -9,9 +9,11 @@ None.
 3. Only a dispatcher closes, merges or splits an incident, or assigns its crew.
 4. Once an incident is closed or merged away, it never changes, and takes no new report.
 5. Every open incident with no crew is in the dispatchers' queue, ranked by distinct customers. Reporting twice doesn't move me up.
-6. No other customer sees my reports. A crew sees, and records progress on, only the incidents that it's assigned. No count, order or refusal gives the rest away, apart from the numbering below.
+6. No other customer sees my reports. A crew sees, and records progress on, only the incidents that it's assigned. No count, order or refusal gives the rest away, apart from the numbering and the cleared `repaired` below.
 7. Recorded progress is never lost or rewritten.
 8. A merge never releases a crew that hasn't finished in favor of one that has.
+9. I'm only told `repaired` if, after I filed my report, a crew recorded `repaired` on the incident that my report was in at that moment.
+10. My report is never lost or refused because a crew or a dispatcher was changing its incident.
 
 ## Other rules
 - Incidents on different feeders may be merged. An incident is *on* every feeder that one of its reports comes from.
@@ -22,6 +24,10 @@ None.
 - A crew is one account, with one token. It may be assigned several incidents at once, and an incident has at most one crew.
 - An account's role, and a customer's feeder, can't be changed. Nothing can be deleted. To shut someone out, issue a new token and don't give it to them. A request that they've already begun may still finish.
 - Stages may be recorded in any order, since a repair can fail. Assigning another crew, or none, clears the stage and keeps the history.
+- A report that arrives at the same moment as a crew's progress, an assignment, a merge, a split or a close ends as if one had come wholly before the other, and neither fails because they met.
+- A refused report doesn't clear `repaired`, and nor does a retry under an earlier report's `Idempotency-Key`. Splitting off the report that cleared it doesn't bring it back.
+- A customer who sees `repaired` turn to null may guess that someone has reported since, but learns nothing of who, where or what they said.
+- A `repaired` that an earlier build stored isn't corrected, so rule 9 may not hold of it.
 - A merge moves the progress history along with the reports. A split leaves it behind.
 - An incident that's merged away keeps its crew and stage. That crew can still see it, and where it went, and gets 409 if it records progress there. A crew that a merge replaces on the incident that's left loses sight of it.
 - A report that arrives during a split, and so isn't named in it, may stay in the original incident.

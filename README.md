@@ -51,6 +51,8 @@ A list is `{items, next}`, and takes `?limit=` up to 1,000 and `?after=` a page'
 
 **When a split leaves several open incidents on a feeder,** a new report joins the oldest of those that its customer has already reported, or else the oldest of all.
 
+**A report that joins a `repaired` incident** makes its stage null for everyone, until its crew records another. The incident keeps its crew and its progress history, so it stays out of the unassigned list. A report leaves any other stage as it is.
+
 **The incident that a merge leaves** keeps its crew and stage, or if it has no crew, takes the other's. But if just one of the two is `repaired`, it has the unrepaired one's crew and stage, whichever way round they're merged. If that one has no crew, it has the repaired one's crew, and a null stage.
 
 **An incident may have up to a few hundred thousand reports,** and other writes may wait some seconds while it's merged or split. Merge the smaller incident into the larger, since a merge takes time for each report that it moves. Nothing refuses a larger incident, but a merge that moves about a million reports gets 503 after 30 s, and changes nothing.

@@ -61,6 +61,17 @@ pub fn Incident.advanced(self, by: Crew, stage: Stage) -> Incident {
   Incident { ..self, stage }
 }
 
+// Returns the incident as it is once a new report has joined it.
+pub fn Incident.reported(self) -> Incident {
+  claim succeeds == (@status == :open)
+  claim if succeeds {
+    result == Incident { ..self, stage: if @stage is some(:repaired) { none } else { @stage } }
+  }
+
+  @check_open()
+  if @is_repaired() { Incident { ..self, stage: none } } else { self }
+}
+
 pub fn Incident.closed(self, by: Dispatcher, now: Moment) -> Incident {
   claim succeeds == (@status == :open)
   claim if succeeds { result.status == :closed and result.closed_by == by.id }

@@ -7,6 +7,7 @@
 //
 // A crew or a dispatcher takes all three, with every feeder that the incident is on. So a new
 // report only needs its own feeder's lock to keep them out, and feeders don't wait for each other.
+// It only locks the row to clear `repaired`, which a report on another feeder may be doing too.
 import error
 import server/db { Tx }
 import server/row
@@ -23,11 +24,7 @@ pub fn own_feeder(customer: Customer, edit tx: Tx) -> FeederId {
 // ## For staff
 
 pub fn assigned_incident(crew: Crew, edit tx: Tx, id: IncidentId) -> Incident {
-  // A crew gets the same plain 404 from every route.
-  turn(crew.as_responder(), edit tx, id) catch error.Error { status: 404, .. } {
-    fail error.not_found()
-  }
-
+  turn(crew.as_responder(), edit tx, id)
   feeders_of(crew.as_responder(), edit tx, [id])
 
   // It may have gone to another crew while this one waited.
@@ -63,7 +60,10 @@ fn turn(responder: Responder, edit tx: Tx, id: IncidentId) {
     select pg_advisory_xact_lock(hashtextextended(current_schema() || '.incident', id))::text
     from {access.scope(responder).incidents} where id = {id}
     """)
-  if taken is none { fail error.not_found("There's no such incident.") }
+  if taken is none {
+    is_crew = responder.only_for is not none
+    fail if is_crew { error.not_found() } else { error.not_found("There's no such incident.") }
+  }
 }
 
 // Keeps new reports out of these incidents.

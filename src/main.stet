@@ -98,11 +98,25 @@ spec fn keeps_reports_out(id: access.IncidentId) -> Bool {
   }
 }
 
-// An incident only changes while new reports are locked out of it.
+// Staff only change an incident while new reports are locked out of it. A report only changes the
+// one that it joins, and only by clearing `repaired`.
 claim before db.Tx.save<access.Incidents, sql.Everyone, lifecycle.Incident>(
-  _, _, was, _,
+  _, _, was, now,
 ) inside db.change {
   keeps_reports_out(was.id)
+    or (is_being_joined(was)
+      and now == lifecycle.Incident {
+        ..was,
+        stage: if was.stage is some(:repaired) { none } else { was.stage },
+      })
+}
+
+spec fn is_being_joined(incident: lifecycle.Incident) -> Bool {
+  any reports.open_incidents(_, _, _) returned found {
+    any reports.lock_incident(_, _, asked) returned locked {
+      locked == incident and routing.choose(found) is some(chosen) and chosen.id == asked
+    }
+  }
 }
 
 // An incident is only closed once new reports are locked out of it.
@@ -191,8 +205,10 @@ claim before db.Tx.save<access.Incidents, sql.Everyone, lifecycle.Incident>(
 claim before reports.add_report(_, _, _, _, _) inside db.change {
   any reports.open_incidents(_, _, _) returned found {
     if routing.choose(found) is some(chosen) and chosen.stage is some(:repaired) {
-      any db.Tx.save<access.Incidents, sql.Everyone, lifecycle.Incident>(_, _, _, now) returned _ {
-        now.stage is not some(:repaired)
+      any db.Tx.save<access.Incidents, sql.Everyone, lifecycle.Incident>(
+        _, _, was, now,
+      ) returned _ {
+        is_being_joined(was) and now.stage is not some(:repaired)
       }
     }
   }

@@ -9,7 +9,7 @@ import server/verbs { Verbs }
 import ./access { FeederId, IncidentId, ReportId }
 import ./callers { Customer, Router }
 import ./directory { Paging }
-import ./lifecycle { Stage, Status }
+import ./lifecycle { Incident, Stage, Status }
 import ./locks
 import ./routing { Candidate }
 
@@ -67,9 +67,19 @@ fn file_report(customer: Customer, edit tx: Tx, new: NewReport) -> Created<OwnRe
   check_quota(customer, edit tx)
   chosen = routing.choose(open_incidents(customer, edit tx, feeder))
   incident = chosen?.id else start_incident(customer, edit tx, feeder)
+  if chosen?.stage is some(:repaired) { clear_repair(customer, edit tx, incident) }
 
   id = add_report(customer, edit tx, feeder, incident, new.description)
   Created(row.required(tx.find<OwnReport>(own_reports(customer), id)))
+}
+
+fn clear_repair(customer: Customer, edit tx: Tx, id: IncidentId) {
+  incident = lock_incident(customer, edit tx, id)
+  tx.save(access.incidents_to_join(customer), incident, incident.reported())
+}
+
+fn lock_incident(customer: Customer, edit tx: Tx, id: IncidentId) -> Incident {
+  row.required(tx.find_for_update<Incident>(access.incidents_to_join(customer), id))
 }
 
 fn add_report(
