@@ -3,6 +3,7 @@
 import tasks
 import server/scenarios { wait }
 import ./cast { Cast, Storm, incident_views, with_cast }
+import ./helpers { count }
 import ./model { Action, Answer, IncidentView, Model, Stage }
 
 with scenarios
@@ -63,8 +64,23 @@ test "reports race with a split that takes an incident off one of its feeders" {
   race((_, storm) => [:split(storm.wide, [storm.on_a[0], storm.on_b]), :file(0), :file(4)])
 }
 
-test "reports race with a crew's repair" {
-  race((cast, storm) => [:record(storm.wide, cast.red.id, :repaired), :file(0), :file(4)])
+test "reports race with a crew's repair, and their times show which came last" {
+  lead = 10ms * each(-6..=6)
+  with_cast(cast => {
+    storm = cast.set_up_storm()
+    actions: List<Action> = [
+      :record(storm.wide, cast.red.id, :repaired),
+      :file(0),
+      :file(3),
+      :file(4),
+    ]
+    calls = simulate(only: [], () => send_together(cast, actions, lead))
+    expect storm.model.explains(calls, incident_views(cast.dee))
+
+    late =
+      count("select count(*) from report where filed_at > (select max(recorded_at) from progress)")
+    expect (late == 0) == (count("select count(*) from incident where stage = 'repaired'") == 1)
+  })
 }
 
 test "a report races with its incident's first assignment" {
