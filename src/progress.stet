@@ -35,10 +35,11 @@ fn record_progress(crew: Crew, edit tx: Tx, id: IncidentId, new: NewUpdate) -> C
   Created(add_update(crew, edit tx, incident.id, new))
 }
 
+// The default time is when the transaction began, which may be before a report that it waited for.
 fn add_update(crew: Crew, edit tx: Tx, id: IncidentId, new: NewUpdate) -> Update {
   row.required(tx.execute_one<Update>("""
-    insert into {access.own_updates(crew)} (incident_id, crew_id, stage, note)
-    values ({id}, {crew.id}, {new.stage}, {new.note}) returning *
+    insert into {access.own_updates(crew)} (incident_id, crew_id, stage, note, recorded_at)
+    values ({id}, {crew.id}, {new.stage}, {new.note}, clock_timestamp()) returning *
     """))
 }
 

@@ -82,6 +82,7 @@ fn lock_incident(customer: Customer, edit tx: Tx, id: IncidentId) -> Incident {
   row.required(tx.find_for_update<Incident>(access.incidents_to_join(customer), id))
 }
 
+// The default time is when the transaction began, which may be before a repair that it waited for.
 fn add_report(
   customer: Customer,
   edit tx: Tx,
@@ -90,8 +91,9 @@ fn add_report(
   description: Str,
 ) -> ReportId {
   row.required(tx.execute_one<ReportId>("""
-    insert into {access.own_reports(customer)} (customer_id, feeder_id, incident_id, description)
-    values ({customer.id}, {feeder}, {incident}, {description}) returning id
+    insert into {access.own_reports(customer)}
+      (customer_id, feeder_id, incident_id, description, filed_at)
+    values ({customer.id}, {feeder}, {incident}, {description}, clock_timestamp()) returning id
     """))
 }
 
