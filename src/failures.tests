@@ -99,6 +99,14 @@ test "a report that can't be saved starts no incident" {
   with_cast(cast => expect_undone(cast, :file(0), jammed))
 }
 
+test "a report that can't be saved doesn't clear `repaired`, and one that can't clear it isn't saved" {
+  jammed = each(Table.incident, :report)
+  with_cast(cast => {
+    _ = cast.set_up_storm(:repaired)
+    expect_undone(cast, :file(0), jammed)
+  })
+}
+
 test "progress that can't be saved doesn't change the stage" {
   with_cast(cast => {
     storm = cast.set_up_storm()

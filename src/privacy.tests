@@ -50,6 +50,21 @@ test "a neighbor can't tell who has reported, from which feeder, or what they sa
   })
 }
 
+test "a customer whose `repaired` is cleared can't tell who reported, where, or what they said" {
+  set_time_limit(120s)
+  two_worlds.run(with_server, worlds => {
+    County { town, cy, south } = set_up_county(edit worlds)
+    _ = town.dee.merge(south, town.incident_id)
+    _ = town.red.record(town.incident_id, "repaired")
+    _ = worlds.secretly_either(
+      owner: town.ann.client,
+      outsiders: [town.bo.client],
+      () => town.ann.client.post("/reports", `{"description":"We are away until May."}`),
+      () => cy.client.post("/reports", `{"description":"Our oxygen pump is off."}`),
+    )
+  })
+}
+
 test "an idempotency key never fetches someone else's reply" {
   with_server(() => {
     town = set_up_town()

@@ -1,11 +1,11 @@
 #!/usr/bin/env python3
-"""Two copies of the server take a storm of reports, while dispatchers merge, split and close."""
+"""Two copies of the server take a storm of reports, while staff change their incidents."""
 import collections
 import random
 import threading
 from concurrent.futures import ThreadPoolExecutor
 
-from service import ADMIN, servers
+from service import ADMIN, psql, servers
 
 FEEDERS, CUSTOMERS, ROUNDS = 4, 120, 10
 
@@ -18,7 +18,17 @@ def file_reports(copies, tokens):
         return list(pool.map(file, range(len(tokens))))
 
 
-def dispatch(server, token, seed, stop):
+def repair(server, dispatcher, crew, incident):
+    """Returns whether it worked. The incident may end, or go to another crew, in between."""
+    crew_id, token = crew
+    status, reply = server.call(dispatcher, "PUT", f"/incidents/{incident}/crew", {"crew_id": crew_id})
+    assert status in (200, 409), (status, reply)
+    status, reply = server.call(token, "POST", f"/incidents/{incident}/progress", {"stage": "repaired"})
+    assert status in (201, 404, 409), (status, reply)
+    return status == 201
+
+
+def dispatch(server, token, crews, seed, stop):
     """Acts on what may be a stale view, so a 409 is fair. Returns a count of what worked."""
     rng, done = random.Random(seed), collections.Counter()
     while not stop.is_set():
@@ -26,7 +36,7 @@ def dispatch(server, token, seed, stop):
         if not ids:
             continue
         rng.shuffle(ids)
-        action = rng.choice(["merge", "merge", "split", "split", "close"])
+        action = rng.choice(["merge", "merge", "split", "split", "repair", "repair", "close"])
         body = None
         if action == "merge":
             if len(ids) < 2:
@@ -37,6 +47,9 @@ def dispatch(server, token, seed, stop):
             if not reports:
                 continue
             body = {"report_ids": [item["id"] for item in rng.sample(reports, (len(reports) + 1) // 2)]}
+        elif action == "repair":
+            done[action] += repair(server, token, rng.choice(crews), ids[0])
+            continue
         status, reply = server.call(token, "POST", f"/incidents/{ids[0]}/{action}", body)
         assert status in (200, 201, 409), (action, status, reply)
         done[action] += status != 409
@@ -46,6 +59,8 @@ def dispatch(server, token, seed, stop):
 with servers(2) as copies:
     first = copies[0]
     dispatcher = first.add_person("/dispatchers", name="dee")
+    crew_ids = [first.ok(ADMIN, "POST", "/crews", {"name": name})["id"] for name in ["Red", "Blue"]]
+    crews = [(crew_id, first.token_for(crew_id)) for crew_id in crew_ids]
     feeders = [first.ok(ADMIN, "POST", "/feeders", {"name": f"F{n}"})["id"] for n in range(FEEDERS)]
     customers = [
         first.add_person("/customers", name=f"c{n}", address="here", feeder_id=feeders[n % FEEDERS])
@@ -58,13 +73,14 @@ with servers(2) as copies:
 
     stop = threading.Event()
     with ThreadPoolExecutor(4) as pool:
-        desks = [pool.submit(dispatch, copies[n % 2], dispatcher, n, stop) for n in range(4)]
+        desks = [pool.submit(dispatch, copies[n % 2], dispatcher, crews, n, stop) for n in range(4)]
         try:
             filed += file_reports(copies, customers * ROUNDS)
         finally:
             stop.set()
         done = sum((desk.result() for desk in desks), collections.Counter())
     print(len(filed), "reports,", dict(done))
+    assert all(report["stage"] != "repaired" for report in filed)
 
     found = []
     for incident in first.everything(dispatcher, "/incidents"):
@@ -73,3 +89,14 @@ with servers(2) as copies:
         assert set(incident["feeders"]) == {report["feeder"] for report in reports}, incident
         found += [report["id"] for report in reports]
     assert sorted(found) == sorted(report["id"] for report in filed), "a report was lost or doubled"
+
+# The server hides a deadlock by trying again, so only Postgres can say that there was none.
+psql("""do $$ begin
+  assert (select deadlocks = 0 from pg_stat_database where datname = current_database()), 'a deadlock';
+  assert not exists (
+    select from report join incident on incident.id = incident_id
+    where stage = 'repaired' and not exists (
+      select from progress
+      where progress.incident_id = incident.id and progress.stage = 'repaired' and recorded_at > filed_at)
+  ), 'a report is told of a repair that came before it';
+end $$""")

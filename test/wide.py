@@ -78,6 +78,8 @@ def slow_calls(server, analyzed):
     timed(customer, "LIST", "/reports")
     whole = timed(dee, "POST", f"/incidents/{split['id']}/merge", {"into": 1})
     assert (whole["reports"], len(whole["feeders"])) == (REPORTS + 1, FEEDERS)
+    timed(crew, "POST", "/incidents/1/progress", {"stage": "repaired"})
+    assert timed(customer, "POST", "/reports", {})["stage"] is None
     timed(dee, "POST", "/incidents/1/close")
     return slow
 
