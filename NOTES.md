@@ -24,7 +24,7 @@ None.
 - A crew is one account, with one token. It may be assigned several incidents at once, and an incident has at most one crew.
 - An account's role, and a customer's feeder, can't be changed. Nothing can be deleted. To shut someone out, issue a new token and don't give it to them. A request that they've already begun may still finish.
 - Stages may be recorded in any order, since a repair can fail. Assigning another crew, or none, clears the stage and keeps the history.
-- A report that arrives at the same moment as a crew's progress, an assignment, a merge, a split or a close ends as if one had come wholly before the other, and neither fails because they met.
+- A report that arrives at the same moment as a crew's progress, an assignment, a merge, a split or a close ends as if one had come wholly before the other, and neither fails because they met. Reports and progress are dated after any such wait.
 - A refused report doesn't clear `repaired`, and nor does a retry under an earlier report's `Idempotency-Key`. Splitting off the report that cleared it doesn't bring it back.
 - A customer who sees `repaired` turn to null may guess that someone has reported since, but learns nothing of who, where or what they said.
 - A `repaired` that an earlier build stored isn't corrected, so rule 9 may not hold of it.

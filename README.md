@@ -3,7 +3,7 @@
 An HTTP service on Postgres that groups customers' power outage reports into incidents, which dispatchers merge, split and close without losing a report.
 
 ## Running it
-Build it with `stet release`, and run the program in out/ with these settings. It creates its own tables, and any number of copies can share a database.
+Build it with `stet release`, and run the program in out/ with these settings. It creates its own tables, and any number of copies of one build can share a database.
 
 | Setting | |
 |-|-|
@@ -62,10 +62,11 @@ A proof knows which calls are made, in what order and with which values, but not
 
 Proved:
 - **Filing.** A report's feeder is locked, and then searched for open incidents, in the same transaction. It starts at most one incident, and only if none was found. Otherwise it's saved in the one that the rule above picks from those found. A request that succeeds has saved one report, unless it repeats an earlier one's key.
-- **Locks.** A dispatcher's write locks its incidents in order of id, and only then their feeders, all at once. Closing an incident, or moving reports out of it, follows the lock on its feeders.
+- **Saying `repaired`.** If the search found the incident that a report joins `repaired`, it's saved as unrepaired before the report is. Making that stage null is the only change that a report saves to an incident. An incident only becomes `repaired` by its crew's progress, and only stays so through a merge if the other was too. That these add up to what a customer is told is only tested.
+- **Locks.** A crew's or a dispatcher's write takes its incidents' turns in order of id, then locks their feeders all at once, and only then their rows. It never saves an incident, or moves reports out of it, without the lock on its feeders. A report locks no incident before its feeder.
 - **Saving an incident.** It's only saved if it was open when it was locked. It's only saved as closed by a dispatcher, and as merged after the call that moves all of its reports to the incident that it names. A close that succeeds has saved the incident in its path as closed, in that dispatcher's name.
 - **Splitting.** The check accepts a split only if every named report was found in the incident, and one is left. The route moves the reports that were named and accepted, from an open incident to one that it has just started, and doesn't succeed without that move.
-- **Merging.** The incident in the path goes into the one in the body. Both have to be open, and the one that's left is saved with a crew if either had one.
+- **Merging.** The incident in the path goes into the one in the body. Both have to be open, and the one that's left is saved with the crew and stage that the rule above gives. So it has a crew if either had one, and one that hadn't finished if either did. The one that's merged away keeps its crew and stage.
 - **Crews.** Only a dispatcher changes an incident's crew, and only if it's open and stays so. Progress is only recorded on an open incident, by the crew that it had when it was locked, and leaves it open.
 - **Roles.** Each check on a caller admits exactly the roles that it's for, and passes on that account's own id. Of those who may look at incidents, only a dispatcher goes without the filter on the assigned crew.
 
@@ -78,9 +79,9 @@ Checked by the database on every write, even another program's:
 - Progress is only added to an open incident, in the name of its crew. It isn't deleted or rewritten. It only moves with a merge, and can't be left behind by one.
 
 Only tested:
-- **What each SQL statement does,** which includes the locks, the filters, the moves and the ranking. After each step of a generated story, a plain model is compared with what a dispatcher, two crews and five customers see.
-- **Races.** Merges, splits, closes, progress and new reports, on incidents that span several feeders, have to end as the model would in some order. A sample of their timings is tried, and two real copies of the server go through a storm.
+- **What each SQL statement does,** which includes the locks, the filters, the moves and the ranking. After each step of a generated story, a plain model is compared with what a dispatcher, two crews and five customers see. Apart from the model's stages, each `repaired` that a customer sees has to follow a crew's record of it on the incident that then held their report.
+- **Races.** Merges, splits, closes, assignments, progress and new reports, on incidents that span several feeders and may be repaired, have to end as the model would in some order. A sample of their timings is tried, and two real copies of the server go through a storm with no deadlock.
 - **That a write happens entirely or not at all.** After a simulated crash or lost message, a merge or a split has left every row as it was, or done all that the model does. Each is also made to fail at each of its tables. A sample of the faults is tried.
 - **Who a token belongs to, and which role each route takes.**
-- **That replies don't depend on what a customer or a crew may not see.** Five scenes are played with a secret and without it, or with another, and outsiders have to get the same bytes. That leaves out how long a reply takes. Ids are counted up, so they do tell how many reports, incidents and progress entries there have been (NOTES.md).
+- **That replies don't depend on what a customer or a crew may not see.** Six scenes are played with a secret and without it, or with another, and outsiders have to get the same bytes. That leaves out how long a reply takes. Ids are counted up, so they do tell how many reports, incidents and progress entries there have been, and a cleared `repaired` hints that someone has reported (NOTES.md).
 - **Size.** Merging or splitting an incident of 100,000 reports takes 3 to 6 s, during which reports on its feeders wait, and other writes may too (NOTES.md). The routes are timed on 4,000 feeders, with stale statistics and reused query plans. slow/blackout.py splits an incident of 1,500,000 reports.
