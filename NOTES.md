@@ -1,7 +1,7 @@
 # Notes
 
 ## Open questions about the spec
-None.
+- **How long may a report wait for a merge or a split?** Taken as any request's 30 s. A merge of 300,000 reports takes about half of that. Behind a far larger one, or several such in a row, a report could run out of time and have to be sent again, despite rule 10.
 
 ## Rules that must always hold
 1. My report is never lost. It's in exactly one incident, even if a merge or a split fails halfway or races with it.
