@@ -4,11 +4,17 @@
 A storm outruns the planner's statistics, and a busy connection reuses a plan that was made without
 its values. So this calls the routes on an incident that's on thousands of feeders, in each of those
 states. It compares each call's time with that of inserting the reports, to suit any machine.
+
+It takes over a minute, so the gate leaves it out. After `stet build`, run it on a new database:
+
+    DATA=$(mktemp -d) PROGRAM=tmp/main PORT=8080 kit/bin/with-database slow/wide.py
 """
 import itertools
 import os
+import sys
 import time
 
+sys.path.insert(0, os.path.join(os.path.dirname(__file__), "..", "test"))
 from service import ADMIN, psql, servers
 
 FEEDERS, REPORTS = 4000, 80_000
