@@ -84,4 +84,4 @@ Only tested:
 - **That a write happens entirely or not at all.** After a simulated crash or lost message, a merge or a split has left every row as it was, or done all that the model does. Each is also made to fail at each of its tables. A sample of the faults is tried.
 - **Who a token belongs to, and which role each route takes.**
 - **That replies don't depend on what a customer or a crew may not see.** Six scenes are played with a secret and without it, or with another, and outsiders have to get the same bytes. That leaves out how long a reply takes. Ids are counted up, so they do tell how many reports, incidents and progress entries there have been, and a cleared `repaired` hints that someone has reported (NOTES.md).
-- **Size.** Merging or splitting an incident of 100,000 reports takes 3 to 6 s, during which reports on its feeders wait, and other writes may too (NOTES.md). slow/wide.py times the routes on 4,000 feeders, with stale statistics and reused query plans. slow/blackout.py splits an incident of 1,500,000 reports.
+- **Size.** Merging or splitting an incident of 100,000 reports takes 3 to 6 s, during which reports on its feeders wait, and other writes may too (NOTES.md). test/wide.py times the routes on 4,000 feeders, with stale statistics and reused query plans. slow/blackout.py splits an incident of 1,500,000 reports.

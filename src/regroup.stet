@@ -100,7 +100,7 @@ pub type Which = all | only([ReportId])
 // Leaves each incident on just the feeders that its reports come from.
 //
 // In a storm, Postgres may expect one report where there are thousands, and would then repeat a
-// search for each row. So each subquery here is of a form that it only runs once (slow/wide.py).
+// search for each row. So each subquery here is of a form that it only runs once (test/wide.py).
 fn move_reports(
   dispatcher: Dispatcher,
   edit tx: Tx,

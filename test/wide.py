@@ -5,19 +5,15 @@ A storm outruns the planner's statistics, and a busy connection reuses a plan th
 its values. So this calls the routes on an incident that's on thousands of feeders, in each of those
 states. It compares each call's time with that of inserting the reports, to suit any machine.
 
-It takes over a minute, so the gate leaves it out. After `stet build`, run it on a new database:
-
-    DATA=$(mktemp -d) PROGRAM=tmp/main PORT=8080 kit/bin/with-database slow/wide.py
+For a harder run than the gate's, set REPORTS.
 """
 import itertools
 import os
-import sys
 import time
 
-sys.path.insert(0, os.path.join(os.path.dirname(__file__), "..", "test"))
 from service import ADMIN, psql, servers
 
-FEEDERS, REPORTS = 4000, 80_000
+FEEDERS, REPORTS = 4000, int(os.environ.get("REPORTS", 30_000))
 
 # Each feeder's own incident has been merged into the first.
 SEED = f"""
