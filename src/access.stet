@@ -8,6 +8,7 @@ import server/http
 import server/row_ids { Id }
 import server/tables
 import ./callers { Account, Admin, Crew, Customer, Dispatcher, Identity, Office, Responder }
+import ./safety { Hazard, HazardStatus }
 
 // ## Signing in
 
@@ -125,7 +126,7 @@ pub type ReportId = Id<Reports>
 
 Reports is tables.Shared {
   name = "report"
-  fixed = ["customer_id", "feeder_id", "description", "filed_at"]
+  fixed = ["customer_id", "feeder_id", "description", "filed_at", "hazard"]
 }
 
 pub Reports is row_ids.Table {
@@ -197,15 +198,18 @@ pub data Report {
   feeder: Text,
   description: Text,
   filed_at: Moment,
+  hazard: Hazard?,
+  hazard_status: HazardStatus?,
 }
 
-pub Report is Json, Row
+pub Report is Row
+pub Report is Json { writes_null = true }
 
 // Staff reach a customer's name and address through a report that they may see.
 pub fn Scope.reports_in(self, incident: IncidentId) -> sql.Rows<Report> {
   """
     select report.id, customer_id, customer.name as customer, address, feeder.name as feeder,
-      description, filed_at
+      description, filed_at, hazard, hazard_status
     from {@reports}
     join {Customers.rows()} on customer.id = report.customer_id
     join {@feeders} on feeder.id = report.feeder_id

@@ -154,5 +154,21 @@ pub Migrations is db.Schema {
       "incident",
       "status <> 'merged' or not exists (select 1 from progress where incident_id = incident.id)",
     ),
+
+    // A hazard is in its report's row, and so goes wherever that does. An older build would close
+    // its incident, so it mustn't start.
+    db.step(
+      "add_report_hazard",
+      """
+        alter table report
+          add column hazard text,
+          add column hazard_status text,
+          add constraint hazard_has_status check (
+            (hazard is null) = (hazard_status is null)
+            and hazard in ('wire_down', 'pole_down', 'fire')
+            and hazard_status in ('live', 'made_safe', 'dismissed')) not valid
+        """,
+    ).block_rollback(),
+    db.step("validate_hazard", "alter table report validate constraint hazard_has_status"),
   ]
 }

@@ -14,8 +14,13 @@ pub fn with_server(scene: fn()) { with_rows([], scene) }
 
 // Starts the server on a database that has some rows already.
 pub fn with_rows(inserts: [Sql], scene: fn()) {
+  with_rows_after(database.Migrations.steps, inserts, scene)
+}
+
+// The same, where only these migrations had run. The server runs the rest.
+pub fn with_rows_after(steps: [db.Step], inserts: [Sql], scene: fn()) {
   settings: [Str] = ["ADMIN_TOKEN={admin_token}"]
-  test_db.run(main.main, database.Migrations.steps, settings: settings, inserts: inserts, scene)
+  test_db.run(main.main, steps, settings: settings, inserts: inserts, scene)
 }
 
 pub fn with_token(name: Str, token: Str) -> TestClient {
@@ -49,6 +54,13 @@ pub data Filed is json.Json { id: Int, incident_id: Int }
 pub fn Person.file(self) -> Filed {
   reply = @client.post("/reports", `{"description":"The lights are out."}`)
   expect reply.status() == 201
+  json.decode<Filed>(reply.body)
+}
+
+pub fn Person.warn_of(self, hazard: Str) -> Filed {
+  reply = @client.post("/reports", json.object().put("hazard", hazard).finish())
+  expect reply.status() == 201 and reply.text_at("status") == "open"
+  expect reply.text_at("hazard") == hazard and reply.text_at("hazard_status") == "live"
   json.decode<Filed>(reply.body)
 }
 

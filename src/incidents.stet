@@ -32,6 +32,7 @@ pub data Summary {
   reports: Int,
   customers: Int,              // Someone who has reported twice counts once.
   first_reported_at: Moment?,  // A merged incident has no reports.
+  live_hazards: Int,
 }
 
 pub Summary is Row
@@ -47,7 +48,8 @@ fn summaries(scope: Scope) -> sql.Rows<Summary> {
     ) as feeders
     from {scope.incidents} cross join lateral (
       select count(*) as reports, count(distinct customer_id) as customers,
-        min(filed_at) as first_reported_at
+        min(filed_at) as first_reported_at,
+        count(*) filter (where hazard_status = 'live') as live_hazards
       from {scope.reports} where report.incident_id = incident.id and incident.status <> 'merged'
     ) tally
     """

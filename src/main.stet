@@ -3,7 +3,7 @@
 //
 // - callers.stet has the roles, and access.stet says which rows each may reach.
 // - database.stet has the tables, and locks.stet says how writes take turns.
-// - lifecycle.stet and routing.stet make the decisions, on plain values.
+// - lifecycle.stet, routing.stet and safety.stet make the decisions, on plain values.
 // - The other modules have the routes.
 
 import cores

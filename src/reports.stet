@@ -12,6 +12,7 @@ import ./directory { Paging }
 import ./lifecycle { Incident, Stage, Status }
 import ./locks
 import ./routing { Candidate }
+import ./safety { Hazard, HazardStatus }
 
 pub fn add_routes(edit router: Router) {
   router.change("POST /reports", file_report)
@@ -26,6 +27,8 @@ data OwnReport is Row {
   id: ReportId,
   description: Text,
   filed_at: Moment,
+  hazard: Hazard?,
+  hazard_status: HazardStatus?,
   incident_id: IncidentId,
   status: Status,
   has_crew: Bool,
@@ -36,7 +39,7 @@ OwnReport is Json { writes_null = true }
 
 fn own_reports(customer: Customer) -> sql.Rows<OwnReport> {
   """
-    select report.id, description, filed_at, incident_id, status, stage,
+    select report.id, description, filed_at, hazard, hazard_status, incident_id, status, stage,
       crew_id is not null as has_crew
     from {access.own_reports(customer)}
     join {access.incidents_to_join(customer)} on incident.id = report.incident_id
@@ -56,7 +59,7 @@ fn show_report(customer: Customer, id: ReportId) -> OwnReport {
 const max_reports_a_day = 100
 
 type Description = Text where it.char_count() <= 2000, "must be at most 2000 characters"
-data NewReport is Json { description: Description = "" }
+data NewReport is Json { description: Description = "", hazard: Hazard? = none }
 
 fn file_report(customer: Customer, edit tx: Tx, new: NewReport) -> Created<OwnReport> {
   claim if succeeds { add_report.calls.size == 1 and add_report returned _ }
@@ -69,7 +72,7 @@ fn file_report(customer: Customer, edit tx: Tx, new: NewReport) -> Created<OwnRe
   incident = chosen?.id else start_incident(customer, edit tx, feeder)
   if chosen?.stage is some(:repaired) { clear_repair(customer, edit tx, incident) }
 
-  id = add_report(customer, edit tx, feeder, incident, new.description)
+  id = add_report(customer, edit tx, feeder, incident, new)
   Created(row.required(tx.find<OwnReport>(own_reports(customer), id)))
 }
 
@@ -88,12 +91,15 @@ fn add_report(
   edit tx: Tx,
   feeder: FeederId,
   incident: IncidentId,
-  description: Str,
+  new: NewReport,
 ) -> ReportId {
+  hazard_status = new.hazard.map(_ => HazardStatus.live)
   row.required(tx.execute_one<ReportId>("""
     insert into {access.own_reports(customer)}
-      (customer_id, feeder_id, incident_id, description, filed_at)
-    values ({customer.id}, {feeder}, {incident}, {description}, clock_timestamp()) returning id
+      (customer_id, feeder_id, incident_id, description, hazard, hazard_status, filed_at)
+    values ({customer.id}, {feeder}, {incident}, {new.description}, {new.hazard}, {hazard_status},
+      clock_timestamp())
+    returning id
     """))
 }
 
