@@ -1,5 +1,6 @@
 // Which rows each caller may reach. A statement can't name a table, so it has to take its rows from
 // one of these functions.
+import format
 import json { Json }
 import keys
 import sql { Row }
@@ -205,15 +206,33 @@ pub data Report {
 pub Report is Row
 pub Report is Json { writes_null = true }
 
+data PlacedReport is Row { report: Report, incident_id: IncidentId }
+
 // Staff reach a customer's name and address through a report that they may see.
-pub fn Scope.reports_in(self, incident: IncidentId) -> sql.Rows<Report> {
+fn Scope.placed_reports(self) -> sql.Rows<PlacedReport> {
   """
     select report.id, customer_id, customer.name as customer, address, feeder.name as feeder,
-      description, filed_at, hazard, hazard_status
+      description, filed_at, hazard, hazard_status, report.incident_id
     from {@reports}
     join {Customers.rows()} on customer.id = report.customer_id
     join {@feeders} on feeder.id = report.feeder_id
-    where incident_id = {incident}
+    """
+}
+
+pub fn Scope.reports_in(self, incident: IncidentId) -> sql.Rows<Report> {
+  "select * from {@placed_reports()} report where incident_id = {incident}"
+}
+
+pub data LiveHazard { report: format.Flat<Report>, incident_id: IncidentId, crew_id: CrewId? }
+pub LiveHazard is Row
+pub LiveHazard is Json { writes_null = true }
+
+pub fn Scope.live_hazards(self) -> sql.Rows<LiveHazard> {
+  """
+    select report.*, incident.crew_id
+    from {@placed_reports()} report
+    join {@incidents} on incident.id = report.incident_id
+    where hazard_status = 'live'
     """
 }
 

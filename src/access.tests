@@ -25,6 +25,7 @@ fn set_up_customer(name: Str) -> access_test.Customer {
   _ = dee.assign(id, crew)
   _ = crew.record(id, "on_site", "The gate code is 4417.")
   _ = dee.merge(dee.split(id, [filed[1].int_at("id")]).int_at("id"), id)
+  _ = customer.client.post("/reports", `{"hazard":"fire"}`)
 
   access_test.Customer {
     people: [customer.client],
@@ -33,6 +34,7 @@ fn set_up_customer(name: Str) -> access_test.Customer {
     refused: [
       (crew.client, "POST PUT DELETE /* except /incidents/:id/progress"),
       (admin(), "/incidents/*"),
+      (admin(), "/hazards"),
     ],
     never_changes: [
       (

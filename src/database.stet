@@ -170,5 +170,9 @@ pub Migrations is db.Schema {
         """,
     ).block_rollback(),
     db.step("validate_hazard", "alter table report validate constraint hazard_has_status"),
+    db.step(
+      "index_live_hazards",
+      "create index concurrently if not exists live_hazard on report (id) where hazard_status = 'live'",
+    ),
   ]
 }

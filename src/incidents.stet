@@ -61,12 +61,12 @@ pub fn summary(responder: Responder, edit tx: Tx, id: IncidentId) -> Summary {
 }
 
 // A dispatcher may see any incident, and a crew only one that it's assigned.
-spec fn may_see(responder: Responder, assigned: CrewId?) -> Bool {
+pub spec fn may_see(responder: Responder, assigned: CrewId?) -> Bool {
   responder.only_for is none or responder.only_for == assigned
 }
 
 // A proof can't see which rows a query leaves out, so this checks each one that it returned.
-fn check_in_scope(responder: Responder, assigned: CrewId?) {
+pub fn check_in_scope(responder: Responder, assigned: CrewId?) {
   if responder.only_for is some(crew) and assigned != some(crew) {
     panic("a crew's scope has an incident that isn't its own")
   }
@@ -86,14 +86,19 @@ fn list_incidents(responder: Responder, filter: Filter, paging: Paging) -> Page<
   page
 }
 
+type Precedence = first
+data Ranking { hazards: Precedence? = none }
+Ranking is http.Query { null_is_none = false }
+
 data Queue is Json { items: List<Summary> }
 
 // The queue isn't paged, since an incident whose rank rose between two pages would be missed.
-fn list_unassigned(dispatcher: Dispatcher) -> Queue {
+fn list_unassigned(dispatcher: Dispatcher, ranking: Ranking) -> Queue {
+  are_hazards_first = ranking.hazards is some(:first)
   items = db.all<Summary>("""
     select * from {summaries(access.scope(dispatcher.as_responder()))} summary
     where status = 'open' and crew_id is null
-    order by customers desc, first_reported_at, id
+    order by ({are_hazards_first} and live_hazards > 0) desc, customers desc, first_reported_at, id
     """)
   Queue { items }
 }

@@ -19,6 +19,7 @@ import ./callers { Router }
 import ./database
 import ./directory
 import ./dispatch
+import ./hazards
 import ./incidents
 import ./lifecycle
 import ./locks
@@ -243,6 +244,7 @@ fn add_routes(edit router: Router) {
   dispatch.add_routes(edit router)
   progress.add_routes(edit router)
   regroup.add_routes(edit router)
+  hazards.add_routes(edit router)
   router.health("/healthz", () => true)
 }
 
