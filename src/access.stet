@@ -8,7 +8,9 @@ import server/auth
 import server/http
 import server/row_ids { Id }
 import server/tables
-import ./callers { Account, Admin, Crew, Customer, Dispatcher, Identity, Office, Responder }
+import ./callers {
+  Account, Admin, Clearer, Crew, Customer, Dispatcher, Identity, Office, Responder,
+}
 import ./safety { Hazard, HazardStatus }
 
 // ## Signing in
@@ -139,6 +141,16 @@ pub fn own_reports(customer: Customer) -> sql.Writable<Reports, sql.Everyone> {
   Reports.rows().restrict_to("customer_id = {customer.id}")
 }
 
+// `is true` keeps this from being made a join, and the inner `select` hides the list's length.
+// Between them, the ids are always hashed (test/wide.py).
+pub fn among(ids: [ReportId]) -> sql.Where<Reports> {
+  "(id in (select unnest((select {ids}::bigint[])))) is true"
+}
+
+// Who cleared some reports' hazards, when, and what they noted.
+pub type Clearings {}
+Clearings is tables.Shared { name = "clearing" }
+
 // ## Progress
 
 pub type Updates {}
@@ -201,6 +213,9 @@ pub data Report {
   filed_at: Moment,
   hazard: Hazard?,
   hazard_status: HazardStatus?,
+  cleared_by: Int?,  // a crew's or a dispatcher's id
+  cleared_at: Moment?,
+  cleared_note: Text?,
 }
 
 pub Report is Row
@@ -212,10 +227,12 @@ data PlacedReport is Row { report: Report, incident_id: IncidentId }
 fn Scope.placed_reports(self) -> sql.Rows<PlacedReport> {
   """
     select report.id, customer_id, customer.name as customer, address, feeder.name as feeder,
-      description, filed_at, hazard, hazard_status, report.incident_id
+      description, filed_at, hazard, hazard_status, cleared_by, cleared_at,
+      clearing.note as cleared_note, report.incident_id
     from {@reports}
     join {Customers.rows()} on customer.id = report.customer_id
     join {@feeders} on feeder.id = report.feeder_id
+    left join {Clearings.rows()} on clearing.id = report.clearing_id
     """
 }
 
@@ -270,4 +287,16 @@ pub fn incidents_to_repair(crew: Crew) -> sql.Writable<Incidents, sql.Everyone> 
 
 pub fn own_updates(crew: Crew) -> sql.Writable<Updates, sql.Everyone> {
   Updates.rows().restrict_to("crew_id = {crew.id}")
+}
+
+pub fn reports_to_clear(
+  _: Clearer,
+  incident: IncidentId,
+  named: [ReportId],
+) -> sql.Writable<Reports, sql.Everyone> {
+  Reports.rows().where("incident_id = {incident}").where(among(named))
+}
+
+pub fn own_clearings(clearer: Clearer) -> sql.Writable<Clearings, sql.Everyone> {
+  Clearings.rows().restrict_to("cleared_by = {clearer.account_id}")
 }

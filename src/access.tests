@@ -25,14 +25,20 @@ fn set_up_customer(name: Str) -> access_test.Customer {
   _ = dee.assign(id, crew)
   _ = crew.record(id, "on_site", "The gate code is 4417.")
   _ = dee.merge(dee.split(id, [filed[1].int_at("id")]).int_at("id"), id)
-  _ = customer.client.post("/reports", `{"hazard":"fire"}`)
+
+  fires = List.filled_by(4, _ => customer.client.post("/reports", `{"hazard":"fire"}`).int_at("id"))
+  _ = dee.clear(id, [fires[0]], "It was a barbecue.")
+  _ = crew.clear(id, [fires[1]], "We put the fire out.")
 
   access_test.Customer {
     people: [customer.client],
     staff: [dee.client, crew.client, admin()],
     staff_only: ["/* except /reports/* /healthz"],
     refused: [
-      (crew.client, "POST PUT DELETE /* except /incidents/:id/progress"),
+      (
+        crew.client,
+        "POST PUT DELETE /* except /incidents/:id/progress /incidents/:id/hazards/clear",
+      ),
       (admin(), "/incidents/*"),
       (admin(), "/hazards"),
     ],
@@ -41,8 +47,9 @@ fn set_up_customer(name: Str) -> access_test.Customer {
         [customer.client, crew.client, admin()],
         "select id, status, crew_id from incident where id = {id}",
       ),
+      ([customer.client, admin()], "select id, hazard_status from report where id <= {fires[3]}"),
     ],
-    never_sees: [([customer.client], "select note from progress")],
+    never_sees: [([customer.client], "select note from progress union select note from clearing")],
   }
 }
 

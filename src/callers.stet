@@ -131,3 +131,35 @@ pub Responder is Caller<Identity> {
 
 pub fn Dispatcher.as_responder(self) -> Responder { Responder { only_for: none } }
 pub fn Crew.as_responder(self) -> Responder { Responder { only_for: @id } }
+
+// A dispatcher or a crew, who both clear hazards, each in their own way.
+pub type Staff = dispatcher(Dispatcher) | crew(Crew)
+pub check Clearer { pub account_id: Int, pub who: Staff }
+
+pub Clearer is Caller<Identity> {
+  checks = ["responder"]
+
+  fn admit(take by: SignedIn, _given: (), edit _tx: NoDatabase) -> Clearer {
+    claim succeeds == (by.id.has_role(:dispatcher) or by.id.has_role(:crew))
+    claim if succeeds {
+      (result.who is :dispatcher(_)) == by.id.has_role(:dispatcher)
+    }
+
+    claim if succeeds { result.account_id == by.id.account_id() }
+    claim if succeeds and result.who is :crew(crew) { crew.id == CrewId(by.id.account_id()) }
+
+    if by.id.id_as(:dispatcher) is some(id) {
+      return Clearer { account_id: id, who: :dispatcher(Dispatcher { id: DispatcherId(id) }) }
+    }
+
+    id = by.id.id_as(:crew) else fail error.forbidden("Only a dispatcher or a crew may do this.")
+    Clearer { account_id: id, who: :crew(Crew { id: CrewId(id) }) }
+  }
+}
+
+pub fn Clearer.as_responder(self) -> Responder {
+  match @who {
+    :dispatcher(dispatcher) => dispatcher.as_responder()
+    :crew(crew) => crew.as_responder()
+  }
+}

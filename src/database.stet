@@ -174,5 +174,39 @@ pub Migrations is db.Schema {
       "index_live_hazards",
       "create index concurrently if not exists live_hazard on report (id) where hazard_status = 'live'",
     ),
+
+    // One clearing may name 200,000 reports, so they share a row for its note.
+    db.step(
+      "create_clearing",
+      """
+        create table clearing (
+          id bigserial primary key,
+          cleared_by bigint not null references account,
+          cleared_at timestamptz not null,
+          note text not null)
+        """,
+    ),
+    db.step(
+      "add_report_clearing",
+      """
+        alter table report
+          add column clearing_id bigint references clearing,
+          add constraint cleared_on_record check (
+            (clearing_id is null) = (hazard_status is null or hazard_status = 'live')) not valid
+        """,
+    ),
+    db.step("validate_clearing", "alter table report validate constraint cleared_on_record"),
+    db_rules.on_update("clearing_is_final", "clearing", "false"),
+
+    // A subquery here would be paid for by each report that a merge moves.
+    db_rules.on_update(
+      "hazard_is_not_rewritten",
+      "report",
+      """
+        new.hazard is not distinct from old.hazard
+        and (old.clearing_id is null
+          or (new.clearing_id = old.clearing_id and new.hazard_status = old.hazard_status))
+        """,
+    ),
   ]
 }

@@ -1,12 +1,20 @@
-// Staff find the hazards that customers have reported.
-import server/db { Page }
+// Staff find the hazards that customers have reported, and clear them.
+import json { Json }
+import server/db { Page, Tx }
+import server/row
 import server/verbs { Verbs }
-import ./access { LiveHazard }
-import ./callers { Responder, Router }
+import ./access { IncidentId, LiveHazard, ReportId }
+import ./callers { Clearer, Responder, Router }
 import ./directory { Paging }
-import ./incidents
+import ./incidents { Summary }
+import ./locks
+import ./regroup { ReportIds, many_reports }
+import ./safety { HazardStatus, HeldReport }
 
-pub fn add_routes(edit router: Router) { router.read("GET /hazards", list_hazards) }
+pub fn add_routes(edit router: Router) {
+  router.read("GET /hazards", list_hazards)
+  router.with(many_reports, group => group.change("POST /incidents/:id/hazards/clear", clear))
+}
 
 // ## Finding
 
@@ -18,4 +26,53 @@ fn list_hazards(responder: Responder, paging: Paging) -> Page<LiveHazard> {
   page = db.page<LiveHazard>(access.scope(responder).live_hazards(), "id", paging.page())
   for item in page.items { incidents.check_in_scope(responder, item.crew_id) }
   page
+}
+
+// ## Clearing
+
+// Postgres would refuse a NUL too, but only after the refusals that should come later.
+type Note = Text
+  where it.char_count() <= 2000 and not it.bytes.has(0),
+    "must be at most 2000 characters, with no NUL"
+
+data NewClearing is Json { report_ids: ReportIds, note: Note = "" }
+
+fn clear(clearer: Clearer, edit tx: Tx, id: IncidentId, new: NewClearing) -> Summary {
+  status = safety.outcome(clearer, new.note)
+  incident = match clearer.who {
+    :dispatcher(dispatcher) => locks.one_incident(dispatcher, edit tx, id)
+    :crew(crew) => locks.assigned_incident(crew, edit tx, id)
+  }
+
+  incident.check_open()
+  safety.check_clearing(find_named(clearer, edit tx, incident.id, new.report_ids), new.report_ids)
+  add_clearing(clearer, edit tx, incident.id, new, status)
+  incidents.summary(clearer.as_responder(), edit tx, id)
+}
+
+fn find_named(
+  clearer: Clearer,
+  edit tx: Tx,
+  id: IncidentId,
+  named: [ReportId],
+) -> List<HeldReport> {
+  tx.all<HeldReport>("select id, hazard_status from {access.reports_to_clear(clearer, id, named)}")
+}
+
+// `now()` is when the transaction began, which may be before an assignment that it waited for.
+fn add_clearing(
+  clearer: Clearer,
+  edit tx: Tx,
+  id: IncidentId,
+  new: NewClearing,
+  status: HazardStatus,
+) {
+  clearing_id = row.required(tx.execute_one<Int>("""
+    insert into {access.own_clearings(clearer)} (cleared_by, cleared_at, note)
+    values ({clearer.account_id}, clock_timestamp(), {new.note}) returning id
+    """))
+  tx.execute("""
+    update {access.reports_to_clear(clearer, id, new.report_ids)}
+    set hazard_status = {status}, clearing_id = {clearing_id}
+    """)
 }

@@ -1,10 +1,11 @@
 import sql
+import tasks
 import server/db { Schema }
 import server/scenarios { Reply }
 import ./database
 import ./helpers {
-  Person, add_crew, add_customer, add_dispatcher, add_feeder, admin, ids_in, count, with_rows_after,
-  with_server, with_token,
+  Person, add_crew, add_customer, add_dispatcher, add_feeder, admin, ids_in, refusal_of, count,
+  with_rows_after, with_server, with_token,
 }
 
 with scenarios
@@ -36,6 +37,7 @@ fn are_null(reply: Reply, prefix: Str, fields: [Str]) -> Bool {
 }
 
 const hazard_fields: [Str] = ["hazard", "hazard_status"]
+const clearing_fields: [Str] = ["cleared_by", "cleared_at", "cleared_note"]
 
 // ## Reporting
 
@@ -86,7 +88,11 @@ test "a report that was stored before there were hazards has none" {
   with_rows_after(database.Migrations.steps[..19], rows_before_hazards, () => {
     dee = add_dispatcher("dee")
     expect are_null(with_token("ann", "token-of-account-1").get("/reports/1"), "", hazard_fields)
-    expect are_null(dee.client.get("/incidents/1/reports"), "items.0.", hazard_fields)
+    expect are_null(
+      dee.client.get("/incidents/1/reports"),
+      "items.0.",
+      hazard_fields + clearing_fields,
+    )
     expect dee.close(1).int_at("live_hazards") == 0
   })
 }
@@ -140,5 +146,144 @@ test "hazards are paged from the lowest id, and a crew sees those of the inciden
     expect dee.assign(anns.incident_id, blue).int_at("live_hazards") == 2
     expect ids_in(red.client.get("/hazards")) == []
     expect ids_in(blue.client.get("/hazards")) == [anns.id, bos.id]
+  })
+}
+
+// ## Clearing
+
+// Returns the code of a 409.
+fn conflict(reply: Reply) -> Text {
+  expect reply.status() == 409
+  reply.text_at("code")
+}
+
+// Returns the status of an incident's report at this position, who cleared it, and their note.
+fn clearing_of(person: Person, id: Int, at: Int) -> (Text, Int, Text) {
+  listed = person.client.get("/incidents/{id}/reports")
+  (
+    listed.text_at("items.{at}.hazard_status"),
+    listed.int_at("items.{at}.cleared_by"),
+    listed.text_at("items.{at}.cleared_note"),
+  )
+}
+
+test "a dispatcher dismisses a false alarm with a note, which the customer doesn't see" {
+  with_server(() => {
+    County { dee, ann, bo, cy, .. } = set_up_county()
+    c = List.filled_by(3, _ => cy.warn_of("fire"))[0].incident_id
+    (anns, a) = (ann.warn_of("pole_down").id, bo.file().incident_id)
+    expect queue(dee, "?hazards=first") == [(a, 1), (c, 3)]
+    expect are_null(dee.client.get("/incidents/{a}/reports"), "items.0.", clearing_fields)
+
+    expect dee.clear(a, [anns]).status() == 400
+    expect dee.clear(a, [anns], "A phone company's pole").status() == 200
+    expect queue(dee, "?hazards=first") == [(c, 3), (a, 0)]
+    expect clearing_of(dee, a, 0) == ("dismissed", dee.id, "A phone company's pole")
+
+    seen = ann.client.get("/reports/{anns}")
+    expect seen.text_at("hazard") == "pole_down" and seen.text_at("hazard_status") == "dismissed"
+    expect not seen.contains("phone") and not seen.contains("cleared")
+  })
+}
+
+test "a clearing takes all that it names or none, and is only repeated under its key" {
+  with_server(() => {
+    County { dee, red, blue, ann, bo, cy } = set_up_county()
+    (first, bos, cys) = (ann.warn_of("fire"), bo.file().id, cy.warn_of("fire").id)
+    (anns, a) = (first.id, first.incident_id)
+    _ = dee.assign(a, red)
+
+    expect conflict(red.clear(a, [anns, bos])) == "hazard_not_live"
+    elsewhere = red.clear(a, [anns, bos, cys])
+    expect conflict(elsewhere) == "report_elsewhere"
+    for missing in [99, 0, -1, Int.max_value()] {
+      expect red.clear(a, [anns, bos, missing]).body == elsewhere.body
+    }
+
+    expect blue.clear(a, [anns]).status() == 404 and ann.clear(a, [anns]).status() == 403
+    expect told(ann, anns) == "live"
+
+    keyed = Person { id: red.id, client: red.client.with_header("idempotency-key", "k") }
+    (cleared, repeated) = (keyed.clear(a, [anns, anns]), keyed.clear(a, [anns, anns]))
+    expect cleared.status() == 200 and repeated.status() == 200 and repeated.body == cleared.body
+    expect conflict(red.clear(a, [anns, anns])) == "hazard_not_live"
+    expect clearing_of(red, a, 0) == ("made_safe", red.id, "")
+  })
+}
+
+test "a clearing is refused for its role, then its body, its incident, and last its reports" {
+  with_server(() => {
+    County { dee, red, blue, ann, cy, .. } = set_up_county()
+    (a, c) = (ann.file().incident_id, cy.file().incident_id)
+    _ = (dee.assign(a, red), dee.merge(a, c), dee.close(c))
+
+    path = "/incidents/99/hazards/clear"
+    for client in [ann.client, admin()] { expect client.post(path, `{`).status() == 403 }
+    expect dee.clear(99, [99], " \n\t").status() == 400
+    for person in [dee, red] {
+      for body in [
+        `{`,
+        `{}`,
+        `{"report_ids":[1],"note":null}`,
+        `{"report_ids":[1],"note":"a\u0000"}`,
+      ] {
+        expect person.client.post(path, body).status() == 400
+      }
+
+      expect person.clear(99, [], "why").status() == 400
+      expect person.clear(99, [99], "é".repeat(2001)).status() == 400
+      expect person.clear(99, [99], "é".repeat(2000)).status() == 404
+      expect conflict(person.clear(a, [99], "why")) == "incident_merged"
+      expect conflict(person.clear(c, [99], "why")) == "incident_closed"
+    }
+
+    for id in [a, c] {
+      expect blue.clear(id, [99]).body == blue.clear(99, [99]).body
+    }
+  })
+}
+
+test "of a crew and a dispatcher who clear a hazard at once, just one is recorded" {
+  with_server(() => {
+    County { dee, red, ann, .. } = set_up_county()
+    anns = ann.warn_of("fire")
+    a = anns.incident_id
+    _ = dee.assign(a, red)
+    (reds, dees) = simulate(only: [], () => {
+      tasks.all(() => red.clear(a, [anns.id], "Put out"), () => dee.clear(a, [anns.id], "A grill"))
+    })
+
+    if reds.status() == 200 {
+      expect conflict(dees) == "hazard_not_live"
+      expect clearing_of(dee, a, 0) == ("made_safe", red.id, "Put out")
+    } else {
+      expect dees.status() == 200 and conflict(reds) == "hazard_not_live"
+      expect clearing_of(dee, a, 0) == ("dismissed", dee.id, "A grill")
+    }
+  })
+}
+
+test "the database refuses to drop a hazard, or to undo or rewrite its clearing" {
+  with_server(() => {
+    County { dee, red, ann, .. } = set_up_county()
+    a = List.filled_by(3, _ => ann.warn_of("fire"))[0].incident_id
+    for id in [1, 2] { _ = dee.clear(a, [id], "A grill") }
+
+    rewrites: List<Sql> = [
+      "update report set hazard = null, hazard_status = null where id = 3",
+      "update report set hazard_status = 'live', clearing_id = null where id = 1",
+      "update report set hazard_status = 'made_safe' where id = 1",
+      "update report set clearing_id = 2 where id = 1",
+    ]
+    for rewrite in rewrites {
+      expect refusal_of([rewrite]).contains("hazard_is_not_rewritten")
+    }
+
+    expect refusal_of(["update report set hazard_status = null where id = 3"])
+      .contains("hazard_has_status")
+    expect refusal_of(["update report set hazard_status = 'dismissed'"])
+      .contains("cleared_on_record")
+    expect refusal_of(["update clearing set cleared_by = {red.id}"]).contains("clearing_is_final")
+    expect refusal_of(["delete from clearing"]).contains("report_clearing_id_fkey")
   })
 }

@@ -145,3 +145,9 @@ pub fn Person.split(self, incident_id: Int, report_ids: [Int]) -> Reply {
   body = json.object().put("report_ids", report_ids)
   @client.post("/incidents/{incident_id}/split", body.finish())
 }
+
+pub fn Person.clear(self, incident_id: Int, report_ids: [Int], note: Str? = none) -> Reply {
+  var body = json.object().put("report_ids", report_ids)
+  if note is some(text) { body = body.put("note", text) }
+  @client.post("/incidents/{incident_id}/hazards/clear", body.finish())
+}

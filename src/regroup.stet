@@ -12,14 +12,12 @@ import ./incidents { Summary }
 import ./lifecycle { Incident }
 import ./locks
 
+// This has room for the ids of some 200,000 reports, and time to compare them with a million more.
+pub const many_reports = http.Options { max_body: 2_000_000, cpu: 3s }
+
 pub fn add_routes(edit router: Router) {
   router.change("POST /incidents/:id/merge", merge)
-
-  // This has room for the ids of some 200,000 reports, and time to compare them with a million
-  // more.
-  router.with(http.Options { max_body: 2_000_000, cpu: 3s }, group => {
-    group.change("POST /incidents/:id/split", split)
-  })
+  router.with(many_reports, group => group.change("POST /incidents/:id/split", split))
 }
 
 spec fn is_saved(incident: Incident) -> Bool {
@@ -57,7 +55,7 @@ fn merge(dispatcher: Dispatcher, edit tx: Tx, id: IncidentId, body: MergeRequest
   incidents.summary(dispatcher.as_responder(), edit tx, target.id)
 }
 
-type ReportIds = List<ReportId> where not it.is_empty(), "must name at least one report"
+pub type ReportIds = List<ReportId> where not it.is_empty(), "must name at least one report"
 data SplitRequest is Json { report_ids: ReportIds }
 
 // Moves the named reports to a new incident, which has no crew. Any others stay, including one
@@ -109,11 +107,7 @@ fn move_reports(
   which: Which,
 ) {
   var chosen = access.reports_to_move(dispatcher)
-  if which is :only(ids) {
-    // `is true` keeps this from being made a join, and the inner `select` hides the list's length.
-    // Between them, the ids are always hashed.
-    chosen = chosen.where("(id in (select unnest((select {ids}::bigint[])))) is true")
-  }
+  if which is :only(ids) { chosen = chosen.where(access.among(ids)) }
 
   coverage = access.coverage_to_dispatch(dispatcher)
   tx.execute("""
