@@ -24,11 +24,11 @@ fn set_up_customer(name: Str) -> access_test.Customer {
   _ = dee.close(dee.split(id, [filed[2].int_at("id")]).int_at("id"))
   _ = dee.assign(id, crew)
   _ = crew.record(id, "on_site", "The gate code is 4417.")
-  _ = dee.merge(dee.split(id, [filed[1].int_at("id")]).int_at("id"), id)
 
   fires = List.filled_by(4, _ => customer.client.post("/reports", `{"hazard":"fire"}`).int_at("id"))
   _ = dee.clear(id, [fires[0]], "It was a barbecue.")
   _ = crew.clear(id, [fires[1]], "We put the fire out.")
+  _ = dee.merge(dee.split(id, [filed[1].int_at("id")]).int_at("id"), id)
 
   access_test.Customer {
     people: [customer.client],

@@ -7,6 +7,7 @@ import server/row
 import server/verbs { Verbs }
 import ./access { CrewId, IncidentId }
 import ./callers { Dispatcher, Router }
+import ./hazards
 import ./incidents { Summary }
 import ./lifecycle { Incident }
 import ./locks
@@ -57,9 +58,11 @@ fn close(dispatcher: Dispatcher, edit tx: Tx, id: IncidentId) -> Summary {
   }
 
   incident = locks.one_incident(dispatcher, edit tx, id)
+  has_live_hazard = hazards.any_live(dispatcher.as_responder(), edit tx, incident.id)
 
   // `now()` is when the transaction began, which may be before a report that it then waited for.
   now = row.required(tx.one<Moment>("select clock_timestamp()"))
-  tx.save(access.incidents_to_dispatch(dispatcher), incident, incident.closed(dispatcher, now))
+  closed = incident.closed(dispatcher, now, has_live_hazard)
+  tx.save(access.incidents_to_dispatch(dispatcher), incident, closed)
   incidents.summary(dispatcher.as_responder(), edit tx, id)
 }

@@ -28,6 +28,15 @@ fn list_hazards(responder: Responder, paging: Paging) -> Page<LiveHazard> {
   page
 }
 
+// The answer only stays true while the incident's feeders are locked.
+pub fn any_live(responder: Responder, edit tx: Tx, id: IncidentId) -> Bool {
+  row.required(tx.one<Bool>("""
+    select exists (
+      select 1 from {access.scope(responder).reports}
+      where incident_id = {id} and hazard_status = 'live')
+    """))
+}
+
 // ## Clearing
 
 // Postgres would refuse a NUL too, but only after the refusals that should come later.

@@ -287,3 +287,84 @@ test "the database refuses to drop a hazard, or to undo or rewrite its clearing"
     expect refusal_of(["delete from clearing"]).contains("report_clearing_id_fkey")
   })
 }
+
+// ## While a hazard is live
+
+test "an incident is neither repaired nor closed until its last hazard is cleared" {
+  with_server(() => {
+    County { dee, red, blue, ann, bo, .. } = set_up_county()
+    anns = ann.warn_of("wire_down")
+    a = anns.incident_id
+    _ = dee.assign(a, red)
+    expect red.record(a, "on_site").status() == 201
+    expect blue.record(a, "repaired").status() == 404
+    expect conflict(red.record(a, "repaired")) == "hazard_live"
+    expect conflict(dee.close(a)) == "hazard_live"
+
+    bos = bo.warn_of("wire_down")
+    cleared = red.clear(a, [anns.id])
+    expect cleared.int_at("id") == a and cleared.int_at("live_hazards") == 1
+    expect cleared.text_at("stage") == "on_site"
+    expect dee.client.get("/incidents/{a}/progress").int_at("items.size") == 1
+    expect conflict(dee.close(a)) == "hazard_live"
+
+    expect red.clear(a, [bos.id]).status() == 200 and red.record(a, "repaired").status() == 201
+    expect dee.close(a).status() == 200
+    expect told(ann, anns.id) == "made_safe" and told(bo, bos.id) == "made_safe"
+    for at in [0, 1] { expect clearing_of(dee, a, at) == ("made_safe", red.id, "") }
+  })
+}
+
+test "a hazard that's split off holds up the new incident, and leaves the old one's crew" {
+  with_server(() => {
+    County { dee, red, ann, bo, .. } = set_up_county()
+    (anns, a) = (ann.warn_of("wire_down").id, bo.file().incident_id)
+    _ = dee.assign(a, red)
+    split = dee.split(a, [anns])
+    b = split.int_at("id")
+
+    expect incident(dee, a).int_at("live_hazards") == 0 and dee.close(a).status() == 200
+    expect split.int_at("live_hazards") == 1 and conflict(dee.close(b)) == "hazard_live"
+    expect ids_in(red.client.get("/hazards")) == [] and red.clear(b, [anns]).status() == 404
+    listed = dee.client.get("/hazards")
+    expect ids_in(listed) == [anns] and listed.int_at("items.0.incident_id") == b
+    expect listed.json_at("items.0.crew_id") == "null"
+  })
+}
+
+test "a hazard that's merged into a repaired incident holds it up, and a cleared one stays so" {
+  with_server(() => {
+    County { dee, blue, ann, cy, .. } = set_up_county()
+    (anns, cys) = (ann.warn_of("pole_down"), cy.warn_of("fire"))
+    (a, c) = (anns.incident_id, cys.incident_id)
+    _ = dee.assign(c, blue)
+    expect blue.clear(c, [cys.id]).status() == 200 and blue.record(c, "repaired").status() == 201
+    before = dee.client.get("/incidents/{c}/reports")
+    expect before.text_at("items.0.cleared_at") > before.text_at("items.0.filed_at")
+
+    merged = dee.merge(a, c)
+    expect merged.int_at("crew_id") == blue.id and merged.json_at("stage") == "null"
+    expect merged.int_at("live_hazards") == 1 and conflict(dee.close(c)) == "hazard_live"
+    expect incident(dee, a).int_at("live_hazards") == 0
+    listed = blue.client.get("/hazards")
+    expect ids_in(listed) == [anns.id] and listed.int_at("items.0.incident_id") == c
+    expect told(cy, cys.id) == "made_safe"
+    expect dee.client.get("/incidents/{c}/reports").json_at("items.1") == before.json_at("items.0")
+  })
+}
+
+test "a hazard that races with a close stops it, or starts a new incident" {
+  with_server(() => {
+    County { dee, ann, bo, .. } = set_up_county()
+    a = ann.file().incident_id
+    (closed, bos) =
+      simulate(only: [], () => tasks.all(() => dee.close(a), () => bo.warn_of("wire_down")))
+    if bos.incident_id == a {
+      expect conflict(closed) == "hazard_live"
+    } else {
+      expect closed.text_at("status") == "closed"
+    }
+
+    expect incident(dee, bos.incident_id).text_at("status") == "open"
+  })
+}

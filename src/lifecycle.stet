@@ -36,6 +36,12 @@ pub fn Incident.check_open(self) {
   }
 }
 
+fn check_safe(has_live_hazard: Bool) {
+  if has_live_hazard {
+    fail error.conflict("The incident has a live hazard.", code: "hazard_live")
+  }
+}
+
 // Gives the incident to a crew, or with none, to nobody.
 pub fn Incident.assigned(self, crew_id: CrewId?) -> Incident {
   claim succeeds == (@status == :open)
@@ -50,14 +56,18 @@ pub fn Incident.assigned(self, crew_id: CrewId?) -> Incident {
   if crew_id == @crew_id { self } else { Incident { ..self, crew_id, stage: none } }
 }
 
-pub fn Incident.advanced(self, by: Crew, stage: Stage) -> Incident {
-  claim succeeds == (@status == :open and @crew_id == some(by.id))
+pub fn Incident.advanced(self, by: Crew, stage: Stage, has_live_hazard: Bool) -> Incident {
+  claim succeeds
+    == (@status == :open
+      and @crew_id == some(by.id)
+      and not (stage == :repaired and has_live_hazard))
 
   // Even a finished repair leaves the incident open, for a dispatcher to close.
   claim if succeeds { result.status == :open and result.stage == stage }
 
   if @crew_id != some(by.id) { fail error.not_found() }
   @check_open()
+  if stage == :repaired { check_safe(has_live_hazard) }
   Incident { ..self, stage }
 }
 
@@ -72,11 +82,12 @@ pub fn Incident.reported(self) -> Incident {
   if @is_repaired() { Incident { ..self, stage: none } } else { self }
 }
 
-pub fn Incident.closed(self, by: Dispatcher, now: Moment) -> Incident {
-  claim succeeds == (@status == :open)
+pub fn Incident.closed(self, by: Dispatcher, now: Moment, has_live_hazard: Bool) -> Incident {
+  claim succeeds == (@status == :open and not has_live_hazard)
   claim if succeeds { result.status == :closed and result.closed_by == by.id }
 
   @check_open()
+  check_safe(has_live_hazard)
   Incident { ..self, status: :closed, closed_at: now, closed_by: by.id }
 }
 

@@ -72,7 +72,7 @@ claim before db.Tx.save<access.Incidents, sql.Everyone, lifecycle.Incident>(
     })
     and match now.status {
       :open => true
-      :closed => any lifecycle.Incident.closed(_, _, _) returned closed { closed == now }
+      :closed => any lifecycle.Incident.closed(_, _, _, _) returned closed { closed == now }
       :merged => any regroup.move_reports(_, _, from, to, which) returned _ {
         from == was.id and now.merged_into == some(to) and which is :all
       }
@@ -121,7 +121,7 @@ spec fn is_being_joined(incident: lifecycle.Incident) -> Bool {
 }
 
 // An incident is only closed once new reports are locked out of it.
-claim before lifecycle.Incident.closed(incident, _, _) inside db.change {
+claim before lifecycle.Incident.closed(incident, _, _, _) inside db.change {
   keeps_reports_out(incident.id)
 }
 
@@ -198,7 +198,7 @@ claim before db.Tx.save<access.Incidents, sql.Everyone, lifecycle.Incident>(
   _, _, was, now,
 ) inside db.change {
   if now.stage is some(:repaired) and was.stage is not some(:repaired) {
-    any lifecycle.Incident.advanced(_, _, _) returned advanced { advanced == now }
+    any lifecycle.Incident.advanced(_, _, _, _) returned advanced { advanced == now }
   }
 }
 
@@ -214,6 +214,20 @@ claim before reports.add_report(_, _, _, _, _) inside db.change {
     }
   }
 }
+
+// ## Hazards
+
+// An incident is only saved as closed, or as newly repaired, if no live hazard was found in it.
+claim before db.Tx.save<access.Incidents, sql.Everyone, lifecycle.Incident>(
+  _, _, was, now,
+) inside db.change {
+  if now.status == :closed or (now.stage is some(:repaired) and was.stage is not some(:repaired)) {
+    any hazards.any_live(_, _, searched) returned false { searched == was.id }
+  }
+}
+
+// None can arrive between that search and the commit.
+claim before hazards.any_live(_, _, id) inside db.change { keeps_reports_out(id) }
 
 // ## Crews
 

@@ -8,6 +8,7 @@ import server/verbs { Verbs }
 import ./access { CrewId, IncidentId, UpdateId }
 import ./callers { Crew, Responder, Router }
 import ./directory { Paging }
+import ./hazards
 import ./incidents
 import ./lifecycle { Stage }
 import ./locks
@@ -31,7 +32,9 @@ data Update is Json, Row {
 fn record_progress(crew: Crew, edit tx: Tx, id: IncidentId, new: NewUpdate) -> Created<Update> {
   // The lock keeps the incident theirs until the commit.
   incident = locks.assigned_incident(crew, edit tx, id)
-  tx.save(access.incidents_to_repair(crew), incident, incident.advanced(crew, new.stage))
+  has_live_hazard = hazards.any_live(crew.as_responder(), edit tx, incident.id)
+  advanced = incident.advanced(crew, new.stage, has_live_hazard)
+  tx.save(access.incidents_to_repair(crew), incident, advanced)
   Created(add_update(crew, edit tx, incident.id, new))
 }
 
