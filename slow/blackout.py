@@ -1,5 +1,5 @@
 #!/usr/bin/env python3
-"""Splits the most reports that fit in a request off an incident of 1,500,000.
+"""Clears, and then splits off, the most reports that fit in a request, in an incident of 1,500,000.
 
 It takes about a minute, so the gate leaves it out. After `stet build`, run it on a new database:
 
@@ -19,13 +19,16 @@ SEED = f"""
   insert into customer select id, 'name', 'address', 1 from account;
   insert into incident (status) values ('open');
   insert into coverage values (1, 1);
-  insert into report (customer_id, feeder_id, incident_id, description)
-    select id, 1, 1, 'Dark.' from customer, generate_series(1, 100);
+  insert into report (customer_id, feeder_id, incident_id, description, hazard, hazard_status)
+    select id, 1, 1, 'Dark.', 'fire', 'live' from customer, generate_series(1, 100);
   analyze report"""
 
 with servers(1) as [server]:
     psql(SEED)
     dee = server.add_person("/dispatchers", name="dee")
-    split = server.ok(dee, "POST", "/incidents/1/split", {"report_ids": list(range(1, NAMED + 1))})
+    named = {"report_ids": list(range(1, NAMED + 1))}
+    cleared = server.ok(dee, "POST", "/incidents/1/hazards/clear", dict(named, note="x" * 2000))
+    assert cleared["live_hazards"] == REPORTS - NAMED
+    split = server.ok(dee, "POST", "/incidents/1/split", named)
     assert split["reports"] == NAMED
     assert server.ok(dee, "GET", "/incidents/1")["reports"] == REPORTS - NAMED

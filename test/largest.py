@@ -7,7 +7,8 @@ from service import ADMIN, psql, servers
 
 FEEDERS, HUGE, OTHERS = 5000, 100_000, 100_000
 
-# The first HUGE customers are on feeder 1. Each feeder has the incident with its own id.
+# The first HUGE customers are on feeder 1, and report a hazard. Each feeder has the incident with
+# its own id.
 SEED = f"""
   insert into feeder (name) select 'F' || n from generate_series(1, {FEEDERS}) n;
   insert into incident (status) select 'open' from feeder;
@@ -16,8 +17,10 @@ SEED = f"""
   insert into customer
     select id, 'name', 'address', case when id <= {HUGE} then 1 else 2 + id % {FEEDERS - 1} end
     from account;
-  insert into report (customer_id, feeder_id, incident_id, description)
-    select id, feeder_id, feeder_id, 'The lights are out.' from customer order by id;
+  insert into report (customer_id, feeder_id, incident_id, description, hazard, hazard_status)
+    select id, feeder_id, feeder_id, 'The lights are out.',
+      case when feeder_id = 1 then 'fire' end, case when feeder_id = 1 then 'live' end
+    from customer order by id;
   analyze feeder, incident, coverage, account, customer, report"""
 
 with servers(1) as [server]:
@@ -34,6 +37,7 @@ with servers(1) as [server]:
 
     queue = timed(dispatcher, "GET", "/incidents/unassigned")["items"]
     assert len(queue) == FEEDERS and queue[0]["customers"] == HUGE
+    assert timed(dispatcher, "GET", "/incidents/unassigned?hazards=first")["items"] == queue
     assert len(timed(dispatcher, "GET", "/incidents")["items"]) == 1000
     assert len(timed(ADMIN, "GET", "/customers")["items"]) == 1000
     assert timed(customer, "POST", "/reports", {"description": "🕯" * 2000})["incident_id"] == 1
@@ -43,9 +47,11 @@ with servers(1) as [server]:
     timed(crew, "POST", "/incidents/1/progress", {"stage": "on_site", "note": "🕯" * 2000})
     for token in [dispatcher, crew]:
         assert len(timed(token, "GET", "/incidents/1/reports")["items"]) == 1000
+        assert len(timed(token, "GET", "/hazards")["items"]) == 1000
 
     most_that_fit = {"report_ids": list(range(1, 300_000))}
     assert server.call(dispatcher, "POST", "/incidents/1/split", most_that_fit)[0] == 409
+    assert server.call(crew, "POST", "/incidents/1/hazards/clear", most_that_fit)[0] == 409
     moved = timed(dispatcher, "POST", "/incidents/1/split", {"report_ids": list(range(1, HUGE + 1))})
     assert moved["reports"] == HUGE
 
@@ -56,6 +62,10 @@ with servers(1) as [server]:
         time.sleep(0.2)
         list(pool.map(lambda token: server.ok(token, "POST", "/reports", {}), neighbors))
         merge.result()
+
+    clearing = {"report_ids": list(range(1, HUGE + 1)), "note": "🕯" * 2000}
+    assert timed(crew, "POST", "/incidents/1/hazards/clear", clearing)["live_hazards"] == 0
+    assert timed(crew, "GET", "/incidents/1/reports")["items"][999]["cleared_note"] == clearing["note"]
 
     whole = timed(dispatcher, "POST", "/incidents/1/close")
     assert (whole["reports"], whole["customers"]) == (HUGE + 1 + len(neighbors), HUGE)

@@ -8,11 +8,13 @@ from concurrent.futures import ThreadPoolExecutor
 from service import ADMIN, psql, servers
 
 FEEDERS, CUSTOMERS, ROUNDS = 4, 120, 10
+CLEAR = "hazards/clear"
 
 
-def file_reports(copies, tokens):
+def file_reports(copies, tokens, hazard=None):
     def file(at):
-        return copies[at // FEEDERS % 2].ok(tokens[at], "POST", "/reports", {})
+        body = {"hazard": hazard if at % 29 == 0 else None}
+        return copies[at // FEEDERS % 2].ok(tokens[at], "POST", "/reports", body)
 
     with ThreadPoolExecutor(48) as pool:
         return list(pool.map(file, range(len(tokens))))
@@ -32,11 +34,13 @@ def dispatch(server, token, crews, seed, stop):
     """Acts on what may be a stale view, so a 409 is fair. Returns a count of what worked."""
     rng, done = random.Random(seed), collections.Counter()
     while not stop.is_set():
-        ids = [item["id"] for item in server.ok(token, "GET", "/incidents?status=open")["items"]]
+        items = server.ok(token, "GET", "/incidents?status=open")["items"]
+        assert not any(item["live_hazards"] and item["stage"] == "repaired" for item in items), items
+        ids = [item["id"] for item in items]
         if not ids:
             continue
         rng.shuffle(ids)
-        action = rng.choice(["merge", "merge", "split", "split", "repair", "repair", "close"])
+        action = rng.choice(["merge", "merge", "split", "split", "repair", "repair", "close"] + [CLEAR] * 2)
         body = None
         if action == "merge":
             if len(ids) < 2:
@@ -47,12 +51,19 @@ def dispatch(server, token, crews, seed, stop):
             if not reports:
                 continue
             body = {"report_ids": [item["id"] for item in rng.sample(reports, (len(reports) + 1) // 2)]}
+        elif action == CLEAR:
+            live = [item["id"] for item in server.everything(token, "/hazards") if item["incident_id"] == ids[0]]
+            if not live:
+                continue
+            body = {"report_ids": live, "note": "A false alarm."}
         elif action == "repair":
             done[action] += repair(server, token, rng.choice(crews), ids[0])
             continue
         status, reply = server.call(token, "POST", f"/incidents/{ids[0]}/{action}", body)
         assert status in (200, 201, 409), (action, status, reply)
         done[action] += status != 409
+        if action == CLEAR and status == 200:
+            done["hazards cleared"] += len(live)
     return done
 
 
@@ -76,19 +87,28 @@ with servers(2) as copies:
         desks = [pool.submit(dispatch, copies[n % 2], dispatcher, crews, n, stop) for n in range(4)]
         try:
             filed += file_reports(copies, customers * ROUNDS)
+
+            # These come second, since few repairs and closes get past them.
+            filed += file_reports(copies, customers * ROUNDS, "fire")
         finally:
             stop.set()
         done = sum((desk.result() for desk in desks), collections.Counter())
     print(len(filed), "reports,", dict(done))
     assert all(report["stage"] != "repaired" for report in filed)
 
-    found = []
+    found, dismissed = [], []
     for incident in first.everything(dispatcher, "/incidents"):
         reports = first.everything(dispatcher, f"/incidents/{incident['id']}/reports")
         assert (incident["status"] == "merged") == (not reports), incident
         assert set(incident["feeders"]) == {report["feeder"] for report in reports}, incident
+        assert incident["status"] == "open" or not incident["live_hazards"], incident
+        dismissed += [report["id"] for report in reports if report["hazard_status"] == "dismissed"]
         found += [report["id"] for report in reports]
     assert sorted(found) == sorted(report["id"] for report in filed), "a report was lost or doubled"
+
+    live = [item["id"] for item in first.everything(dispatcher, "/hazards")]
+    assert sorted(live + dismissed) == sorted(report["id"] for report in filed if report["hazard"])
+    assert len(dismissed) == done["hazards cleared"], "a hazard was cleared twice, or by nobody"
 
 # The server hides a deadlock by trying again, so only Postgres can say that there was none.
 psql("""do $$ begin

@@ -33,8 +33,9 @@ def add_reports(count):
     """Returns how long it took."""
     began = time.monotonic()
     psql(f"""
-      insert into report (customer_id, feeder_id, incident_id, description)
-      select n % {FEEDERS} + 1, n % {FEEDERS} + 1, 1, 'Dark.' from generate_series(1, {count}) n""")
+      insert into report (customer_id, feeder_id, incident_id, description, hazard, hazard_status)
+      select n % {FEEDERS} + 1, n % {FEEDERS} + 1, 1, 'Dark.', 'fire', 'live'
+      from generate_series(1, {count}) n""")
     return time.monotonic() - began
 
 
@@ -68,11 +69,13 @@ def slow_calls(server, analyzed):
 
     assert len(timed(dee, "LIST", "/incidents")) == FEEDERS
     assert timed(dee, "GET", "/incidents/unassigned")["items"][0]["customers"] == FEEDERS
+    assert timed(dee, "GET", "/incidents/unassigned?hazards=first")["items"][0]["live_hazards"] == REPORTS
     timed(dee, "PUT", "/incidents/1/crew", {"crew_id": crew_id})
     timed(crew, "POST", "/incidents/1/progress", {"stage": "on_site"})
     assert timed(crew, "LIST", "/incidents")[0]["reports"] == REPORTS
     for token in [dee, crew]:
         assert len(timed(token, "GET", "/incidents/1/reports")["items"]) == 1000
+        assert len(timed(token, "GET", "/hazards")["items"]) == 1000
 
     split = timed(dee, "POST", "/incidents/1/split", {"report_ids": list(range(1, REPORTS))})
     assert len(timed(dee, "GET", "/incidents/1")["feeders"]) == 1
@@ -80,6 +83,7 @@ def slow_calls(server, analyzed):
     timed(customer, "LIST", "/reports")
     whole = timed(dee, "POST", f"/incidents/{split['id']}/merge", {"into": 1})
     assert (whole["reports"], len(whole["feeders"])) == (REPORTS + 1, FEEDERS)
+    timed(crew, "POST", "/incidents/1/hazards/clear", {"report_ids": list(range(1, REPORTS + 1))})
     timed(crew, "POST", "/incidents/1/progress", {"stage": "repaired"})
     assert timed(customer, "POST", "/reports", {})["stage"] is None
     timed(dee, "POST", "/incidents/1/close")
