@@ -23,6 +23,7 @@ fn set_up_customer(name: Str) -> access_test.Customer {
   id = filed[0].int_at("incident_id")
   _ = dee.close(dee.split(id, [filed[2].int_at("id")]).int_at("id"))
   _ = dee.assign(id, crew)
+  _ = crew.record(id, "repaired")
   _ = crew.record(id, "on_site", "The gate code is 4417.")
 
   fires = List.filled_by(4, _ => customer.client.post("/reports", `{"hazard":"fire"}`).int_at("id"))

@@ -4,7 +4,8 @@ import sql
 import server/scenarios { Reply }
 import ./helpers { Person, with_rows, with_token }
 import ./model {
-  Action, Answer, IncidentView, Model, OwnReport, ReportLine, Stage, Summary, UpdateLine,
+  Action, Answer, HazardLine, IncidentView, Model, OwnReport, ReportLine, Stage, Summary,
+  UpdateLine,
 }
 
 pub data Cast { customers: List<Person>, dee: Person, red: Person, blue: Person }
@@ -61,6 +62,10 @@ fn Cast.crew(self, id: Int) -> Person {
 pub fn Cast.send(self, action: Action) -> Reply {
   match action {
     :file(who) => @customers[who].client.post("/reports", `{}`)
+    :warn(who, hazard) =>
+      @customers[who].client.post("/reports", json.object().put("hazard", hazard.name).finish())
+    :clear(id, :dispatcher(_), reports, note) => @dee.clear(id, reports, note)
+    :clear(id, :crew(crew), reports, note) => @crew(crew).clear(id, reports, note)
     :merge(source, target) => @dee.merge(source, target)
     :split(id, reports) => @dee.split(id, reports)
     :close(id) => @dee.close(id)
@@ -77,6 +82,7 @@ data Shown is Json {
   has_crew: Bool = false,
   crew_id: Int? = none,
   stage: Stage? = none,
+  live_hazards: Int = 0,
 }
 
 pub fn Cast.ask(self, action: Action) -> Answer {
@@ -89,6 +95,7 @@ pub fn Cast.ask(self, action: Action) -> Answer {
     reports: shown.reports,
     has_crew: shown.has_crew or shown.crew_id is not none,
     stage: shown.stage,
+    live_hazards: shown.live_hazards,
   }
 }
 
@@ -140,11 +147,19 @@ pub fn incident_views(person: Person) -> List<IncidentView> {
 }
 
 pub fn own_reports(customer: Person) -> List<OwnReport> { items<OwnReport>(customer, "/reports") }
+pub fn hazards(person: Person) -> List<HazardLine> { items<HazardLine>(person, "/hazards") }
 
 pub fn Cast.expect_same_lists(self, model: Model) {
   expect incident_views(@dee) == model.seen_by_dispatcher()
   expect items<Summary>(@dee, "/incidents/unassigned") == model.queue()
-  for crew in [@red, @blue] { expect incident_views(crew) == model.seen_by_crew(crew.id) }
+  expect items<Summary>(@dee, "/incidents/unassigned?hazards=first")
+    == model.queue_with_hazards_first()
+  expect hazards(@dee) == model.hazards()
+  for crew in [@red, @blue] {
+    expect incident_views(crew) == model.seen_by_crew(crew.id)
+    expect hazards(crew) == model.hazards().filter(line => line.crew_id == some(crew.id))
+  }
+
   for who, customer in @customers { expect own_reports(customer) == model.seen_by_customer(who) }
 }
 

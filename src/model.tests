@@ -8,11 +8,16 @@ const feeder_names: List<Text> = ["A", "B", "C"]
 fn feeder_of(who: Who) -> Text { feeder_names[who % 3] }
 
 pub type Stage = en_route | on_site | repairing | repaired
-type Status = open | closed | merged
+pub type Status = open | closed | merged
+pub type Hazard = wire_down | pole_down | fire
+pub type HazardStatus = live | made_safe | dismissed
+pub type Staff = dispatcher(Int) | crew(Int)
 
 // A request that writes. Each Int is one of the server's ids.
 pub type Action =
   | file(Who)
+  | warn(Who, Hazard)  // a report with a hazard
+  | clear(incident: Int, by: Staff, reports: List<Int>, note: Text)
   | merge(source: Int, target: Int)
   | split(incident: Int, reports: List<Int>)
   | close(incident: Int)
@@ -27,6 +32,7 @@ pub data Answer {
   reports: Int = 0,   // how many an incident has
   has_crew: Bool = false,
   stage: Stage? = none,
+  live_hazards: Int = 0,
 }
 
 data Incident {
@@ -38,7 +44,15 @@ data Incident {
   split_from: Int? = none,
 }
 
-data Report { id: Int, who: Who, incident: Int }
+data Clearing { by: Int, status: HazardStatus, note: Text }
+data Report { id: Int, who: Who, incident: Int, hazard: Hazard?, cleared: Clearing? = none }
+
+fn Report.is_live(self) -> Bool { @hazard is not none and @cleared is none }
+
+fn Report.hazard_status(self) -> HazardStatus? {
+  if @is_live() { :live } else { @cleared?.status }
+}
+
 data Update { id: Int, crew: Int, stage: Stage, incident: Int }
 
 pub type Model {
@@ -63,13 +77,17 @@ fn Model.held_by(self, id: Int) -> List<Report> {
   @reports.filter(report => report.incident == id).sorted_by(report => report.id)
 }
 
+fn Model.live_in(self, id: Int) -> Int { @held_by(id).count(report => report.is_live()) }
+
 // ## Writes
 
 // Carries out an action, and returns the answer that it should get. The server numbers new rows, so
 // their ids are taken from the answer that it `gave`.
 pub fn Model.apply(edit self, action: Action, gave: Answer) -> Answer {
   match action {
-    :file(who) => @file(who, gave)
+    :file(who) => @file(who, none, gave)
+    :warn(who, hazard) => @file(who, hazard, gave)
+    :clear(id, by, named, note) => @clear(id, by, named, note)
     :merge(source, target) => @merge(source, target)
     :split(id, named) => @split(id, named, gave.id)
     :close(id) => @close(id)
@@ -80,7 +98,14 @@ pub fn Model.apply(edit self, action: Action, gave: Answer) -> Answer {
 
 fn Model.showing(self, status: Int, id: Int) -> Answer {
   Incident { crew, stage, .. } = @incident(id)
-  Answer { status, id, reports: @held_by(id).size, has_crew: crew is not none, stage }
+  Answer {
+    status,
+    id,
+    reports: @held_by(id).size,
+    has_crew: crew is not none,
+    stage,
+    live_hazards: @live_in(id),
+  }
 }
 
 // Returns the new incident's id. If the server's isn't new, this is one that can't match it.
@@ -90,14 +115,14 @@ fn Model.start(edit self, offered_id: Int, split_from: Int?) -> Int {
   id
 }
 
-fn Model.file(edit self, who: Who, gave: Answer) -> Answer {
+fn Model.file(edit self, who: Who, hazard: Hazard?, gave: Answer) -> Answer {
   on_feeder = @incident_ids().filter(id => {
     @is_open(id) and @held_by(id).any(report => feeder_of(report.who) == feeder_of(who))
   })
 
   own = on_feeder.filter(id => @held_by(id).any(report => report.who == who))
   incident = (own + on_feeder).first() else @start(gave.incident, none)
-  @reports.push(Report { id: gave.id, who, incident })
+  @reports.push(Report { id: gave.id, who, incident, hazard })
 
   at = @at(incident)
   edit joined = @incidents[at]
@@ -154,8 +179,30 @@ fn Model.split(edit self, id: Int, named: [Int], offered_id: Int) -> Answer {
   @showing(201, new_id)
 }
 
+fn Model.clear(edit self, id: Int, by: Staff, named: [Int], note: Str) -> Answer {
+  if named.is_empty() or (by is :dispatcher(_) and note.is_blank()) {
+    return Answer { status: 400 }
+  }
+
+  if by is :crew(crew) and @incident(id).crew != some(crew) { return Answer { status: 404 } }
+  held = @held_by(id)
+  are_live = named.all(each => held.any(report => report.id == each and report.is_live()))
+  if not @is_open(id) or not are_live { return Answer { status: 409 } }
+
+  clearing = match by {
+    :dispatcher(account) => Clearing { by: account, status: :dismissed, note }
+    :crew(account) => Clearing { by: account, status: :made_safe, note }
+  }
+
+  for edit report in @reports {
+    if named.has(report.id) { report.cleared = clearing }
+  }
+
+  @showing(200, id)
+}
+
 fn Model.close(edit self, id: Int) -> Answer {
-  if not @is_open(id) { return Answer { status: 409 } }
+  if not @is_open(id) or @live_in(id) > 0 { return Answer { status: 409 } }
   at = @at(id)
   @incidents[at].status = :closed
   @showing(200, id)
@@ -173,6 +220,7 @@ fn Model.record(edit self, update: Update) -> Answer {
   at = @at(update.incident)
   if @incidents[at].crew != some(update.crew) { return Answer { status: 404 } }
   if not @is_open(update.incident) { return Answer { status: 409 } }
+  if update.stage == :repaired and @live_in(update.incident) > 0 { return Answer { status: 409 } }
   @incidents[at].stage = update.stage
   @updates.push(update)
   Answer { status: 201, id: update.id, has_crew: true, stage: update.stage }
@@ -191,9 +239,20 @@ pub data Summary is Json {
   feeders: List<Text>,
   reports: Int,
   customers: Int,
+  live_hazards: Int,
 }
 
-pub data ReportLine is Json { id: Int, customer: Text, feeder: Text }
+pub data ReportLine is Json {
+  id: Int,
+  customer: Text,
+  feeder: Text,
+  hazard: Hazard?,
+  hazard_status: HazardStatus?,
+  cleared_by: Int?,
+  cleared_note: Text?,
+}
+
+pub data HazardLine is Json { id: Int, incident_id: Int, crew_id: Int? }
 pub data UpdateLine is Json { id: Int, crew_id: Int, stage: Stage }
 pub data IncidentView { summary: Summary, reports: List<ReportLine>, progress: List<UpdateLine> }
 
@@ -203,6 +262,8 @@ pub data OwnReport is Json {
   status: Status,
   has_crew: Bool,
   stage: Stage?,
+  hazard: Hazard?,
+  hazard_status: HazardStatus?,
 }
 
 fn Model.summary(self, id: Int) -> Summary {
@@ -217,6 +278,7 @@ fn Model.summary(self, id: Int) -> Summary {
     feeders: feeder_names.filter(name => held.any(report => feeder_of(report.who) == name)),
     reports: held.size,
     customers: Set.of(held.map(report => report.who)).size,
+    live_hazards: @live_in(id),
   }
 }
 
@@ -225,7 +287,15 @@ pub fn Model.seen_by_dispatcher(self) -> List<IncidentView> {
   @incident_ids().reversed().map(id => IncidentView {
     summary: @summary(id),
     reports: @held_by(id).map(report => {
-      ReportLine { id: report.id, customer: "c{report.who}", feeder: feeder_of(report.who) }
+      ReportLine {
+        id: report.id,
+        customer: "c{report.who}",
+        feeder: feeder_of(report.who),
+        hazard: report.hazard,
+        hazard_status: report.hazard_status(),
+        cleared_by: report.cleared?.by,
+        cleared_note: report.cleared?.note,
+      }
     }),
     progress: @updates
       .filter(update => update.incident == id)
@@ -247,6 +317,8 @@ pub fn Model.seen_by_customer(self, who: Who) -> List<OwnReport> {
       status: incident.status,
       has_crew: incident.crew is not none,
       stage: incident.stage,
+      hazard: report.hazard,
+      hazard_status: report.hazard_status(),
     }
   })
 }
@@ -256,4 +328,19 @@ pub fn Model.queue(self) -> List<Summary> {
     .filter(id => @is_open(id) and @incident(id).crew is none)
     .map(id => @summary(id))
     .sorted_by(summary => (-summary.customers, @held_by(summary.id)[0].id))
+}
+
+pub fn Model.queue_with_hazards_first(self) -> List<Summary> {
+  queue = @queue()
+  queue.filter(item => item.live_hazards > 0) + queue.filter(item => item.live_hazards == 0)
+}
+
+pub fn Model.hazards(self) -> List<HazardLine> {
+  @reports.filter(report => report.is_live()).sorted_by(report => report.id).map(report => {
+    HazardLine {
+      id: report.id,
+      incident_id: report.incident,
+      crew_id: @incident(report.incident).crew,
+    }
+  })
 }

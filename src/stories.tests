@@ -1,7 +1,7 @@
 // Compares the server with the model, after each step of a story.
 import server/scenarios
-import ./cast { Cast, own_reports, with_cast }
-import ./model { Action, Model, Stage, Who }
+import ./cast { Cast, hazards, own_reports, with_cast }
+import ./model { Action, Hazard, Model, Stage, Who }
 
 with scenarios
 
@@ -17,8 +17,20 @@ type Step =
   | assign(Pick, Van)
   | unassign(Pick)
   | record(Pick, Stage)  // Both crews try, whichever is assigned.
+  | warn(Who, Hazard)
+  | make_safe(Pick, u8)  // Both crews try. Each bit names one of the incident's live hazards.
+  | dismiss(Pick, u8)    // Each bit names one of its reports, live or not.
 
 type Story = List<Step> where it.size <= 24
+
+fn named_by(bits: u8, ids: [Int]) -> List<Int> {
+  var named = List<Int>()
+  for at, id in ids {
+    if ((bits >> (at % 8)) & 1) == 1 { named.push(id) }
+  }
+
+  named
+}
 
 fn Step.actions(self, cast: Cast, model: Model) -> List<Action> {
   ids = model.incident_ids().reversed()
@@ -26,20 +38,24 @@ fn Step.actions(self, cast: Cast, model: Model) -> List<Action> {
   match self {
     :file(who) => [:file(who)]
     :merge(source, target) => [:merge(picked[source], picked[target])]
-    :split(pick, bits) => {
-      var named = List<Int>()
-      for at, id in model.ids_held_by(picked[pick]) {
-        if ((bits >> (at % 8)) & 1) == 1 { named.push(id) }
-      }
-
-      [:split(picked[pick], named)]
-    }
+    :split(pick, bits) => [:split(picked[pick], named_by(bits, model.ids_held_by(picked[pick])))]
     :close(pick) => [:close(picked[pick])]
     :assign(pick, :red) => [:assign(picked[pick], cast.red.id)]
     :assign(pick, :blue) => [:assign(picked[pick], cast.blue.id)]
     :unassign(pick) => [:assign(picked[pick], none)]
     :record(pick, stage) =>
       [cast.red.id, cast.blue.id].map(crew => { Action.record(picked[pick], crew, stage) })
+    :warn(who, hazard) => [:warn(who, hazard)]
+    :make_safe(pick, bits) => {
+      live = model.hazards().filter(line => line.incident_id == picked[pick]).map(line => line.id)
+      [cast.red.id, cast.blue.id].map(crew => {
+        Action.clear(picked[pick], :crew(crew), named_by(bits, live), "")
+      })
+    }
+    :dismiss(pick, bits) => {
+      named = named_by(bits, model.ids_held_by(picked[pick]))
+      [:clear(picked[pick], :dispatcher(cast.dee.id), named, "False alarm {bits}")]
+    }
   }
 }
 
@@ -53,9 +69,21 @@ fn expect_true_repairs(cast: Cast, mended: Set<Int>) {
   }
 }
 
+// Checks each hazard that was reported, and that no clearing has named, without the model.
+fn expect_still_live(cast: Cast, uncleared: [Int]) {
+  expect hazards(cast.dee).map(line => line.id) == uncleared
+  if uncleared.is_empty() { return }
+  for customer in cast.customers {
+    for report in own_reports(customer).filter(report => uncleared.has(report.id)) {
+      expect report.hazard_status is some(:live)
+      expect report.status is :open and report.stage is not some(:repaired)
+    }
+  }
+}
+
 fn check_story(story: [Step]) {
   with_cast(cast => {
-    var model = Model(), mended = Set<Int>()
+    var model = Model(), mended = Set<Int>(), uncleared = List<Int>()
     for who in [0, 1, 3, 4] { _ = cast.play(edit model, :file(who)) }
     for step in story {
       for action in step.actions(cast, model) {
@@ -63,9 +91,15 @@ fn check_story(story: [Step]) {
         if action is :record(id, _, :repaired) and answer.status == 201 {
           mended.extend(model.ids_held_by(id))
         }
+
+        if action is :warn(_, _) { uncleared.push(answer.id) }
+        if action is :clear(_, _, named, _) and answer.status == 200 {
+          uncleared.retain(id => not named.has(id))
+        }
       }
 
       expect_true_repairs(cast, mended)
+      expect_still_live(cast, uncleared)
       cast.expect_same_lists(model)
     }
 
@@ -149,5 +183,38 @@ test "the server agrees with plain lists as two crews' incidents change hands" {
     :unassign(3),
     :close(0),
     :record(0, :repairing),
+  ])
+}
+
+test "the server agrees with plain lists beside live and cleared hazards" (sequel: Sequel) {
+  set_time_limit(120s)
+  opening: List<Step> = [
+    :warn(0, :fire),
+    :warn(3, :wire_down),
+    :assign(1, :red),
+    :make_safe(1, 0b01),
+  ]
+  check_story(opening + sequel)
+}
+
+test "the server agrees with plain lists as hazards meet repairs, and change hands" {
+  check_story([
+    :assign(0, :red),
+    :record(0, :repaired),
+    :warn(0, :pole_down),
+    :merge(0, 1),
+    :record(1, :repaired),
+    :assign(1, :blue),
+    :make_safe(1, 0b1),
+    :record(1, :repaired),
+    :warn(0, :pole_down),  // The danger is back.
+    :warn(4, :fire),
+    :close(1),
+    :split(1, 0b101_0000),
+    :dismiss(0, 0b11),  // One of these is cleared already.
+    :dismiss(0, 0b10),
+    :close(0),
+    :unassign(1),
+    :make_safe(1, 0b1),
   ])
 }
