@@ -23,12 +23,14 @@ fn set_up_customer(name: Str) -> access_test.Customer {
   id = filed[0].int_at("incident_id")
   _ = dee.close(dee.split(id, [filed[2].int_at("id")]).int_at("id"))
   _ = dee.assign(id, crew)
-  _ = crew.record(id, "repaired")
   _ = crew.record(id, "on_site", "The gate code is 4417.")
 
+  // These get an incident of their own, so that the first can still be repaired and closed.
   fires = List.filled_by(4, _ => customer.client.post("/reports", `{"hazard":"fire"}`).int_at("id"))
-  _ = dee.clear(id, [fires[0]], "It was a barbecue.")
-  _ = crew.clear(id, [fires[1]], "We put the fire out.")
+  burning = dee.split(id, fires).int_at("id")
+  _ = dee.assign(burning, crew)
+  _ = dee.clear(burning, [fires[0]], "It was a barbecue.")
+  _ = crew.clear(burning, [fires[1]], "We put the fire out.")
   _ = dee.merge(dee.split(id, [filed[1].int_at("id")]).int_at("id"), id)
 
   access_test.Customer {

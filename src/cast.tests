@@ -131,6 +131,11 @@ pub fn Cast.set_up_storm(self, stage: Stage = :on_site) -> Storm {
   Storm { model, wide, narrow, on_a: [filed[0].id, filed[3].id], on_b: filed[1].id }
 }
 
+// Has customer 1 report a fire in the wide incident, and returns the report's id.
+pub fn Cast.start_fire(self, edit storm: Storm) -> Int {
+  @play(edit storm.model, :warn(1, :fire)).id
+}
+
 // ## Reads
 
 fn items<T: Json + Owned>(person: Person, path: Str) -> List<T> {

@@ -15,6 +15,7 @@ fn stored_rows() -> List<List<Text?>> {
     union all select to_jsonb(coverage)::text from coverage
     union all select to_jsonb(report)::text from report
     union all select to_jsonb(progress)::text from progress
+    union all select to_jsonb(clearing)::text from clearing
     order by 1
     """)
 }
@@ -56,6 +57,15 @@ test "whatever fails, a split moves its reports and their feeders, or nothing" {
     storm = cast.set_up_storm()
     split = Action.split(storm.wide, [storm.on_a[0], storm.on_b])
     expect_whole_or_none(cast, storm, split, () => simulate(() => cast.send(split)))
+  })
+}
+
+test "whatever fails, a clearing clears all of its hazards, or none" {
+  with_cast(cast => {
+    var storm = cast.set_up_storm()
+    fires = [cast.start_fire(edit storm), cast.start_fire(edit storm)]
+    clear = Action.clear(storm.wide, :crew(cast.red.id), fires, "Put out")
+    expect_whole_or_none(cast, storm, clear, () => simulate(() => cast.send(clear)))
   })
 }
 

@@ -17,7 +17,7 @@ fn set_up_county(edit worlds: Worlds) -> County {
   _ = town.dee.assign(town.incident_id, town.red)
   _ = town.dee.assign(south, town.blue)
   _ = town.blue.record(south, "on_site")
-  worlds.also_get(["/reports?limit=1", "/incidents?limit=1"])
+  worlds.also_get(["/reports?limit=1", "/incidents?limit=1", "/hazards?limit=1"])
   County { town, cy, south }
 }
 
@@ -95,6 +95,7 @@ test "a crew or a customer can't tell that someone else's incident was split or 
     // One is closed or open, and the other is open or doesn't exist.
     for hidden in [id, split.int_at("id")] {
       _ = town.blue.record(hidden, "on_site")
+      _ = town.blue.clear(hidden, [town.bos])
       for outsider in [town.blue, cy] { _ = outsider.merge(hidden, south) }
     }
   })
@@ -113,6 +114,7 @@ test "a crew that a merge has released can't tell what became of its reports" {
     })
 
     _ = town.red.record(south, "on_site")
+    _ = town.red.clear(south, [town.anns])
   })
 }
 
@@ -131,5 +133,43 @@ test "a customer can't tell which crew is at work, or what it has noted" {
         town.blue.record(id, "on_site", "Beware of the dog.")
       },
     )
+
+    _ = town.ann.clear(id, [town.anns])
+  })
+}
+
+// ## Hazards
+
+test "a neighbor or another crew can't tell whether a report has a hazard" {
+  set_time_limit(120s)
+  two_worlds.run(with_server, worlds => {
+    County { town, cy: _, south } = set_up_county(edit worlds)
+    filed = worlds.secretly_either(
+      owner: town.ann.client,
+      outsiders: [town.bo.client, town.blue.client],
+      () => town.ann.client.post("/reports", `{"hazard":"wire_down"}`),
+      () => town.ann.client.post("/reports", `{}`),
+    )
+
+    for id in [town.incident_id, south] { _ = town.blue.clear(id, [filed.int_at("id")]) }
+  })
+}
+
+test "a customer can't tell which crew cleared their hazard, or what it noted" {
+  set_time_limit(120s)
+  two_worlds.run(with_server, worlds => {
+    town = set_up_county(edit worlds).town
+    (id, fire) = (town.incident_id, town.ann.warn_of("fire").id)
+    _ = worlds.secretly_either(
+      owner: town.dee.client,
+      outsiders: [town.ann.client],
+      () => town.red.clear(id, [fire], "It looks like arson."),
+      () => {
+        _ = town.dee.assign(id, town.blue)
+        town.blue.clear(id, [fire])
+      },
+    )
+
+    _ = town.ann.clear(id, [fire])
   })
 }

@@ -35,11 +35,11 @@ fn send_together(cast: Cast, actions: [Action], lead: Duration) -> List<Call> {
 
 // A simulation only has time for a few orders, so this also slides the first request past the
 // others. A write takes about six trips to the database, of some 10 ms each on the test's clock.
-fn race(stage: Stage = :on_site, choose: fn(Cast, Storm) -> List<Action>) {
+fn race(stage: Stage = :on_site, choose: fn(Cast, edit Storm) -> List<Action>) {
   lead = 10ms * each(-6..=6)
   with_cast(cast => {
-    storm = cast.set_up_storm(stage)
-    actions = choose(cast, storm)
+    var storm = cast.set_up_storm(stage)
+    actions = choose(cast, edit storm)
     calls = simulate(only: [], () => send_together(cast, actions, lead))
     expect storm.model.explains(calls, incident_views(cast.dee))
   })
@@ -153,6 +153,46 @@ test "progress races with a close" {
 
 test "a merge races with a crew's assignment to its target" {
   race((cast, storm) => [:merge(storm.wide, storm.narrow), :assign(storm.narrow, cast.blue.id)])
+}
+
+// ## With hazards
+
+test "a hazard races with a repair and a close" {
+  race((cast, storm) => [
+    :warn(4, :fire),
+    :record(storm.wide, cast.red.id, :repaired),
+    :close(storm.wide),
+  ])
+}
+
+test "a hazard races with a merge into a repaired incident" {
+  race(:repaired, (_, storm) => [:merge(storm.narrow, storm.wide), :warn(2, :fire)])
+}
+
+// Red clears a fire, whose report's id is passed to `others`.
+fn race_with_clearing(others: fn(Cast, Storm, Int) -> List<Action>) {
+  race((cast, storm) => {
+    fire = cast.start_fire(edit storm)
+    [Action.clear(storm.wide, :crew(cast.red.id), [fire], "Put out")] + others(cast, storm, fire)
+  })
+}
+
+test "a clearing races with a close, and a new hazard" {
+  race_with_clearing((_, storm, _) => [:close(storm.wide), :warn(0, :wire_down)])
+}
+
+test "a clearing races with a dispatcher's, and with its crew's replacement" {
+  race_with_clearing((cast, storm, fire) => [
+    :clear(storm.wide, :dispatcher(cast.dee.id), [fire], "A grill"),
+    :assign(storm.wide, cast.blue.id),
+  ])
+}
+
+test "a clearing races with a split and a merge that would move its report" {
+  race_with_clearing((_, storm, fire) => [
+    :split(storm.wide, [fire]),
+    :merge(storm.wide, storm.narrow),
+  ])
 }
 
 // ## While things fail
