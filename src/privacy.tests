@@ -95,7 +95,10 @@ test "a crew or a customer can't tell that someone else's incident was split or 
     // One is closed or open, and the other is open or doesn't exist.
     for hidden in [id, split.int_at("id")] {
       _ = town.blue.record(hidden, "on_site")
-      _ = town.blue.clear(hidden, [town.bos])
+      for outsider in [town.blue.client, cy.client, anonymous()] {
+        _ = outsider.post("/incidents/{hidden}/hazards/clear", "\{\"report_ids\":[{town.bos}]\}")
+      }
+
       for outsider in [town.blue, cy] { _ = outsider.merge(hidden, south) }
     }
   })
