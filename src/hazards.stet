@@ -47,12 +47,17 @@ type Note = Text
 data NewClearing is Json { report_ids: ReportIds, note: Note = "" }
 
 fn clear(clearer: Clearer, edit tx: Tx, id: IncidentId, new: NewClearing) -> Summary {
+  // It clears what was asked for, once, and never succeeds without doing so.
+  claim before add_clearing(_, _, _, saved, _) { saved == new }
+  claim if succeeds { add_clearing.calls.size == 1 and add_clearing returned _ }
+
   status = safety.outcome(clearer, new.note)
   incident = match clearer.who {
     :dispatcher(dispatcher) => locks.one_incident(dispatcher, edit tx, id)
     :crew(crew) => locks.assigned_incident(crew, edit tx, id)
   }
 
+  incidents.check_in_scope(clearer.as_responder(), incident.crew_id)
   incident.check_open()
   safety.check_clearing(find_named(clearer, edit tx, incident.id, new.report_ids), new.report_ids)
   add_clearing(clearer, edit tx, incident.id, new, status)

@@ -27,6 +27,7 @@ import ./progress
 import ./regroup
 import ./reports
 import ./routing
+import ./safety
 
 // ## Changing an incident
 
@@ -44,6 +45,7 @@ claim before locks.turn(_, _, id) inside regroup.merge,
     regroup.split,
     dispatch.close,
     dispatch.set_crew,
+    hazards.clear,
     progress.record_progress {
   locks.feeders_of never called and every locks.turn(_, _, earlier) returned _ { earlier <= id }
 }
@@ -52,6 +54,7 @@ claim before locks.feeders_of(_, _, _) inside regroup.merge,
     regroup.split,
     dispatch.close,
     dispatch.set_crew,
+    hazards.clear,
     progress.record_progress {
   locks.feeders_of never called and db.Tx.find_for_update<lifecycle.Incident> never called
 }
@@ -228,6 +231,37 @@ claim before db.Tx.save<access.Incidents, sql.Everyone, lifecycle.Incident>(
 
 // None can arrive between that search and the commit.
 claim before hazards.any_live(_, _, id) inside db.change { keeps_reports_out(id) }
+
+// Hazards are only cleared in an open incident, by a dispatcher or the crew that it had when it was
+// locked.
+claim never uses access.reports_to_clear except [hazards.add_clearing, hazards.find_named]
+
+claim before hazards.add_clearing(by, _, id, _, _) inside db.change {
+  any db.Tx.find_for_update<lifecycle.Incident>(_, _, _) returned some(locked) {
+    locked.id == id
+      and locked.status == :open
+      and if by.who is :crew(crew) { locked.crew_id == some(crew.id) }
+  }
+}
+
+// Each was named, and was found live in that incident while it was locked.
+claim before hazards.find_named(_, _, id, _) inside db.change { keeps_reports_out(id) }
+
+claim before hazards.add_clearing(_, _, id, new, _) inside db.change {
+  any hazards.find_named(_, _, searched, _) returned found {
+    searched == id and any safety.check_clearing(held, named) returned _ {
+      held == found and named == new.report_ids
+    }
+  }
+}
+
+// Only a crew says that a danger was made safe, and none is dismissed without a reason.
+claim before hazards.add_clearing(by, _, _, new, status) inside db.change {
+  match by.who {
+    :crew(_) => status == :made_safe
+    :dispatcher(_) => status == :dismissed and not new.note.is_blank()
+  }
+}
 
 // ## Crews
 
