@@ -2,6 +2,7 @@
 
 ## Open questions about the spec
 - **May a customer who has used up their 100 reports for the day still report a hazard?** Taken as no, since the ticket leaves that limit alone. They get 429, and nobody hears of the hazard.
+- **May a report wait behind a very large clearing, as it does behind a split?** Taken as yes. Clearing 280,000 hazards at once takes about 11 s of a report's 30.
 
 ## Rules that must always hold
 1. My report is never lost. It's in exactly one incident, even if a merge or a split fails halfway or races with it.

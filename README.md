@@ -3,7 +3,7 @@
 An HTTP service on Postgres that groups customers' power outage reports into incidents, which dispatchers merge, split and close without losing a report.
 
 ## Running it
-Build it with `stet release`, and run the program in out/ with these settings. It creates its own tables, and any number of copies of one build can share a database.
+Build it with `stet release`, and run the program in out/ with these settings. It creates its own tables, and any number of copies of one build can share a database. Stop any copies from before hazards were tracked before you start this one, since they would close an incident with a live hazard. They can't start again afterward.
 
 | Setting | |
 |-|-|
@@ -31,9 +31,9 @@ call "$ann" /reports/1
 ## Routes
 | Who | Route | Body, and what it does |
 |-|-|-|
-| Customer | `POST /reports` | `{description?}`. Joins an open incident on their feeder, or starts one |
+| Customer | `POST /reports` | `{description?, hazard?}`. Joins an open incident on their feeder, or starts one. A hazard is `wire_down`, `pole_down` or `fire` |
 | | `GET /reports`, `GET /reports/:id` | Their own reports, each with its incident's `status`, `has_crew` and `stage` |
-| Dispatcher | `GET /incidents/unassigned` | Every open incident with no crew, by most distinct customers and then by earliest report |
+| Dispatcher | `GET /incidents/unassigned` | Every open incident with no crew, by most distinct customers and then by earliest report. `?hazards=first` puts those with any live hazard before the rest |
 | | `PUT`, `DELETE /incidents/:id/crew` | `{crew_id}` assigns a crew, and DELETE removes it |
 | | `POST /incidents/:id/merge` | `{into}`. Moves every report there. Which crew it then has is below |
 | | `POST /incidents/:id/split` | `{report_ids}`. Moves those to a new incident with no crew. At least one has to stay |
@@ -41,6 +41,8 @@ call "$ann" /reports/1
 | Crew | `POST /incidents/:id/progress` | `{stage, note?}`. A stage is `en_route`, `on_site`, `repairing` or `repaired` |
 | Dispatcher or crew | `GET /incidents`, `GET /incidents/:id` | A crew sees just its own. `?status=` is `open`, `closed` or `merged` |
 | | `GET /incidents/:id/reports`, `GET /incidents/:id/progress` | Who reported it and where, and the crews' notes |
+| | `GET /hazards` | The reports with a live hazard, lowest id first, each with its `incident_id` and `crew_id`. A crew sees just those in its own incidents |
+| | `POST /incidents/:id/hazards/clear` | `{report_ids, note?}`. The assigned crew makes those hazards `made_safe`. A dispatcher makes them `dismissed`, and has to give a note |
 | Administrator | `POST /feeders`, `/crews`, `/dispatchers` | `{name}` |
 | | `POST /customers` | `{name, address, feeder_id}` |
 | | `POST /accounts/:id/token` | Issues a token for a customer, a crew or a dispatcher, and ends their last one |
@@ -55,6 +57,10 @@ A list is `{items, next}`, and takes `?limit=` up to 1,000 and `?after=` a page'
 
 **The incident that a merge leaves** keeps its crew and stage, or if it has no crew, takes the other's. But if just one of the two is `repaired`, it has the unrepaired one's crew and stage, whichever way round they're merged. If that one has no crew, it has the repaired one's crew, and a null stage.
 
+**A hazard is `live` until it's cleared,** and goes with its report through merges and splits. A report shows its `hazard` and `hazard_status`, and to staff also `cleared_by`, `cleared_at` and `cleared_note`. An incident shows how many `live_hazards` it has. While it has any, closing it or recording `repaired` gets 409 `hazard_live`.
+
+**A clearing takes all of the hazards that it names, or none,** and is never undone. It gets the first of these refusals that applies: 403 for the role, 400 for the body, 404 for an incident that the caller can't see, 409 for one that has ended, 409 `report_elsewhere`, and 409 `hazard_not_live`.
+
 **An incident may have up to a few hundred thousand reports,** and other writes may wait some seconds while it's merged or split. Merge the smaller incident into the larger, since a merge takes time for each report that it moves. Nothing refuses a larger incident, but a merge that moves about a million reports gets 503 after 30 s, and changes nothing.
 
 ## What's proved, and what isn't
@@ -63,6 +69,8 @@ A proof knows which calls are made, in what order and with which values, but not
 Proved:
 - **Filing.** A report's feeder is locked, and then searched for open incidents, in the same transaction. It starts at most one incident, and only if none was found. Otherwise it's saved in the one that the rule above picks from those found. A request that succeeds has saved one report, unless it repeats an earlier one's key.
 - **Saying `repaired`.** If the search found the incident that a report joins `repaired`, it's saved as unrepaired before the report is. Making that stage null is the only change that a report saves to an incident. An incident only becomes `repaired` by its crew's progress, and only stays so through a merge if the other was too. That these add up to what a customer is told is only tested.
+- **Live hazards.** An incident is only saved as closed, or as newly `repaired`, if a search under its feeders' locks found no live hazard in it. That no merge, split or new report brings one into a `repaired` incident is only tested, beyond the steps above.
+- **Clearing.** The check accepts a clearing just when every named report was found live in the incident. A clearing is only saved after that check, in an incident that was open when it was locked. A crew's is saved as `made_safe`, and a dispatcher's as `dismissed`, with a note that isn't blank. A request that succeeds has saved one, with the reports and the note that it gave, unless it repeats an earlier one's key.
 - **Locks.** A crew's or a dispatcher's write takes its incidents' turns in order of id, then locks their feeders all at once, and only then their rows. It never saves an incident, or moves reports out of it, without the lock on its feeders. A report locks no incident before its feeder.
 - **Saving an incident.** It's only saved if it was open when it was locked. It's only saved as closed by a dispatcher, and as merged after the call that moves all of its reports to the incident that it names. A close that succeeds has saved the incident in its path as closed, in that dispatcher's name.
 - **Splitting.** The check accepts a split only if every named report was found in the incident, and one is left. The route moves the reports that were named and accepted, from an open incident to one that it has just started, and doesn't succeed without that move.
@@ -70,18 +78,19 @@ Proved:
 - **Crews.** Only a dispatcher changes an incident's crew, and only if it's open and stays so. Progress is only recorded on an open incident, by the crew that it had when it was locked, and leaves it open.
 - **Roles.** Each check on a caller admits exactly the roles that it's for, and passes on that account's own id. Of those who may look at incidents, only a dispatcher goes without the filter on the assigned crew.
 
-Checked on every call: each incident that a crew's read returns is assigned to that crew, or the request fails. It's proved that showing and listing incidents make that check, and that it comes before an incident's reports or progress are listed.
+Checked on every call: each incident that a crew's read returns is assigned to that crew, or the request fails. It's proved that showing an incident, and listing incidents or hazards, make that check, and that it comes before an incident's reports or progress are listed, or its hazards cleared.
 
 Checked by the database on every write, even another program's:
 - Each report is in exactly one incident, isn't deleted, and is never in one that was merged away.
 - A closed or merged incident's row can't be updated, and it takes no new reports. A closed one names a dispatcher who closed it. No incident is deleted.
 - Unless it comes from a split, an incident can't start on a feeder that has an open one.
 - Progress is only added to an open incident, in the name of its crew. It isn't deleted or rewritten. It only moves with a merge, and can't be left behind by one.
+- A report's hazard isn't changed or dropped. It only stops being live with a record of who cleared it, and that's never undone or rewritten. The database doesn't check their right to, or stop another program from closing an incident with a live hazard.
 
 Only tested:
-- **What each SQL statement does,** which includes the locks, the filters, the moves and the ranking. After each step of a generated story, a plain model is compared with what a dispatcher, two crews and five customers see. Apart from the model's stages, each `repaired` that a customer sees has to follow a crew's record of it on the incident that then held their report.
-- **Races.** Merges, splits, closes, assignments, progress and new reports, on incidents that span several feeders and may be repaired, have to end as the model would in some order. A sample of their timings is tried, and two real copies of the server go through a storm with no deadlock.
-- **That a write happens entirely or not at all.** After a simulated crash or lost message, a merge or a split has left every row as it was, or done all that the model does. Each is also made to fail at each of its tables. A sample of the faults is tried.
+- **What each SQL statement does,** which includes the locks, the filters, the moves and the ranking. After each step of a generated story, a plain model is compared with what a dispatcher, two crews and five customers see. Apart from the model's stages, each `repaired` that a customer sees has to follow a crew's record of it on the incident that then held their report. Each hazard that no clearing has named has to be in the dispatchers' list, with its incident open and unrepaired.
+- **Races.** Merges, splits, closes, assignments, progress, clearings and new reports with or without a hazard, on incidents that span several feeders and may be repaired, have to end as the model would in some order. A sample of their timings is tried, and two real copies of the server go through a storm with no deadlock.
+- **That a write happens entirely or not at all.** After a simulated crash or lost message, a merge, a split or a clearing has left every row as it was, or done all that the model does. A merge and a split are also made to fail at each of their tables. A sample of the faults is tried.
 - **Who a token belongs to, and which role each route takes.**
-- **That replies don't depend on what a customer or a crew may not see.** Six scenes are played with a secret and without it, or with another, and outsiders have to get the same bytes. That leaves out how long a reply takes. Ids are counted up, so they do tell how many reports, incidents and progress entries there have been, and a cleared `repaired` hints that someone has reported (NOTES.md).
-- **Size.** Merging or splitting an incident of 100,000 reports takes 3 to 6 s, during which reports on its feeders wait, and other writes may too (NOTES.md). test/wide.py times the routes on 4,000 feeders, with stale statistics and reused query plans. slow/blackout.py splits an incident of 1,500,000 reports.
+- **That replies don't depend on what a customer or a crew may not see.** Eight scenes are played with a secret and without it, or with another, and outsiders have to get the same bytes. That leaves out how long a reply takes. Ids are counted up, so they do tell how many reports, incidents and progress entries there have been, and a cleared `repaired` hints that someone has reported (NOTES.md).
+- **Size.** Merging or splitting an incident of 100,000 reports, or clearing as many hazards, takes 3 to 6 s, during which reports on its feeders wait, and other writes may too (NOTES.md). test/wide.py times the routes on 4,000 feeders and 30,000 reports, with stale statistics and reused query plans. slow/blackout.py, which the gate doesn't run, clears hazards in an incident of 1,500,000 reports, and splits it.
