@@ -1,44 +1,45 @@
 # Notes
 
 ## Open questions about the spec
-- **May a customer who has used up their 100 reports for the day still report a hazard?** Taken as no, since the ticket leaves that limit alone. They get 429, and nobody hears of the hazard.
-- **May a report wait behind a very large clearing, as it does behind a split?** Taken as yes. Clearing 280,000 hazards at once takes about 11 s of a report's 30.
+- **What does a move into a `repaired` incident do to its stage?** The ticket doesn't say, and keeping it would break rules 9 and 11. Taken as making it null, as a new report does, unless the reports come from a `repaired` incident too.
 
 ## Rules that must always hold
-1. My report is never lost. It's in exactly one incident, even if a merge or a split fails halfway or races with it.
+1. My report is never lost. It's in exactly one incident, even if a merge, a split or a move fails halfway or races with it.
 2. My report joins an open incident on my feeder, and only starts one if there's none, however many neighbors report at once.
-3. Only a dispatcher closes, merges or splits an incident, or assigns its crew.
+3. Only a dispatcher closes, merges or splits an incident, moves its reports, or assigns its crew.
 4. Once an incident is closed or merged away, it never changes, and takes no new report.
 5. Every open incident with no crew is in the dispatchers' queue, ranked by distinct customers. Reporting twice doesn't move me up. If a dispatcher asks for hazards first, several live hazards rank no higher than one.
 6. No other customer sees my reports. A crew sees, and records progress on, only the incidents that it's assigned. No count, order or refusal gives the rest away, apart from the numbering and the cleared `repaired` below.
 7. Recorded progress is never lost or rewritten.
 8. A merge never releases a crew that hasn't finished in favor of one that has.
 9. I'm only told `repaired` if, after I filed my report, a crew recorded `repaired` on the incident that my report was in at that moment.
-10. My report is never lost or refused because a crew or a dispatcher was changing its incident, except that it may time out after 30 s behind very large merges or splits, and have to be sent again.
+10. My report is never lost or refused because a crew or a dispatcher was changing its incident, except that it may time out after 30 s behind very large merges, splits, moves or clearings, and have to be sent again.
 11. While my hazard is live, it's in the dispatchers' list of hazards, and my incident is neither closed nor `repaired`.
 12. My hazard stays live until a dispatcher, or the crew that's then assigned, clears it by naming my report. That record never changes.
 13. No other customer learns of my hazard, and only my incident's crew sees it. No customer sees who cleared a hazard, when, or their note.
+14. A move takes all of the reports that I named, or none, and never any other.
+15. A move starts and ends no incident, and changes no incident's crew.
 
 ## Other rules
 - Incidents on different feeders may be merged. An incident is *on* every feeder that one of its reports comes from.
 - The administrator enters feeders and people, and is trusted with everyone's tokens. Their own token can't handle outages.
 - A dispatcher may close an incident with no recorded repair. A report that arrives just before the close is closed with the rest.
 - Ids count up, and so show how busy the service is: how many reports, incidents and progress entries there have been. A customer can also tell that their incident was started by someone else.
-- An incident may have a few hundred thousand reports, and other writes may wait some seconds while it's merged or split, even on other feeders.
+- An incident may have a few hundred thousand reports, and other writes may wait some seconds while it's merged or split, or they're moved or cleared, even on other feeders.
 - A crew is one account, with one token. It may be assigned several incidents at once, and an incident has at most one crew.
 - An account's role, and a customer's feeder, can't be changed. Nothing can be deleted. To shut someone out, issue a new token and don't give it to them. A request that they've already begun may still finish.
 - Stages may be recorded in any order, since a repair can fail. Assigning another crew, or none, clears the stage and keeps the history.
 - A report that arrives at the same moment as a crew's progress, an assignment, a merge, a split or a close ends as if one had come wholly before the other, and neither fails because they met. Reports and progress are dated after any such wait.
-- A hazard report or a clearing that meets any other write ends as if one had come wholly before the other. A clearing is dated after any such wait.
+- A hazard report, a clearing or a move that meets any other write ends as if one had come wholly before the other. A clearing is dated after any such wait.
 - A retry under an `Idempotency-Key` gets the first reply as it was, so its `hazard_status` or `live_hazards` may be out of date, or missing if an earlier build gave it.
-- A refused report doesn't clear `repaired`, and nor does a retry under an earlier report's `Idempotency-Key`. Splitting off the report that cleared it doesn't bring it back.
-- A customer who sees `repaired` turn to null may guess that someone has reported since, but learns nothing of who, where or what they said.
+- A refused report doesn't clear `repaired`, and nor does a retry under an earlier report's `Idempotency-Key`. Splitting off or moving away the report that cleared it doesn't bring it back.
+- A customer who sees `repaired` turn to null may guess that someone has reported since, or that an unrepaired report was brought in, but learns nothing of who, where or what they said.
 - A `repaired` that an earlier build stored isn't corrected, so rule 9 may not hold of it.
-- A merge moves the progress history along with the reports. A split leaves it behind.
+- A merge moves the progress history along with the reports. A split or a move leaves it behind.
 - An incident that's merged away keeps its crew and stage. That crew can still see it, and where it went, and gets 409 if it records progress there. A crew that a merge replaces on the incident that's left loses sight of it.
-- A report that arrives during a split, and so isn't named in it, may stay in the original incident.
+- A report that arrives during a split or a move, and so isn't named in it, may stay in the original incident.
 - A report or an incident that the caller may not see gets 404, as if it didn't exist. A route that isn't for the caller's role gets 403.
-- A customer may file 100 reports in any 24 hours, and then gets 429.
-- A name or an address has up to 200 characters and can't be blank, and feeders' names are unique as spelled, so `North` and `north` differ. A description or a note has up to 2,000, and can't be null or hold a NUL. A body has up to 64 KiB, or 2 MB for a split or a clearing.
+- A customer may file 100 reports in any 24 hours, and then gets 429, even for a report with a hazard.
+- A name or an address has up to 200 characters and can't be blank, and feeders' names are unique as spelled, so `North` and `north` differ. A description or a note has up to 2,000, and can't be null or hold a NUL. A body has up to 64 KiB, or 2 MB for a split, a move or a clearing.
 - An empty `?hazards=` gets 400, like any value but `first`.
 - `/healthz` says that the server is up, and answers 200 even while the database is down.
