@@ -146,6 +146,11 @@ pub fn Person.split(self, incident_id: Int, report_ids: [Int]) -> Reply {
   @client.post("/incidents/{incident_id}/split", body.finish())
 }
 
+pub fn Person.move(self, source: Int, report_ids: [Int], target: Int) -> Reply {
+  body = json.object().put("report_ids", report_ids).put("into", target)
+  @client.post("/incidents/{source}/move", body.finish())
+}
+
 pub fn Person.clear(self, incident_id: Int, report_ids: [Int], note: Str? = none) -> Reply {
   var body = json.object().put("report_ids", report_ids)
   if note is some(text) { body = body.put("note", text) }

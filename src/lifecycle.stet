@@ -174,8 +174,18 @@ fn merged_crew_and_stage(source: Incident, target: Incident) -> (CrewId?, Stage?
   if other.crew_id is none { (done.crew_id, none) } else { (other.crew_id, other.stage) }
 }
 
-// Fails unless the `named` reports may be split off from an incident that has those in `held`.
-pub fn check_split(held: Set<ReportId>, named: Set<ReportId>) {
+// Returns `target` as it is once some of `source`'s reports have been moved there. The source stays
+// as it was.
+pub fn move(source: Incident, target: Incident) -> Incident {
+  source.check_open()
+  target.check_open()
+  if source.is_repaired() { target } else { target.reported() }
+}
+
+pub type Departure = split | move
+
+// Fails unless the `named` reports may leave an incident that has those in `held`.
+pub fn check_leaving(held: Set<ReportId>, named: Set<ReportId>, by: Departure) {
   claim succeeds == (every id in named { held.has(id) } and any id in held { not named.has(id) })
 
   if not held.has_all(named) {
@@ -183,6 +193,6 @@ pub fn check_split(held: Set<ReportId>, named: Set<ReportId>) {
   }
 
   if named.has_all(held) {
-    fail error.conflict("A split has to leave a report behind.", code: "nothing_left")
+    fail error.conflict("A {by} has to leave a report behind.", code: "nothing_left")
   }
 }

@@ -161,7 +161,7 @@ claim before regroup.move_reports(_, _, from, to, which) inside db.change {
 
 spec fn is_accepted_split(from: access.IncidentId, ids: [access.ReportId]) -> Bool {
   any regroup.reports_in(_, _, searched) returned found {
-    searched == from and any lifecycle.check_split(held, named) returned _ {
+    searched == from and any lifecycle.check_leaving(held, named, _) returned _ {
       held == Set.of(found) and named == Set.of(ids)
     }
   }

@@ -1,5 +1,6 @@
 // Dispatchers move reports between incidents. Each change is one transaction, so it happens
 // entirely or not at all.
+import error
 import json { Json }
 import sql
 import server/db { Tx }
@@ -17,7 +18,10 @@ pub const many_reports = http.Options { max_body: 2_000_000, cpu: 3s }
 
 pub fn add_routes(edit router: Router) {
   router.change("POST /incidents/:id/merge", merge)
-  router.with(many_reports, group => group.change("POST /incidents/:id/split", split))
+  router.with(many_reports, group => {
+    group.change("POST /incidents/:id/split", split)
+    group.change("POST /incidents/:id/move", move)
+  })
 }
 
 spec fn is_saved(incident: Incident) -> Bool {
@@ -74,11 +78,30 @@ fn split(
   claim if succeeds { move_reports.calls.size == 1 and move_reports returned _ }
 
   locks.one_incident(dispatcher, edit tx, id).check_open()
-  lifecycle.check_split(Set.of(reports_in(dispatcher, edit tx, id)), Set.of(body.report_ids))
+  held = reports_in(dispatcher, edit tx, id)
+  lifecycle.check_leaving(Set.of(held), Set.of(body.report_ids), :split)
 
   new_id = start_split(dispatcher, edit tx, id)
   move_reports(dispatcher, edit tx, id, new_id, :only(body.report_ids))
   Created(incidents.summary(dispatcher.as_responder(), edit tx, new_id))
+}
+
+data MoveRequest is Json { report_ids: ReportIds, into: IncidentId }
+
+// Moves the named reports to another incident. Each keeps its crew and its progress.
+fn move(dispatcher: Dispatcher, edit tx: Tx, id: IncidentId, body: MoveRequest) -> Summary {
+  if body.into == id {
+    fail error.bad_request("Reports can't be moved into their own incident.")
+  }
+
+  (source, target) = locks.two_incidents(dispatcher, edit tx, id, body.into)
+  joined = lifecycle.move(source, target)
+  held = reports_in(dispatcher, edit tx, id)
+  lifecycle.check_leaving(Set.of(held), Set.of(body.report_ids), :move)
+
+  tx.save(access.incidents_to_dispatch(dispatcher), target, joined)
+  move_reports(dispatcher, edit tx, id, body.into, :only(body.report_ids))
+  incidents.summary(dispatcher.as_responder(), edit tx, body.into)
 }
 
 fn reports_in(dispatcher: Dispatcher, edit tx: Tx, id: IncidentId) -> List<ReportId> {

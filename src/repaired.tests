@@ -202,3 +202,34 @@ test "a merge of two repaired incidents is repaired, until someone on either rep
     expect crew_and_stage(incident(dee, c)) == (blue.id, "null")
   })
 }
+
+// ## Moves
+
+test "an unrepaired report clears `repaired` where it's moved, and taking it back doesn't undo that" {
+  has_hazard = each(false, true)
+  with_server(() => {
+    county = set_up_county()
+    County { dee, blue, bo, cy, a, c, .. } = county
+    bos = if has_hazard { bo.warn_of("fire").id } else { bo.file().id }
+    county.send_crew(blue, c, "repaired")
+
+    expect dee.move(a, [bos, 99], c).status() == 409 and told(cy) == "repaired"
+    expect crew_and_stage(dee.move(a, [bos], c)) == (blue.id, "null")
+    expect told(bo) == "null" and told(cy) == "null" and progress_count(blue, c) == 1
+    expect dee.move(c, [bos], a).status() == 200 and told(cy) == "null"
+  })
+}
+
+test "a move out of a repaired incident changes neither stage" {
+  stage = each("on_site", "repaired")
+  with_server(() => {
+    county = set_up_county()
+    County { dee, red, blue, ann, bo, a, c, .. } = county
+    county.send_crew(blue, c, stage)
+    bos = bo.file().id
+    county.send_crew(red, a, "repaired")
+
+    expect dee.move(a, [bos], c).text_at("stage") == stage
+    expect told(ann) == "repaired" and told(bo) == stage
+  })
+}

@@ -69,6 +69,7 @@ test "a customer files at most 100 reports a day" {
     ann = add_customer("ann", north)
     for _ in 0..100 { _ = ann.file() }
     expect ann.client.post("/reports", `{}`).status() == 429
+    expect ann.client.post("/reports", `{"hazard":"fire"}`).status() == 429
     _ = add_customer("bo", north).file()
 
     move_clock(25h)

@@ -1,5 +1,5 @@
-// Which incident a new report joins. There's only a choice once a split has left several on a
-// feeder.
+// Which incident a new report joins. There's only a choice once a split or a move has left
+// several on a feeder.
 import sql { Row }
 import ./access { IncidentId }
 import ./lifecycle { Stage }
