@@ -68,6 +68,7 @@ pub fn Cast.send(self, action: Action) -> Reply {
     :clear(id, :crew(crew), reports, note) => @crew(crew).clear(id, reports, note)
     :merge(source, target) => @dee.merge(source, target)
     :split(id, reports) => @dee.split(id, reports)
+    :move(source, reports, target) => @dee.move(source, reports, target)
     :close(id) => @dee.close(id)
     :assign(id, some(crew)) => @dee.assign(id, @crew(crew))
     :assign(id, none) => @dee.client.delete("/incidents/{id}/crew")

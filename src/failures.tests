@@ -60,6 +60,20 @@ test "whatever fails, a split moves its reports and their feeders, or nothing" {
   })
 }
 
+// Returns a move that brings the wide incident a new feeder, and clears any `repaired` there.
+fn prepare_move(cast: Cast, edit storm: Storm) -> Action {
+  named = List.filled_by(2, _ => cast.play(edit storm.model, :file(2)).id)
+  :move(storm.narrow, named, storm.wide)
+}
+
+test "whatever fails, a move takes its reports and their feeders and clears `repaired`, or does nothing" {
+  with_cast(cast => {
+    var storm = cast.set_up_storm(:repaired)
+    move = prepare_move(cast, edit storm)
+    expect_whole_or_none(cast, storm, move, () => simulate(() => cast.send(move)))
+  })
+}
+
 test "whatever fails, a clearing clears all of its hazards, or none" {
   with_cast(cast => {
     var storm = cast.set_up_storm()
@@ -101,6 +115,14 @@ test "a split that one table refuses changes none of the others" {
   with_cast(cast => {
     storm = cast.set_up_storm()
     expect_undone(cast, :split(storm.wide, [storm.on_b]), jammed)
+  })
+}
+
+test "a move that one table refuses changes none of the others" {
+  jammed = each(Table.incident, :coverage, :report)
+  with_cast(cast => {
+    var storm = cast.set_up_storm(:repaired)
+    expect_undone(cast, prepare_move(cast, edit storm), jammed)
   })
 }
 

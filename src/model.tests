@@ -20,6 +20,7 @@ pub type Action =
   | clear(incident: Int, by: Staff, reports: List<Int>, note: Text)
   | merge(source: Int, target: Int)
   | split(incident: Int, reports: List<Int>)
+  | move(source: Int, reports: List<Int>, target: Int)
   | close(incident: Int)
   | assign(incident: Int, crew: Int?)
   | record(incident: Int, crew: Int, stage: Stage)
@@ -90,6 +91,7 @@ pub fn Model.apply(edit self, action: Action, gave: Answer) -> Answer {
     :clear(id, by, named, note) => @clear(id, by, named, note)
     :merge(source, target) => @merge(source, target)
     :split(id, named) => @split(id, named, gave.id)
+    :move(source, named, target) => @move(source, named, target)
     :close(id) => @close(id)
     :assign(id, crew) => @assign(id, crew)
     :record(id, crew, stage) => @record(Update { id: gave.id, crew, stage, incident: id })
@@ -165,11 +167,14 @@ fn Model.merge(edit self, source: Int, target: Int) -> Answer {
   @showing(200, target)
 }
 
+fn Model.can_spare(self, id: Int, named: [Int]) -> Bool {
+  held = @ids_held_by(id)
+  @is_open(id) and named.all(each => held.has(each)) and held.any(each => not named.has(each))
+}
+
 fn Model.split(edit self, id: Int, named: [Int], offered_id: Int) -> Answer {
   if named.is_empty() { return Answer { status: 400 } }
-  held = @ids_held_by(id)
-  is_some_of_them = named.all(each => held.has(each)) and held.any(each => not named.has(each))
-  if not @is_open(id) or not is_some_of_them { return Answer { status: 409 } }
+  if not @can_spare(id, named) { return Answer { status: 409 } }
 
   new_id = @start(offered_id, id)
   for edit report in @reports {
@@ -177,6 +182,22 @@ fn Model.split(edit self, id: Int, named: [Int], offered_id: Int) -> Answer {
   }
 
   @showing(201, new_id)
+}
+
+fn Model.move(edit self, source: Int, named: [Int], target: Int) -> Answer {
+  if named.is_empty() or source == target { return Answer { status: 400 } }
+  if not @is_open(target) or not @can_spare(source, named) { return Answer { status: 409 } }
+
+  for edit report in @reports {
+    if named.has(report.id) { report.incident = target }
+  }
+
+  (from, to) = (@at(source), @at(target))
+  if @incidents[to].stage is some(:repaired) and @incidents[from].stage is not some(:repaired) {
+    @incidents[to].stage = none
+  }
+
+  @showing(200, target)
 }
 
 fn Model.clear(edit self, id: Int, by: Staff, named: [Int], note: Str) -> Answer {

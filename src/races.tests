@@ -195,6 +195,43 @@ test "a clearing races with a split and a merge that would move its report" {
   ])
 }
 
+// ## With a move
+
+// This takes the wide incident off feeder B, and puts the narrow one on it.
+fn move_b(storm: Storm) -> Action { :move(storm.wide, [storm.on_b], storm.narrow) }
+
+test "a move races with the close of its target, and a report on the feeder that it brings" {
+  race((_, storm) => [move_b(storm), :close(storm.narrow), :file(4)])
+}
+
+test "a move races with a split of the rest, and the merge of its target" {
+  race((_, storm) => [
+    move_b(storm),
+    :split(storm.wide, storm.on_a),
+    :merge(storm.narrow, storm.wide),
+  ])
+}
+
+test "a move between repaired incidents races with a report that clears the source" {
+  race(:repaired, (cast, storm) => {
+    _ = cast.play(edit storm.model, :assign(storm.narrow, cast.blue.id))
+    _ = cast.play(edit storm.model, :record(storm.narrow, cast.blue.id, :repaired))
+    [move_b(storm), :file(0)]
+  })
+}
+
+test "a hazard's move races with its clearing, and the repair of its target" {
+  race((cast, storm) => {
+    fire = cast.start_fire(edit storm)
+    _ = cast.play(edit storm.model, :assign(storm.narrow, cast.blue.id))
+    [
+      :move(storm.wide, [fire], storm.narrow),
+      :clear(storm.wide, :crew(cast.red.id), [fire], "Put out"),
+      :record(storm.narrow, cast.blue.id, :repaired),
+    ]
+  })
+}
+
 // ## While things fail
 
 // Whatever became of the first try, each request is sent again under its idempotency key.
@@ -218,3 +255,5 @@ test "whatever fails, a merge and a report that race each happen once" {
 test "whatever fails, a split and a report that race each happen once" {
   race_with_faults(storm => :split(storm.wide, [storm.on_b]))
 }
+
+test "whatever fails, a move and a report that race each happen once" { race_with_faults(move_b) }

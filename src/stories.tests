@@ -13,6 +13,7 @@ type Step =
   | file(Who)
   | merge(Pick, Pick)
   | split(Pick, u8)  // Each bit says whether one of the incident's reports is named.
+  | move(Pick, u8, Pick)
   | close(Pick)
   | assign(Pick, Van)
   | unassign(Pick)
@@ -39,6 +40,9 @@ fn Step.actions(self, cast: Cast, model: Model) -> List<Action> {
     :file(who) => [:file(who)]
     :merge(source, target) => [:merge(picked[source], picked[target])]
     :split(pick, bits) => [:split(picked[pick], named_by(bits, model.ids_held_by(picked[pick])))]
+    :move(source, bits, target) => [
+      :move(picked[source], named_by(bits, model.ids_held_by(picked[source])), picked[target]),
+    ]
     :close(pick) => [:close(picked[pick])]
     :assign(pick, :red) => [:assign(picked[pick], cast.red.id)]
     :assign(pick, :blue) => [:assign(picked[pick], cast.blue.id)]
@@ -127,17 +131,25 @@ test "the server agrees with plain lists after a repair" (other: Stage, sequel: 
   check_story(opening + sequel)
 }
 
+// One incident is repaired, and the other is in any of these states.
+const repair: List<Step> = [:assign(0, :red), :record(0, :repaired)]
+
+const others: List<List<Step>> = [
+  [],
+  [:assign(1, :blue)],
+  [:assign(1, :blue), :record(1, :repairing)],
+  [:assign(1, :blue), :record(1, :repaired)],
+  [:assign(1, :red), :record(1, :en_route)],
+]
+
 test "the server agrees with plain lists as a repaired incident is merged with any other" {
   set_time_limit(120s)
-  others: List<List<Step>> = [
-    [],
-    [:assign(1, :blue)],
-    [:assign(1, :blue), :record(1, :repairing)],
-    [:assign(1, :blue), :record(1, :repaired)],
-    [:assign(1, :red), :record(1, :en_route)],
-  ]
-  repair: List<Step> = [:assign(0, :red), :record(0, :repaired)]
   check_story(repair + others[each(0..5)] + [each(Step.merge(0, 1), :merge(1, 0))])
+}
+
+test "the server agrees with plain lists as a report moves to or from a repaired incident" {
+  set_time_limit(120s)
+  check_story(repair + others[each(0..5)] + [each(Step.move(0, 0b01, 1), :move(1, 0b01, 0))])
 }
 
 test "the server agrees with plain lists as anyone reports after a repair on two feeders" {
@@ -216,5 +228,23 @@ test "the server agrees with plain lists as hazards meet repairs, and change han
     :close(0),
     :unassign(1),
     :make_safe(1, 0b1),
+  ])
+}
+
+test "the server agrees with plain lists as moves carry hazards and feeders between crews" {
+  check_story([
+    :assign(0, :red),
+    :record(0, :repaired),
+    :assign(1, :blue),
+    :warn(0, :fire),
+    :move(1, 0b101, 0),  // Customer 0's reports go to Red's, which is now on both feeders.
+    :record(0, :repaired),
+    :make_safe(0, 0b1),
+    :move(0, 0b0110, 1),  // It leaves feeder B.
+    :file(1),
+    :file(0),
+    :file(3),
+    :close(0),
+    :move(1, 0b1, 0),
   ])
 }
