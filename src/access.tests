@@ -31,6 +31,7 @@ fn set_up_customer(name: Str) -> access_test.Customer {
   _ = dee.assign(burning, crew)
   _ = dee.clear(burning, [fires[0]], "It was a barbecue.")
   _ = crew.clear(burning, [fires[1]], "We put the fire out.")
+  _ = dee.move(burning, [fires[0]], id)
   _ = dee.merge(dee.split(id, [filed[1].int_at("id")]).int_at("id"), id)
 
   access_test.Customer {

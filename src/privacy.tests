@@ -97,6 +97,10 @@ test "a crew or a customer can't tell that someone else's incident was split or 
       _ = town.blue.record(hidden, "on_site")
       for outsider in [town.blue.client, cy.client, anonymous()] {
         _ = outsider.post("/incidents/{hidden}/hazards/clear", "\{\"report_ids\":[{town.bos}]\}")
+        _ = outsider.post(
+          "/incidents/{hidden}/move",
+          "\{\"report_ids\":[{town.bos}],\"into\":{south}\}",
+        )
       }
 
       for outsider in [town.blue, cy] { _ = outsider.merge(hidden, south) }
@@ -118,6 +122,23 @@ test "a crew that a merge has released can't tell what became of its reports" {
 
     _ = town.red.record(south, "on_site")
     _ = town.red.clear(south, [town.anns])
+  })
+}
+
+test "a crew or a neighbor can't tell where a report was moved to" {
+  set_time_limit(120s)
+  two_worlds.run(with_server, worlds => {
+    County { town, cy: _, south } = set_up_county(edit worlds)
+    east = add_customer("di", add_feeder("East")).file().incident_id
+    (id, fire) = (town.incident_id, town.bo.warn_of("fire").id)
+    _ = worlds.secretly_either(
+      owner: town.dee.client,
+      outsiders: [town.red.client, town.ann.client],
+      () => town.dee.move(id, [fire], south),
+      () => town.dee.move(id, [fire], east),
+    )
+
+    for outsider in [town.red, town.ann] { _ = outsider.clear(south, [fire]) }
   })
 }
 
