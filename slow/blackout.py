@@ -1,7 +1,7 @@
 #!/usr/bin/env python3
-"""Clears, and then splits off, the most reports that fit in a request, in an incident of 1,500,000.
+"""Clears, splits off and moves the most reports that fit in a request, in an incident of 1,500,000.
 
-It takes about a minute, so the gate leaves it out. After `stet build`, run it on a new database:
+It takes over a minute, so the gate leaves it out. After `stet build`, run it on a new database:
 
     DATA=$(mktemp -d) PROGRAM=tmp/main PORT=8080 kit/bin/with-database slow/blackout.py
 """
@@ -32,3 +32,8 @@ with servers(1) as [server]:
     split = server.ok(dee, "POST", "/incidents/1/split", named)
     assert split["reports"] == NAMED
     assert server.ok(dee, "GET", "/incidents/1")["reports"] == REPORTS - NAMED
+
+    # All but one go back to the large incident, and then leave it again.
+    most = {"report_ids": named["report_ids"][1:]}
+    assert server.ok(dee, "POST", f"/incidents/{split['id']}/move", dict(most, into=1))["reports"] == REPORTS - 1
+    assert server.ok(dee, "POST", "/incidents/1/move", dict(most, into=split["id"]))["reports"] == NAMED

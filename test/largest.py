@@ -51,21 +51,34 @@ with servers(1) as [server]:
 
     most_that_fit = {"report_ids": list(range(1, 300_000))}
     assert server.call(dispatcher, "POST", "/incidents/1/split", most_that_fit)[0] == 409
+    assert server.call(dispatcher, "POST", "/incidents/1/move", dict(most_that_fit, into=2))[0] == 409
     assert server.call(crew, "POST", "/incidents/1/hazards/clear", most_that_fit)[0] == 409
     moved = timed(dispatcher, "POST", "/incidents/1/split", {"report_ids": list(range(1, HUGE + 1))})
     assert moved["reports"] == HUGE
 
-    # Neighbors go on reporting while the merge holds their feeder.
+    # Neighbors go on reporting while a merge or a move holds their feeder.
     neighbors = [server.token_for(n) for n in range(2, 42)]
-    with ThreadPoolExecutor(1 + len(neighbors)) as pool:
-        merge = pool.submit(timed, dispatcher, "POST", f"/incidents/{moved['id']}/merge", {"into": 1})
-        time.sleep(0.2)
-        list(pool.map(lambda token: server.ok(token, "POST", "/reports", {}), neighbors))
-        merge.result()
+
+    def amid_reports(path, body):
+        with ThreadPoolExecutor(1 + len(neighbors)) as pool:
+            write = pool.submit(timed, dispatcher, "POST", path, body)
+            time.sleep(0.2)
+            list(pool.map(lambda token: server.ok(token, "POST", "/reports", {}), neighbors))
+            return write.result()
+
+    amid_reports(f"/incidents/{moved['id']}/merge", {"into": 1})
+    whole = server.ok(dispatcher, "GET", "/incidents/1")
+    assert (whole["reports"], whole["customers"]) == (HUGE + 1 + len(neighbors), HUGE)
 
     clearing = {"report_ids": list(range(1, HUGE + 1)), "note": "🕯" * 2000}
     assert timed(crew, "POST", "/incidents/1/hazards/clear", clearing)["live_hazards"] == 0
     assert timed(crew, "GET", "/incidents/1/reports")["items"][999]["cleared_note"] == clearing["note"]
 
-    whole = timed(dispatcher, "POST", "/incidents/1/close")
-    assert (whole["reports"], whole["customers"]) == (HUGE + 1 + len(neighbors), HUGE)
+    # The neighbors' later reports aren't named, so their next ones join those, whenever they come.
+    other = server.ok(dispatcher, "GET", "/incidents/2")["reports"]
+    joined = amid_reports("/incidents/1/move", {"report_ids": clearing["report_ids"], "into": 2})
+    assert (joined["reports"], joined["customers"]) == (HUGE + other, HUGE + other)
+
+    assert timed(dispatcher, "POST", "/incidents/2/close")["reports"] == HUGE + other
+    rest = server.ok(dispatcher, "GET", "/incidents/1")
+    assert (rest["reports"], rest["customers"]) == (1 + 2 * len(neighbors), 1 + len(neighbors))

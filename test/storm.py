@@ -40,17 +40,19 @@ def dispatch(server, token, crews, seed, stop):
         if not ids:
             continue
         rng.shuffle(ids)
-        action = rng.choice(["merge", "merge", "split", "split", "repair", "repair", "close"] + [CLEAR] * 2)
+        action = rng.choice(["merge", "split", "move", "repair", CLEAR] * 2 + ["close"])
+        if action in ("merge", "move") and len(ids) < 2:
+            continue
         body = None
         if action == "merge":
-            if len(ids) < 2:
-                continue
             body = {"into": ids[1]}
-        elif action == "split":
+        elif action in ("split", "move"):
             reports = server.ok(token, "GET", f"/incidents/{ids[0]}/reports")["items"]
             if not reports:
                 continue
             body = {"report_ids": [item["id"] for item in rng.sample(reports, (len(reports) + 1) // 2)]}
+            if action == "move":
+                body["into"] = ids[1]
         elif action == CLEAR:
             live = [item["id"] for item in server.everything(token, "/hazards") if item["incident_id"] == ids[0]]
             if not live:

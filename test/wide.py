@@ -79,6 +79,17 @@ def slow_calls(server, analyzed):
 
     split = timed(dee, "POST", "/incidents/1/split", {"report_ids": list(range(1, REPORTS))})
     assert len(timed(dee, "GET", "/incidents/1")["feeders"]) == 1
+
+    # Each of the first two takes nearly every feeder from one incident to the other.
+    for source, named, target, left_on in [
+        (split["id"], range(2, REPORTS), 1, 1),
+        (1, range(2, REPORTS - 1), split["id"], 2),
+        (1, [REPORTS - 1], split["id"], 1),
+    ]:
+        moved = timed(dee, "POST", f"/incidents/{source}/move", {"report_ids": list(named), "into": target})
+        assert len(moved["feeders"]) == FEEDERS
+        assert len(server.ok(dee, "GET", f"/incidents/{source}")["feeders"]) == left_on
+
     timed(customer, "POST", "/reports", {})
     timed(customer, "LIST", "/reports")
     whole = timed(dee, "POST", f"/incidents/{split['id']}/merge", {"into": 1})
