@@ -177,6 +177,17 @@ fn merged_crew_and_stage(source: Incident, target: Incident) -> (CrewId?, Stage?
 // Returns `target` as it is once some of `source`'s reports have been moved there. The source stays
 // as it was.
 pub fn move(source: Incident, target: Incident) -> Incident {
+  claim succeeds == (source.status == :open and target.status == :open)
+
+  // Only the stage can change, and only from `repaired` to none.
+  claim if succeeds {
+    is_cleared = target.stage is some(:repaired) and source.stage is not some(:repaired)
+    result == Incident { ..target, stage: if is_cleared { none } else { target.stage } }
+  }
+
+  // No customer is told `repaired` because someone else's fault was.
+  claim if succeeds and result.stage is some(:repaired) { source.stage is some(:repaired) }
+
   source.check_open()
   target.check_open()
   if source.is_repaired() { target } else { target.reported() }

@@ -43,6 +43,7 @@ claim before locks.feeders_of(_, _, ids) inside db.change {
 // again.
 claim before locks.turn(_, _, id) inside regroup.merge,
     regroup.split,
+    regroup.move,
     dispatch.close,
     dispatch.set_crew,
     hazards.clear,
@@ -52,6 +53,7 @@ claim before locks.turn(_, _, id) inside regroup.merge,
 
 claim before locks.feeders_of(_, _, _) inside regroup.merge,
     regroup.split,
+    regroup.move,
     dispatch.close,
     dispatch.set_crew,
     hazards.clear,
@@ -133,7 +135,7 @@ claim before lifecycle.Incident.closed(incident, _, _, _) inside db.change {
 // Reports only leave an incident while new ones are locked out of it.
 claim before regroup.move_reports(_, _, from, _, _) inside db.change { keeps_reports_out(from) }
 
-// So none can arrive between a split's look at them and its move.
+// So none can arrive between the look at them and their move.
 claim before regroup.reports_in(_, _, id) inside db.change {
   any locks.feeders_of(_, _, ids) returned _ { ids.has(id) }
 }
@@ -145,21 +147,39 @@ claim before regroup.move_reports(_, _, from, _, _) inside db.change {
   }
 }
 
-// A merge moves all of its source's reports to its target. A split moves just those that its check
-// accepted, given the reports that it found in that incident, to an incident that it has started.
+// A merge moves all of its source's reports to its target. A split or a move takes just those that
+// its check accepted, given the reports that it found in that incident. A split takes them to an
+// incident that it has started, and a move to one that it has made ready for them.
 claim never uses access.reports_to_move except [regroup.move_reports, regroup.reports_in]
 
 claim before regroup.move_reports(_, _, from, to, which) inside db.change {
   match which {
     :all => any lifecycle.merge(source, target) returned _ { source.id == from and target.id == to }
-    :only(ids) => is_accepted_split(from, ids)
-      and any regroup.start_split(_, _, parent) returned started {
-        parent == from and started == to
-      }
+    :only(ids) => may_leave(from, ids) and (is_split_from(from, to) or is_ready_for(from, to))
   }
 }
 
-spec fn is_accepted_split(from: access.IncidentId, ids: [access.ReportId]) -> Bool {
+spec fn is_split_from(from: access.IncidentId, to: access.IncidentId) -> Bool {
+  any regroup.start_split(_, _, parent) returned started { parent == from and started == to }
+}
+
+// Whether `to` was saved as open with new reports locked out, and as `repaired` only if `from` is.
+spec fn is_ready_for(from: access.IncidentId, to: access.IncidentId) -> Bool {
+  keeps_reports_out(to) and any locks.incident(_, _, source_id) returned source {
+    source_id == from and any locks.incident(_, _, target_id) returned target {
+      target_id == to
+        and any db.Tx.save<access.Incidents, sql.Everyone, lifecycle.Incident>(
+          _, _, was, now,
+        ) returned _ {
+          was == target
+            and now.status == :open
+            and if now.stage is some(:repaired) { source.stage is some(:repaired) }
+        }
+    }
+  }
+}
+
+spec fn may_leave(from: access.IncidentId, ids: [access.ReportId]) -> Bool {
   any regroup.reports_in(_, _, searched) returned found {
     searched == from and any lifecycle.check_leaving(held, named, _) returned _ {
       held == Set.of(found) and named == Set.of(ids)

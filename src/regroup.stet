@@ -77,6 +77,11 @@ fn split(
 
   claim if succeeds { move_reports.calls.size == 1 and move_reports returned _ }
 
+  // They go to an incident that it has just started.
+  claim before move_reports(_, _, from, to, _) {
+    any start_split(_, _, parent) returned started { parent == from and started == to }
+  }
+
   locks.one_incident(dispatcher, edit tx, id).check_open()
   held = reports_in(dispatcher, edit tx, id)
   lifecycle.check_leaving(Set.of(held), Set.of(body.report_ids), :split)
@@ -90,6 +95,21 @@ data MoveRequest is Json { report_ids: ReportIds, into: IncidentId }
 
 // Moves the named reports to another incident. Each keeps its crew and its progress.
 fn move(dispatcher: Dispatcher, edit tx: Tx, id: IncidentId, body: MoveRequest) -> Summary {
+  // It moves the reports that were asked for, once, and never succeeds without doing so.
+  claim before move_reports(_, _, from, to, which) {
+    from == id and to == body.into and to != from and which is :only(ids) and ids == body.report_ids
+  }
+
+  claim if succeeds { move_reports.calls.size == 1 and move_reports returned _ }
+
+  // It starts and ends no incident, and changes no crew. It only saves the one in the body.
+  claim never uses start_split
+  claim before Tx.save<access.Incidents, sql.Everyone, Incident>(_, _, was, now) {
+    now == Incident { ..was, stage: now.stage }
+      and (now.stage == was.stage or (was.stage is some(:repaired) and now.stage is none))
+      and any locks.incident(_, _, asked) returned found { asked == body.into and found == was }
+  }
+
   if body.into == id {
     fail error.bad_request("Reports can't be moved into their own incident.")
   }
