@@ -37,6 +37,7 @@ call "$ann" /reports/1
 | | `PUT`, `DELETE /incidents/:id/crew` | `{crew_id}` assigns a crew, and DELETE removes it |
 | | `POST /incidents/:id/merge` | `{into}`. Moves every report there. Which crew it then has is below |
 | | `POST /incidents/:id/split` | `{report_ids}`. Moves those to a new incident with no crew. At least one has to stay |
+| | `POST /incidents/:id/move` | `{report_ids, into}`. Moves those to the incident `into`, and returns it. At least one has to stay |
 | | `POST /incidents/:id/close` | Closes it for good |
 | Crew | `POST /incidents/:id/progress` | `{stage, note?}`. A stage is `en_route`, `on_site`, `repairing` or `repaired` |
 | Dispatcher or crew | `GET /incidents`, `GET /incidents/:id` | A crew sees just its own. `?status=` is `open`, `closed` or `merged` |
@@ -51,29 +52,32 @@ call "$ann" /reports/1
 
 A list is `{items, next}`, and takes `?limit=` up to 1,000 and `?after=` a page's `next`. The unassigned incidents come all at once. Send an `Idempotency-Key` header with a write to make it safe to retry for a day. Issuing a token ignores that, and gives a new one each time.
 
-**When a split leaves several open incidents on a feeder,** a new report joins the oldest of those that its customer has already reported, or else the oldest of all.
+**When a split or a move leaves several open incidents on a feeder,** a new report joins the oldest of those that its customer has already reported, or else the oldest of all.
 
 **A report that joins a `repaired` incident** makes its stage null for everyone, until its crew records another. The incident keeps its crew and its progress history, so it stays out of the unassigned list. A report leaves any other stage as it is.
 
 **The incident that a merge leaves** keeps its crew and stage, or if it has no crew, takes the other's. But if just one of the two is `repaired`, it has the unrepaired one's crew and stage, whichever way round they're merged. If that one has no crew, it has the repaired one's crew, and a null stage.
 
-**A hazard is `live` until it's cleared,** and goes with its report through merges and splits. A report shows its `hazard` and `hazard_status`, and to staff also `cleared_by`, `cleared_at` and `cleared_note`. An incident shows how many `live_hazards` it has. While it has any, closing it or recording `repaired` gets 409 `hazard_live`.
+**A move takes all of the reports that it names, or none.** The incidents may be on different feeders. Each keeps its crew, its progress history and its stage, except that a `repaired` one's stage becomes null if it takes reports from one that isn't. A move gets the first of these refusals that applies: 403 for the role, 400 for the body or for an `into` that's the same incident, 404 if either doesn't exist, 409 if either has ended, 409 `report_elsewhere`, and 409 `nothing_left`.
+
+**A hazard is `live` until it's cleared,** and goes with its report through merges, splits and moves. A report shows its `hazard` and `hazard_status`, and to staff also `cleared_by`, `cleared_at` and `cleared_note`. An incident shows how many `live_hazards` it has. While it has any, closing it or recording `repaired` gets 409 `hazard_live`.
 
 **A clearing takes all of the hazards that it names, or none,** and is never undone. It gets the first of these refusals that applies: 403 for the role, 400 for the body, 404 for an incident that the caller can't see, 409 for one that has ended, 409 `report_elsewhere`, and 409 `hazard_not_live`.
 
-**An incident may have up to a few hundred thousand reports,** and other writes may wait some seconds while it's merged or split. Merge the smaller incident into the larger, since a merge takes time for each report that it moves. Nothing refuses a larger incident, but a merge that moves about a million reports gets 503 after 30 s, and changes nothing.
+**An incident may have up to a few hundred thousand reports,** and other writes may wait some seconds while it's merged or split, or they're moved or cleared. Merge the smaller incident into the larger, since a merge takes time for each report that it moves. Nothing refuses a larger incident, but a merge that moves about a million reports gets 503 after 30 s, and changes nothing.
 
 ## What's proved, and what isn't
 A proof knows which calls are made, in what order and with which values, but not what a SQL statement does. So each of these stops where the statement begins, and a new statement that wrote the same rows another way would get past it.
 
 Proved:
 - **Filing.** A report's feeder is locked, and then searched for open incidents, in the same transaction. It starts at most one incident, and only if none was found. Otherwise it's saved in the one that the rule above picks from those found. A request that succeeds has saved one report, unless it repeats an earlier one's key.
-- **Saying `repaired`.** If the search found the incident that a report joins `repaired`, it's saved as unrepaired before the report is. Making that stage null is the only change that a report saves to an incident. An incident only becomes `repaired` by its crew's progress, and only stays so through a merge if the other was too. That these add up to what a customer is told is only tested.
-- **Live hazards.** An incident is only saved as closed, or as newly `repaired`, if a search under its feeders' locks found no live hazard in it. That no merge, split or new report brings one into a `repaired` incident is only tested, beyond the steps above.
+- **Saying `repaired`.** If the search found the incident that a report joins `repaired`, it's saved as unrepaired before the report is. Making that stage null is the only change that a report saves to an incident. An incident only becomes `repaired` by its crew's progress, and only stays so through a merge, or a move into it, if the other was too. That these add up to what a customer is told is only tested.
+- **Live hazards.** An incident is only saved as closed, or as newly `repaired`, if a search under its feeders' locks found no live hazard in it. That no merge, split, move or new report brings one into a `repaired` incident is only tested, beyond the steps above.
 - **Clearing.** The check accepts a clearing just when every named report was found live in the incident. A clearing is only saved after that check, in an incident that was open when it was locked. A crew's is saved as `made_safe`, and a dispatcher's as `dismissed`, with a note that isn't blank. A request that succeeds has saved one, with the reports and the note that it gave, unless it repeats an earlier one's key.
 - **Locks.** A crew's or a dispatcher's write takes its incidents' turns in order of id, then locks their feeders all at once, and only then their rows. It never saves an incident, or moves reports out of it, without the lock on its feeders. A report locks no incident before its feeder.
 - **Saving an incident.** It's only saved if it was open when it was locked. It's only saved as closed by a dispatcher, and as merged after the call that moves all of its reports to the incident that it names. A close that succeeds has saved the incident in its path as closed, in that dispatcher's name.
 - **Splitting.** The check accepts a split only if every named report was found in the incident, and one is left. The route moves the reports that were named and accepted, from an open incident to one that it has just started, and doesn't succeed without that move.
+- **Moving.** A move has the same check as a split. The route moves the reports that were named and accepted, from the incident in the path to the one in the body, and doesn't succeed without that move, unless it repeats an earlier one's key. Both were open, with their feeders locked. It only saves the one in the body, and changes nothing there but a `repaired` stage, to null. So it ends no incident and changes no crew. That it starts none, and the order of its refusals, are only tested.
 - **Merging.** The incident in the path goes into the one in the body. Both have to be open, and the one that's left is saved with the crew and stage that the rule above gives. So it has a crew if either had one, and one that hadn't finished if either did. The one that's merged away keeps its crew and stage.
 - **Crews.** Only a dispatcher changes an incident's crew, and only if it's open and stays so. Progress is only recorded on an open incident, by the crew that it had when it was locked, and leaves it open.
 - **Roles.** Each check on a caller admits exactly the roles that it's for, and passes on that account's own id. Of those who may look at incidents, only a dispatcher goes without the filter on the assigned crew.
@@ -89,8 +93,8 @@ Checked by the database on every write, even another program's:
 
 Only tested:
 - **What each SQL statement does,** which includes the locks, the filters, the moves and the ranking. After each step of a generated story, a plain model is compared with what a dispatcher, two crews and five customers see. Apart from the model's stages, each `repaired` that a customer sees has to follow a crew's record of it on the incident that then held their report. Each hazard that no clearing has named has to be in the dispatchers' list, with its incident open and unrepaired.
-- **Races.** Merges, splits, closes, assignments, progress, clearings and new reports with or without a hazard, on incidents that span several feeders and may be repaired, have to end as the model would in some order. A sample of their timings is tried, and two real copies of the server go through a storm with no deadlock.
-- **That a write happens entirely or not at all.** After a simulated crash or lost message, a merge, a split or a clearing has left every row as it was, or done all that the model does. A merge and a split are also made to fail at each of their tables. A sample of the faults is tried.
+- **Races.** Merges, splits, moves, closes, assignments, progress, clearings and new reports with or without a hazard, on incidents that span several feeders and may be repaired, have to end as the model would in some order. A sample of their timings is tried, and two real copies of the server go through a storm with no deadlock.
+- **That a write happens entirely or not at all.** After a simulated crash or lost message, a merge, a split, a move or a clearing has left every row as it was, or done all that the model does. A merge, a split and a move are also made to fail at each of their tables. A sample of the faults is tried.
 - **Who a token belongs to, and which role each route takes.**
-- **That replies don't depend on what a customer or a crew may not see.** Eight scenes are played with a secret and without it, or with another, and outsiders have to get the same bytes. That leaves out how long a reply takes. Ids are counted up, so they do tell how many reports, incidents and progress entries there have been, and a cleared `repaired` hints that someone has reported (NOTES.md).
-- **Size.** Merging or splitting an incident of 100,000 reports, or clearing as many hazards, takes 3 to 6 s, during which reports on its feeders wait, and other writes may too (NOTES.md). test/wide.py times the routes on 4,000 feeders and 30,000 reports, with stale statistics and reused query plans. slow/blackout.py, which the gate doesn't run, clears hazards in an incident of 1,500,000 reports, and splits it.
+- **That replies don't depend on what a customer or a crew may not see.** Nine scenes are played with a secret and without it, or with another, and outsiders have to get the same bytes. That leaves out how long a reply takes. Ids are counted up, so they do tell how many reports, incidents and progress entries there have been, and a cleared `repaired` hints that someone has reported (NOTES.md).
+- **Size.** Merging or splitting an incident of 100,000 reports, moving as many, or clearing as many hazards, takes 3 to 6 s, during which reports on its feeders wait, and other writes may too (NOTES.md). test/wide.py times the routes on 4,000 feeders and 30,000 reports, with stale statistics and reused query plans. slow/blackout.py, which the gate doesn't run, clears hazards in an incident of 1,500,000 reports, splits it, and moves 300,000 reports in and out.
