@@ -67,29 +67,32 @@ A list is `{items, next}`, and takes `?limit=` up to 1,000 and `?after=` a page'
 **An incident may have up to a few hundred thousand reports,** and other writes may wait some seconds while it's merged or split, or they're moved or cleared. Merge the smaller incident into the larger, since a merge takes time for each report that it moves. Nothing refuses a larger incident, but a merge that moves about a million reports gets 503 after 30 s, and changes nothing.
 
 ## What's proved, and what isn't
-A proof knows which calls are made, in what order and with which values, but not what a SQL statement does. So each of these stops where the statement begins, and a new statement that wrote the same rows another way would get past it.
+The proofs cover what the service decides, and the order of its steps. Three gaps apply to all of them:
+- They stop at the functions that build and send SQL. That those find, lock and change the right rows, and no others, is only tested.
+- Most say what has to be true before something is saved. That a valid request succeeds, and which refusal a bad one gets, is only tested.
+- They leave out retries under an `Idempotency-Key`. That a retry changes nothing is only tested.
 
 Proved:
-- **Filing.** A report's feeder is locked, and then searched for open incidents, in the same transaction. It starts at most one incident, and only if none was found. Otherwise it's saved in the one that the rule above picks from those found. A request that succeeds has saved one report, unless it repeats an earlier one's key.
-- **Saying `repaired`.** If the search found the incident that a report joins `repaired`, it's saved as unrepaired before the report is. Making that stage null is the only change that a report saves to an incident. An incident only becomes `repaired` by its crew's progress, and only stays so through a merge, or a move into it, if the other was too. That these add up to what a customer is told is only tested.
-- **Live hazards.** An incident is only saved as closed, or as newly `repaired`, if a search under its feeders' locks found no live hazard in it. That no merge, split, move or new report brings one into a `repaired` incident is only tested, beyond the steps above.
-- **Clearing.** The check accepts a clearing just when every named report was found live in the incident. A clearing is only saved after that check, in an incident that was open when it was locked. A crew's is saved as `made_safe`, and a dispatcher's as `dismissed`, with a note that isn't blank. A request that succeeds has saved one, with the reports and the note that it gave, unless it repeats an earlier one's key.
-- **Locks.** A crew's or a dispatcher's write takes its incidents' turns in order of id, then locks their feeders all at once, and only then their rows. It never saves an incident, or moves reports out of it, without the lock on its feeders. A report locks no incident before its feeder.
-- **Saving an incident.** It's only saved if it was open when it was locked. It's only saved as closed by a dispatcher, and as merged after the call that moves all of its reports to the incident that it names. A close that succeeds has saved the incident in its path as closed, in that dispatcher's name.
-- **Splitting.** The check accepts a split only if every named report was found in the incident, and one is left. The route moves the reports that were named and accepted, from an open incident to one that it has just started, and doesn't succeed without that move.
-- **Moving.** A move has the same check as a split. The route moves the reports that were named and accepted, from the incident in the path to the one in the body, and doesn't succeed without that move, unless it repeats an earlier one's key. Both were open, with their feeders locked. It only saves the one in the body, and changes nothing there but a `repaired` stage, to null. So it ends no incident and changes no crew. That it starts none, and the order of its refusals, are only tested.
-- **Merging.** The incident in the path goes into the one in the body. Both have to be open, and the one that's left is saved with the crew and stage that the rule above gives. So it has a crew if either had one, and one that hadn't finished if either did. The one that's merged away keeps its crew and stage.
-- **Crews.** Only a dispatcher changes an incident's crew, and only if it's open and stays so. Progress is only recorded on an open incident, by the crew that it had when it was locked, and leaves it open.
-- **Roles.** Each check on a caller admits exactly the roles that it's for, and passes on that account's own id. Of those who may look at incidents, only a dispatcher goes without the filter on the assigned crew.
+- **Filing.** A request that succeeds saves one report. It locks the customer's feeder and looks for open incidents there. It joins the one that the rule above picks, and only starts one if it found none. That the report keeps the description and the hazard that were sent is only tested.
+- **Saying `repaired`.** An incident only becomes `repaired` when its crew records progress. It stops being so before a new report joins it, and that's all that a report changes in it. It only stays so through a merge, or a move into it, if the other incident was `repaired` too. That the stage is the one that the crew sent, and what a customer is then told, are only tested.
+- **Live hazards.** An incident is only closed, or newly `repaired`, if a search found no live hazard in it while new reports were locked out. That a `repaired` incident never gains one later is only tested.
+- **Clearing.** Hazards are only cleared in an open incident, by its crew or a dispatcher, and only if every named report was found live there. A crew makes them `made_safe`, and a dispatcher makes them `dismissed`, with a note that isn't blank. A request that succeeds saves one clearing, with the reports and the note that it gave.
+- **Closing.** Only a dispatcher closes an incident. A close that succeeds has closed the one that they asked for, in their name. An incident that's closed or merged away is never saved again.
+- **Splitting and moving.** Either needs every named report to be found in an open incident, and one to be left behind. It never succeeds without handing just those reports to the step that moves them. A split sends them to a new incident, and a move to `into`, which has to be open. That all of them then move, and no others, is only tested.
+- **What a move leaves alone.** It ends no incident and changes no crew. The only stage that it changes is a `repaired` on `into`, which becomes null. That it starts no incident is only tested.
+- **Merging.** The incident in the path goes into `into`, and both have to be open. It's only marked as merged after the step that moves all of its reports, and it keeps its crew and stage. The one that's left gets the crew and stage that the rule above gives. So it has a crew if either had one, and an unfinished crew if either did. A crew counts as unfinished whenever its stage isn't `repaired`, even if a report or a move cleared that.
+- **Crews.** Only a dispatcher changes an incident's crew, and only while it's open. Progress is only recorded on an open incident, by its own crew, and never closes it. That the entry is added to the history is only tested.
+- **Locks.** Staff only change an incident, or move reports in or out, while its feeders are locked against new reports. Each write takes the different kinds of lock in the order that src/locks.stet gives. That writes never deadlock is only tested.
+- **Roles.** Each check on a caller admits exactly the roles that it's for, under the caller's own id. A crew's reads of incidents are given a filter on that crew. That a customer sees only their own reports is only tested.
 
-Checked on every call: each incident that a crew's read returns is assigned to that crew, or the request fails. It's proved that showing an incident, and listing incidents or hazards, make that check, and that it comes before an incident's reports or progress are listed, or its hazards cleared.
+Checked on every call: a crew's read of an incident, or of its reports, progress or hazards, fails unless the incident is assigned to that crew. It's proved that those reads make this check.
 
 Checked by the database on every write, even another program's:
 - Each report is in exactly one incident, isn't deleted, and is never in one that was merged away.
 - A closed or merged incident's row can't be updated, and it takes no new reports. A closed one names a dispatcher who closed it. No incident is deleted.
 - Unless it comes from a split, an incident can't start on a feeder that has an open one.
 - Progress is only added to an open incident, in the name of its crew. It isn't deleted or rewritten. It only moves with a merge, and can't be left behind by one.
-- A report's hazard isn't changed or dropped. It only stops being live with a record of who cleared it, and that's never undone or rewritten. The database doesn't check their right to, or stop another program from closing an incident with a live hazard.
+- A report's hazard isn't changed or dropped. It only stops being live with a record of who cleared it, and that's never undone or rewritten. The database doesn't check their right to clear it, or stop another program from closing an incident with a live hazard, or marking it `repaired`.
 
 Only tested:
 - **What each SQL statement does,** which includes the locks, the filters, the moves and the ranking. After each step of a generated story, a plain model is compared with what a dispatcher, two crews and five customers see. Apart from the model's stages, each `repaired` that a customer sees has to follow a crew's record of it on the incident that then held their report. Each hazard that no clearing has named has to be in the dispatchers' list, with its incident open and unrepaired.
