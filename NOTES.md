@@ -1,7 +1,7 @@
 # Notes
 
 ## Open questions about the spec
-- **What does a move into a `repaired` incident do to its stage?** The ticket doesn't say, and keeping it would break rules 9 and 11. Taken as making it null, as a new report does, unless the reports come from a `repaired` incident too.
+None.
 
 ## Rules that must always hold
 1. My report is never lost. It's in exactly one incident, even if a merge, a split or a move fails halfway or races with it.
@@ -35,7 +35,9 @@
 - A refused report doesn't clear `repaired`, and nor does a retry under an earlier report's `Idempotency-Key`. Splitting off or moving away the report that cleared it doesn't bring it back.
 - A customer who sees `repaired` turn to null may guess that someone has reported since, or that an unrepaired report was brought in, but learns nothing of who, where or what they said.
 - A `repaired` that an earlier build stored isn't corrected, so rule 9 may not hold of it.
-- A merge moves the progress history along with the reports. A split or a move leaves it behind.
+- A move into a `repaired` incident makes its stage null, unless the reports come from a `repaired` incident too. It keeps its crew, so those reports are in no queue.
+- A merge moves the progress history along with the reports. A split or a move leaves it behind, and nothing says where a moved report came from.
+- Another program that writes to the database can rewrite a report's description or customer.
 - An incident that's merged away keeps its crew and stage. That crew can still see it, and where it went, and gets 409 if it records progress there. A crew that a merge replaces on the incident that's left loses sight of it.
 - A report that arrives during a split or a move, and so isn't named in it, may stay in the original incident.
 - A report or an incident that the caller may not see gets 404, as if it didn't exist. A route that isn't for the caller's role gets 403.

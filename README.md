@@ -50,7 +50,7 @@ call "$ann" /reports/1
 | Administrator or dispatcher | `GET /feeders`, `/customers`, `/crews`, `/dispatchers` | |
 | Anyone | `GET /healthz` | |
 
-A list is `{items, next}`, and takes `?limit=` up to 1,000 and `?after=` a page's `next`. The unassigned incidents come all at once. Send an `Idempotency-Key` header with a write to make it safe to retry for a day. Issuing a token ignores that, and gives a new one each time.
+A list is `{items, next}`, and takes `?limit=` up to 1,000 and `?after=` a page's `next`. The unassigned incidents come all at once. Send an `Idempotency-Key` header with a write to make it safe to retry for a day. A retry gets the first reply, or 409 `already_done` if that was over 1 MiB. Issuing a token ignores the key, and gives a new one each time.
 
 **When a split or a move leaves several open incidents on a feeder,** a new report joins the oldest of those that its customer has already reported, or else the oldest of all.
 

@@ -1,7 +1,11 @@
 // A dispatcher moves some of an incident's reports to another.
+import sql
 import tasks
 import server/scenarios { Reply }
-import ./helpers { Person, add_customer, add_feeder, admin, ids_in, set_up_town, with_server }
+import ./helpers {
+  Person, add_customer, add_dispatcher, add_feeder, admin, ids_in, set_up_town, with_rows,
+  with_server,
+}
 
 with scenarios
 
@@ -192,6 +196,33 @@ test "a move that's repeated under its key gets the first reply" {
     (first, again) = (keyed.move(a, [bos], c), keyed.move(a, [bos], c))
     expect first.status() == 200 and again.status() == 200 and again.body == first.body
     expect is_conflict(dee.move(a, [bos], c), "report_elsewhere")
+  })
+}
+
+// Incident 1 is on so many feeders, with such long names, that its summary is over 1 MiB.
+const wide_and_narrow: [Sql] = [
+  "insert into feeder (name) select lpad(n::text, 200, 'F') from generate_series(1, 5300) n",
+  "insert into account (role) select 'customer' from feeder",
+  "insert into customer select id, 'name', 'address', id from feeder",
+  """
+    with started as (insert into incident (split_from) values (1), (1) returning id)
+    insert into coverage select started.id, feeder.id from started, feeder
+    where (started.id = 1 or feeder.id <= 2)
+    """,
+  """
+    insert into report (customer_id, feeder_id, incident_id, description)
+    select feeder_id, feeder_id, incident_id, '' from coverage order by incident_id desc
+    """,
+]
+
+test "a move whose reply was over 1 MiB gets `already_done` when it's repeated" {
+  set_time_limit(120s)
+  with_rows(wide_and_narrow, () => {
+    dee = add_dispatcher("dee")
+    keyed = Person { id: dee.id, client: dee.client.with_header("idempotency-key", "k") }
+    (first, again) = (keyed.move(2, [1], 1), keyed.move(2, [1], 1))
+    expect first.status() == 200 and first.body.size > 1 << 20
+    expect is_conflict(again, "already_done") and dee.reports_in(2) == [2]
   })
 }
 
