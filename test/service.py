@@ -10,7 +10,15 @@ ADMIN = "the-administrators-token-for-scripts"
 
 
 def psql(statements):
-    subprocess.run(["psql", "-q", os.environ["DATABASE_URL"], "-c", statements], check=True)
+    """Returns what they selected, as text."""
+    return subprocess.check_output(["psql", "-qAt", os.environ["DATABASE_URL"], "-c", statements], text=True)
+
+
+def use_new_schema(name):
+    """Sends psql to a new, empty schema, and returns the URL option that sends a server there."""
+    os.environ["PGOPTIONS"] = f"-c search_path={name}"  # Only psql reads this.
+    psql(f"create schema {name}")
+    return f"schema={name}"
 
 
 class Server:

@@ -11,7 +11,7 @@ import itertools
 import os
 import time
 
-from service import ADMIN, psql, servers
+from service import ADMIN, psql, servers, use_new_schema
 
 FEEDERS, REPORTS = 4000, int(os.environ.get("REPORTS", 30_000))
 
@@ -104,9 +104,7 @@ def slow_calls(server, analyzed):
 too_slow = []
 for analyzed, plans in itertools.product(["before the storm", "after the storm"], ["generic", "custom"]):
     print(f"Analyzed {analyzed}, with {plans} plans:", flush=True)
-    schema = f"{analyzed.split()[0]}_{plans}"
-    os.environ["PGOPTIONS"] = f"-c search_path={schema}"  # Only psql reads this.
-    psql(f"create schema {schema}")
-    with servers(1, f"schema={schema}&options=-c%20plan_cache_mode%3Dforce_{plans}_plan") as [server]:
+    schema = use_new_schema(f"{analyzed.split()[0]}_{plans}")
+    with servers(1, f"{schema}&options=-c%20plan_cache_mode%3Dforce_{plans}_plan") as [server]:
         too_slow += slow_calls(server, analyzed)
 assert not too_slow, too_slow
