@@ -19,6 +19,7 @@ None.
 13. No other customer learns of my hazard, and only my incident's crew sees it. No customer sees who cleared a hazard, when, or their note.
 14. A move takes all of the reports that I named, or none, and never any other.
 15. A move starts and ends no incident, and changes no incident's crew.
+16. The queue stays quick, however large another incident is or was, within README.md's limit, and with nobody tending the database.
 
 ## Other rules
 - Incidents on different feeders may be merged. An incident is *on* every feeder that one of its reports comes from.

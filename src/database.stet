@@ -208,5 +208,19 @@ pub Migrations is db.Schema {
           or (new.clearing_id = old.clearing_id and new.hazard_status = old.hazard_status))
         """,
     ),
+
+    // Even if it has only seen one blackout, Postgres is to expect about ten reports and one feeder
+    // in an incident, and so look them up by index. That takes effect when it analyzes a table. It
+    // isn't to do so while one is tiny, or a plan to scan that would be kept as a storm fills it.
+    db.step(
+      "expect_small_incidents",
+      """
+        alter table report alter column incident_id set (n_distinct = -0.1),
+          set (autovacuum_analyze_threshold = 2000, autovacuum_vacuum_threshold = 2000);
+        alter table coverage alter column incident_id set (n_distinct = -1),
+          set (autovacuum_analyze_threshold = 2000, autovacuum_vacuum_threshold = 2000);
+        do $$ begin if exists (select from report) then analyze report, coverage; end if; end $$
+        """,
+    ),
   ]
 }

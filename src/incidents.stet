@@ -38,13 +38,13 @@ pub data Summary {
 pub Summary is Row
 pub Summary is Json { writes_null = true }
 
-// A merged incident has no reports, so they aren't looked for. Once most reports are in one
-// incident, Postgres would read them all for each of those that were merged into it.
+// A merged incident has no reports, so they aren't looked for. Each feeder's name is looked up by
+// itself, since a join might read all of the feeders for each incident.
 fn summaries(scope: Scope) -> sql.Rows<Summary> {
   """
     select incident.*, tally.*, array(
-      select feeder.name from {scope.coverage} join {scope.feeders} on feeder.id = coverage.feeder_id
-      where coverage.incident_id = incident.id order by feeder.name
+      select (select feeder.name from {scope.feeders} where feeder.id = coverage.feeder_id) as name
+      from {scope.coverage} where coverage.incident_id = incident.id order by name
     ) as feeders
     from {scope.incidents} cross join lateral (
       select count(*) as reports, count(distinct customer_id) as customers,
