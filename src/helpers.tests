@@ -156,3 +156,28 @@ pub fn Person.clear(self, incident_id: Int, report_ids: [Int], note: Str? = none
   if note is some(text) { body = body.put("note", text) }
   @client.post("/incidents/{incident_id}/hazards/clear", body.finish())
 }
+
+// Cy's report has started `c` on South. Ann's has then started `a` on North, and Bo's has joined
+// it. Di is on North too, and hasn't reported.
+pub data Region {
+  dee: Person,
+  red: Person,
+  blue: Person,
+  south: Int,
+  bo: Person,
+  cy: Person,
+  di: Person,
+  anns: Int,
+  bos: Int,
+  a: Int,
+  c: Int,
+}
+
+pub fn set_up_region() -> Region {
+  south = add_feeder("South")
+  cy = add_customer("cy", south)
+  c = cy.file().incident_id
+  Town { dee, red, blue, feeder_id, bo, anns, bos, incident_id, .. } = set_up_town()
+  di = add_customer("di", feeder_id)
+  Region { dee, red, blue, south, bo, cy, di, anns, bos, a: incident_id, c }
+}
