@@ -163,6 +163,7 @@ pub data Region {
   dee: Person,
   red: Person,
   blue: Person,
+  north: Int,
   south: Int,
   bo: Person,
   cy: Person,
@@ -179,5 +180,5 @@ pub fn set_up_region() -> Region {
   c = cy.file().incident_id
   Town { dee, red, blue, feeder_id, bo, anns, bos, incident_id, .. } = set_up_town()
   di = add_customer("di", feeder_id)
-  Region { dee, red, blue, south, bo, cy, di, anns, bos, a: incident_id, c }
+  Region { dee, red, blue, north: feeder_id, south, bo, cy, di, anns, bos, a: incident_id, c }
 }

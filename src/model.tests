@@ -56,8 +56,11 @@ fn Report.hazard_status(self) -> HazardStatus? {
 
 data Update { id: Int, crew: Int, stage: Stage, incident: Int }
 
+data Presence { incident: Int, feeder: Text }
+
 pub type Model {
   incidents: List<Incident> = [],
+  presences: List<Presence> = [],  // The longer that one has lasted, the earlier it is.
   reports: List<Report> = [],
   updates: List<Update> = [],
 }
@@ -85,7 +88,7 @@ fn Model.live_in(self, id: Int) -> Int { @held_by(id).count(report => report.is_
 // Carries out an action, and returns the answer that it should get. The server numbers new rows, so
 // their ids are taken from the answer that it `gave`.
 pub fn Model.apply(edit self, action: Action, gave: Answer) -> Answer {
-  match action {
+  answer = match action {
     :file(who) => @file(who, none, gave)
     :warn(who, hazard) => @file(who, hazard, gave)
     :clear(id, by, named, note) => @clear(id, by, named, note)
@@ -96,6 +99,17 @@ pub fn Model.apply(edit self, action: Action, gave: Answer) -> Answer {
     :assign(id, crew) => @assign(id, crew)
     :record(id, crew, stage) => @record(Update { id: gave.id, crew, stage, incident: id })
   }
+
+  @update_presences()
+  answer
+}
+
+// An incident is on a feeder from when it gains a report from there, until it loses the last.
+fn Model.update_presences(edit self) {
+  now = @reports.map(report => Presence { incident: report.incident, feeder: feeder_of(report.who) })
+  known = @presences.filter(presence => now.has(presence))
+  @presences = []
+  for presence in known + now { _ = @presences.push_unique(presence) }
 }
 
 fn Model.showing(self, status: Int, id: Int) -> Answer {
@@ -118,10 +132,9 @@ fn Model.start(edit self, offered_id: Int, split_from: Int?) -> Int {
 }
 
 fn Model.file(edit self, who: Who, hazard: Hazard?, gave: Answer) -> Answer {
-  on_feeder = @incident_ids().filter(id => {
-    @is_open(id) and @held_by(id).any(report => feeder_of(report.who) == feeder_of(who))
-  })
-
+  on_feeder = @presences
+    .filter(presence => presence.feeder == feeder_of(who) and @is_open(presence.incident))
+    .map(presence => presence.incident)
   own = on_feeder.filter(id => @held_by(id).any(report => report.who == who))
   incident = (own + on_feeder).first() else @start(gave.incident, none)
   @reports.push(Report { id: gave.id, who, incident, hazard })
@@ -148,6 +161,10 @@ fn Model.merge(edit self, source: Int, target: Int) -> Answer {
 
   for edit update in @updates {
     if update.incident == source { update.incident = target }
+  }
+
+  for edit presence in @presences {
+    if presence.incident == source { presence.incident = target }
   }
 
   (from, to) = (@at(source), @at(target))

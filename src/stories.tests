@@ -1,6 +1,8 @@
 // Compares the server with the model, after each step of a story.
+import random
 import server/scenarios
 import ./cast { Cast, hazards, own_reports, with_cast }
+import ./helpers { Region, add_customer, ids_in, set_up_region, with_server }
 import ./model { Action, Hazard, Model, Stage, Who }
 
 with scenarios
@@ -85,10 +87,10 @@ fn expect_still_live(cast: Cast, uncleared: [Int]) {
   }
 }
 
-fn check_story(story: [Step]) {
+fn check_story(story: [Step], first_to_report: [Who] = [0, 1, 3, 4]) {
   with_cast(cast => {
     var model = Model(), mended = Set<Int>(), uncleared = List<Int>()
-    for who in [0, 1, 3, 4] { _ = cast.play(edit model, :file(who)) }
+    for who in first_to_report { _ = cast.play(edit model, :file(who)) }
     for step in story {
       for action in step.actions(cast, model) {
         answer = cast.play(edit model, action)
@@ -247,4 +249,55 @@ test "the server agrees with plain lists as moves carry hazards and feeders betw
     :close(0),
     :move(1, 0b1, 0),
   ])
+}
+
+// ## Where a first report goes
+
+// A drawn story is seldom long enough to leave several incidents on a feeder.
+fn regroupings(seed: u64, count: Size) -> List<Step> {
+  var rng = random.new(seed)
+  List.filled_by(count, _ => {
+    (source, bits) = (rng.below(4), u8(rng.below(256)))
+    target = (source + 1 + rng.below(3)) % 4
+    match rng.below(5) {
+      0 => Step.merge(source, target)
+      1 => :split(source, bits)
+      else => :move(source, bits, target)
+    }
+  })
+}
+
+test "the server agrees with plain lists as first reports follow any regrouping" (seed: u64) {
+  set_time_limit(120s)
+  check_story(regroupings(seed, 8) + [:file(3), :file(4), :file(0)], [0, 0, 0, 1, 1, 1, 2, 2])
+}
+
+// This has no model, and so doesn't rest on the rule that picks an incident.
+test "moving or splitting off neighbors' reports never changes where a first report goes" (
+  seed: u64,
+) {
+  set_time_limit(120s)
+  with_server(() => {
+    Region { dee, north, south, .. } = set_up_region()
+    feeders: List<(Text, Int)> = [("North", north), ("South", south)]
+    var joined = feeders.map(((_, id)) => add_customer("new", id).file().incident_id)
+    for step in regroupings(seed, 12) {
+      open = ids_in(dee.client.get("/incidents?status=open"))
+      picked = List.filled_by(4, pick => open[pick % open.size])
+      _ = match step {
+        :merge(source, target) => dee.merge(picked[source], picked[target])
+        :split(pick, bits) => dee.split(picked[pick], named_by(bits, dee.reports_in(picked[pick])))
+        :move(source, bits, target) =>
+          dee.move(picked[source], named_by(bits, dee.reports_in(picked[source])), picked[target])
+        else => panic("that isn't a regrouping")
+      }
+
+      for at, (name, id) in feeders {
+        is_still_there = dee.client.get("/incidents/{joined[at]}").json_at("feeders").contains(name)
+        next = add_customer("new", id).file().incident_id
+        if is_still_there and step is not :merge(_, _) { expect next == joined[at] }
+        joined[at] = next
+      }
+    }
+  })
 }
