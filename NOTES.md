@@ -20,9 +20,11 @@ None.
 14. A move takes all of the reports that I named, or none, and never any other.
 15. A move starts and ends no incident, and changes no incident's crew.
 16. The queue stays quick, however large another incident is or was, within README.md's limit, and with nobody tending the database.
+17. Moving or splitting off my neighbors' reports never changes which incident my first report joins, so long as that incident still has a report from my feeder.
 
 ## Other rules
 - Incidents on different feeders may be merged. An incident is *on* every feeder that one of its reports comes from.
+- Incidents that an earlier build stored count as having come onto their feeders oldest first, and before any that came later.
 - The administrator enters feeders and people, and is trusted with everyone's tokens. Their own token can't handle outages.
 - A dispatcher may close an incident with no recorded repair. A report that arrives just before the close is closed with the rest.
 - Ids count up, and so show how busy the service is: how many reports, incidents and progress entries there have been. A customer can also tell that their incident was started by someone else.

@@ -52,7 +52,7 @@ call "$ann" /reports/1
 
 A list is `{items, next}`, and takes `?limit=` up to 1,000 and `?after=` a page's `next`. The unassigned incidents come all at once. Send an `Idempotency-Key` header with a write to make it safe to retry for a day. A retry gets the first reply, or 409 `already_done` if that was over 1 MiB. Issuing a token ignores the key, and gives a new one each time.
 
-**When a split or a move leaves several open incidents on a feeder,** a new report joins the oldest of those that its customer has already reported, or else the oldest of all.
+**When a split or a move leaves several open incidents on a feeder,** a new report prefers those that its customer has already reported. Among those, or else among all, it joins the one that has been on that feeder longest. An incident comes onto a feeder when it gains a report from there and had none, and that time is forgotten if it loses the last. The incident that a merge leaves has been on each feeder since the earlier of the two was.
 
 **A report that joins a `repaired` incident** makes its stage null for everyone, until its crew records another. The incident keeps its crew and its progress history, so it stays out of the unassigned list. A report leaves any other stage as it is.
 
@@ -73,7 +73,7 @@ The proofs cover what the service decides, and the order of its steps. Three gap
 - They leave out retries under an `Idempotency-Key`. That a retry changes nothing is only tested.
 
 Proved:
-- **Filing.** A request that succeeds saves one report. It locks the customer's feeder and looks for open incidents there. It joins the one that the rule above picks, and only starts one if it found none. That the report keeps the description and the hazard that were sent is only tested.
+- **Filing.** A request that succeeds saves one report. It locks the customer's feeder and looks for open incidents there. It joins the one that the rule above picks, and only starts one if it found none. How long each has been on the feeder is kept by SQL, so that's only tested. So is that the report keeps the description and the hazard that were sent.
 - **Saying `repaired`.** An incident only becomes `repaired` when its crew records progress. It stops being so before a new report joins it, and that's all that a report changes in it. It only stays so through a merge, or a move into it, if the other incident was `repaired` too. That the stage is the one that the crew sent, and what a customer is then told, are only tested.
 - **Live hazards.** An incident is only closed, or newly `repaired`, if a search found no live hazard in it while new reports were locked out. That a `repaired` incident never gains one later is only tested.
 - **Clearing.** Hazards are only cleared in an open incident, by its crew or a dispatcher, and only if every named report was found live there. A crew makes them `made_safe`, and a dispatcher makes them `dismissed`, with a note that isn't blank. A request that succeeds saves one clearing, with the reports and the note that it gave.
@@ -95,7 +95,7 @@ Checked by the database on every write, even another program's:
 - A report's hazard isn't changed or dropped. It only stops being live with a record of who cleared it, and that's never undone or rewritten. The database doesn't check their right to clear it, or stop another program from closing an incident with a live hazard, or marking it `repaired`.
 
 Only tested:
-- **What each SQL statement does,** which includes the locks, the filters, the moves and the ranking. After each step of a generated story, a plain model is compared with what a dispatcher, two crews and five customers see. Apart from the model's stages, each `repaired` that a customer sees has to follow a crew's record of it on the incident that then held their report. Each hazard that no clearing has named has to be in the dispatchers' list, with its incident open and unrepaired.
+- **What each SQL statement does,** which includes the locks, the filters, the moves and the ranking. After each step of a generated story, a plain model is compared with what a dispatcher, two crews and five customers see. Apart from the model's stages, each `repaired` that a customer sees has to follow a crew's record of it on the incident that then held their report. Each hazard that no clearing has named has to be in the dispatchers' list, with its incident open and unrepaired. In other stories a newcomer reports on each feeder after each step, and no move or split may change which incident that joins while it's still on the feeder.
 - **Races.** Merges, splits, moves, closes, assignments, progress, clearings and new reports with or without a hazard, on incidents that span several feeders and may be repaired, have to end as the model would in some order. A sample of their timings is tried, and two real copies of the server go through a storm with no deadlock.
 - **That a write happens entirely or not at all.** After a simulated crash or lost message, a merge, a split, a move or a clearing has left every row as it was, or done all that the model does. A merge, a split and a move are also made to fail at each of their tables. A sample of the faults is tried.
 - **Who a token belongs to, and which role each route takes.**

@@ -114,7 +114,7 @@ pub Incidents is row_ids.Table {
   fn column() -> row_ids.Column { Incidents.whole().ids_in("id") }
 }
 
-// Which feeders each incident is on.
+// Which feeders each incident is on, and in what order incidents came onto each.
 pub type Coverage {}
 Coverage is tables.Shared { name = "coverage" }
 

@@ -222,5 +222,19 @@ pub Migrations is db.Schema {
         do $$ begin if exists (select from report) then analyze report, coverage; end if; end $$
         """,
     ),
+
+    // Of two incidents on a feeder, the one with the lower `arrival` has been there longer. It's
+    // numbered under the feeder's lock. Those that are already stored arrived in order of id.
+    db.step(
+      "add_coverage_arrival",
+      """
+        alter table coverage add column arrival bigint;
+        create sequence coverage_arrival owned by coverage.arrival;
+        select setval('coverage_arrival', max(incident_id)) from coverage;
+        alter table coverage alter column arrival set default nextval('coverage_arrival')
+        """,
+    ),
+    db.step("fill_arrival", "update coverage set arrival = incident_id where arrival is null"),
+    db.step("require_arrival", "alter table coverage alter column arrival set not null"),
   ]
 }

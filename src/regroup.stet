@@ -138,7 +138,8 @@ fn start_split(dispatcher: Dispatcher, edit tx: Tx, from: IncidentId) -> Inciden
 // Which of an incident's reports to move. It's a plain value, so that claims can read it.
 pub type Which = all | only([ReportId])
 
-// Leaves each incident on just the feeders that its reports come from.
+// Leaves each incident on just the feeders that its reports come from. Only a merge passes on an
+// incident's time on a feeder.
 //
 // In a storm, Postgres may expect one report where there are thousands, and would then repeat a
 // search for each row. So each subquery here is of a form that it only runs once (test/wide.py).
@@ -150,14 +151,24 @@ fn move_reports(
   which: Which,
 ) {
   var chosen = access.reports_to_move(dispatcher)
-  if which is :only(ids) { chosen = chosen.where(access.among(ids)) }
-
   coverage = access.coverage_to_dispatch(dispatcher)
-  tx.execute("""
-    insert into {coverage} (incident_id, feeder_id)
-    select distinct {to}::bigint, feeder_id from {chosen} where incident_id = {from}
-    on conflict do nothing
-    """)
+  match which {
+    :all => tx.execute("""
+      insert into {coverage} (incident_id, feeder_id, arrival)
+      select {to}::bigint, feeder_id, arrival from {coverage} gone where incident_id = {from}
+      on conflict (incident_id, feeder_id)
+      do update set arrival = least(coverage.arrival, excluded.arrival)
+      """)
+    :only(ids) => {
+      chosen = chosen.where(access.among(ids))
+      tx.execute("""
+        insert into {coverage} (incident_id, feeder_id)
+        select distinct {to}::bigint, feeder_id from {chosen} where incident_id = {from}
+        on conflict do nothing
+        """)
+    }
+  }
+
   tx.execute("update {chosen} set incident_id = {to} where incident_id = {from}")
   tx.execute("""
     delete from {coverage} where incident_id = {from} and feeder_id <> all(array(

@@ -233,7 +233,7 @@ test "a split whose client is cut off happens entirely or not at all" {
 
 // ## New reports after a split
 
-test "after a split, a report joins its customer's own incident, or else the oldest" {
+test "after a split, a report joins its customer's own incident, or else the original" {
   with_server(() => {
     town = set_up_town()
     (older, newer) = (town.incident_id, town.dee.split(town.incident_id, [town.bos]).int_at("id"))

@@ -116,7 +116,7 @@ fn check_quota(customer: Customer, edit tx: Tx) {
 
 fn open_incidents(customer: Customer, edit tx: Tx, feeder: FeederId) -> List<Candidate> {
   tx.all<Candidate>("""
-    select incident.id, stage,
+    select incident.id, arrival, stage,
       incident.id in (select incident_id from {access.own_reports(customer)}) as has_own_report
     from {access.coverage_to_join(customer)}
     join {access.incidents_to_join(customer)} on incident.id = coverage.incident_id

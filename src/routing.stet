@@ -4,16 +4,17 @@ import sql { Row }
 import ./access { IncidentId }
 import ./lifecycle { Stage }
 
-// An open incident on the customer's feeder.
-pub data Candidate { id: IncidentId, has_own_report: Bool, stage: Stage? }
+// An open incident on the customer's feeder. The lower its `arrival`, the longer it's been there.
+pub data Candidate { id: IncidentId, arrival: Int, has_own_report: Bool, stage: Stage? }
 pub Candidate is Row
 
 // Prefers an incident that the customer has already reported, since a dispatcher may have put them
-// there on purpose, and then the oldest. Returns none if the report has to start one.
+// there on purpose, and then the one that has been on the feeder longest. Returns none if the
+// report has to start one.
 pub fn choose(open: [Candidate]) -> Candidate? {
   claim if result is some(chosen) {
     every other in open {
-      if other.has_own_report == chosen.has_own_report { chosen.id <= other.id }
+      if other.has_own_report == chosen.has_own_report { chosen.arrival <= other.arrival }
     }
   }
 
@@ -26,5 +27,5 @@ pub fn choose(open: [Candidate]) -> Candidate? {
     chosen.has_own_report
   }
 
-  open.min_by(candidate => (not candidate.has_own_report, candidate.id))
+  open.min_by(candidate => (not candidate.has_own_report, candidate.arrival))
 }

@@ -1,6 +1,11 @@
 // Which incident a new report joins, once there are several on its feeder.
+import sql
+import server/db { Schema }
 import server/scenarios
-import ./helpers { Region, add_customer, ids_in, set_up_region, with_server }
+import ./database
+import ./helpers {
+  Region, add_customer, add_dispatcher, ids_in, set_up_region, with_rows_after, with_server,
+}
 
 with scenarios
 
@@ -56,5 +61,32 @@ test "an incident that leaves a feeder and comes back starts its time there agai
     expect dee.move(c, [cy.file().id], a).status() == 200
     expect dee.move(a, [anns, bos], c).status() == 200 and dee.move(c, [anns], a).status() == 200
     expect di.file().incident_id == c and add_customer("ed", south).file().incident_id == c
+  })
+}
+
+// Incident 1 is on South, and 2, 3 and 4 are on North, newest first. Each has two reports.
+const rows_before_arrivals: [Sql] = [
+  "insert into feeder (name) values ('North'), ('South')",
+  "insert into account (role) values ('customer'), ('customer')",
+  "insert into customer values (1, 'ann', 'here', 1), (2, 'cy', 'there', 2)",
+  """
+    with started as (insert into incident (split_from) values (1), (1), (1), (1) returning id)
+    insert into coverage select id, case when id = 1 then 2 else 1 end from started order by id desc
+    """,
+  """
+    insert into report (customer_id, feeder_id, incident_id, description)
+    select feeder_id, feeder_id, incident_id, '' from coverage, generate_series(1, 2)
+    """,
+]
+
+test "incidents that were already stored came onto their feeders oldest first, and before any other" {
+  with_rows_after(database.Migrations.steps[..28], rows_before_arrivals, () => {
+    dee = add_dispatcher("dee")
+    expect dee.move(3, [dee.reports_in(3)[0]], 1).status() == 200
+    expect add_customer("bo", 1).file().incident_id == 2
+    expect dee.merge(2, 4).status() == 200
+    for next in [4, 3, 1] {
+      expect add_customer("di", 1).file().incident_id == next and dee.close(next).status() == 200
+    }
   })
 }
