@@ -1,6 +1,9 @@
 // Nobody who may still be in the dark is told `repaired`.
 import server/scenarios { Reply }
-import ./helpers { Person, add_crew, add_customer, add_dispatcher, add_feeder, ids_in, with_server }
+import ./helpers {
+  Person, Region, add_crew, add_customer, add_dispatcher, add_feeder, ids_in, set_up_region,
+  with_server,
+}
 
 with scenarios
 
@@ -231,5 +234,71 @@ test "a move out of a repaired incident changes neither stage" {
 
     expect dee.move(a, [bos], c).text_at("stage") == stage
     expect told(ann) == "repaired" and told(bo) == stage
+  })
+}
+
+// ## Merges after `repaired` was cleared
+
+// Red records `repaired` on `c`, and then a late report or a moved one clears it.
+fn finish_c(region: Region, is_cleared_by_move: Bool = false) {
+  Region { dee, red, cy, bos, a, c, .. } = region
+  expect dee.assign(c, red).status() == 200 and red.record(c, "repaired").status() == 201
+  if is_cleared_by_move { _ = dee.move(a, [bos], c) } else { _ = cy.file() }
+  expect crew_and_stage(incident(dee, c)) == (red.id, "null")
+}
+
+test "a merge keeps the crew that hasn't finished, though the other's `repaired` was cleared" {
+  (is_cleared_by_move, is_into_c) = (each(false, true), each(true, false))
+  stage = each("repairing", "null")
+  with_server(() => {
+    region = set_up_region()
+    Region { dee, red, blue, a, c, .. } = region
+    finish_c(region, is_cleared_by_move)
+    _ = dee.assign(a, blue)
+    if stage != "null" { _ = blue.record(a, stage) }
+
+    left = if is_into_c { dee.merge(a, c) } else { dee.merge(c, a) }
+    expect crew_and_stage(left) == (blue.id, stage)
+    expect incident(red, left.int_at("id")).status() == 404
+  })
+}
+
+test "a crew is unfinished again once it records another stage, or is taken off and put back" {
+  is_taken_off = each(false, true)
+  with_server(() => {
+    region = set_up_region()
+    Region { dee, red, blue, a, c, .. } = region
+    finish_c(region)
+    _ = dee.assign(a, blue)
+    _ = blue.record(a, "repairing")
+    if is_taken_off {
+      _ = dee.client.delete("/incidents/{c}/crew")
+      _ = dee.assign(c, red)
+    } else {
+      _ = red.record(c, "en_route")
+    }
+
+    expect crew_and_stage(dee.merge(a, c))
+      == (red.id, if is_taken_off { "null" } else { "en_route" })
+  })
+}
+
+test "a crew whose `repaired` a merge cleared has still finished, at the next merge" {
+  has_blue_finished = each(false, true)
+  with_server(() => {
+    Region { dee, red, blue, bo, bos, a, c, .. } = set_up_region()
+    _ = dee.assign(c, red)
+    _ = red.record(c, "repaired")
+    expect crew_and_stage(dee.merge(a, c)) == (red.id, "null")
+
+    b = dee.split(c, [bos]).int_at("id")
+    _ = dee.assign(b, blue)
+    if has_blue_finished {
+      expect blue.record(b, "repaired").status() == 201 and bo.file().incident_id == b
+      expect crew_and_stage(dee.merge(b, c)) == (red.id, "null")
+    } else {
+      _ = blue.record(b, "on_site")
+      expect crew_and_stage(dee.merge(b, c)) == (blue.id, "on_site")
+    }
   })
 }
