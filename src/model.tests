@@ -41,6 +41,7 @@ data Incident {
   status: Status = :open,
   crew: Int? = none,
   stage: Stage? = none,
+  has_finished: Bool = false,  // Its crew's last record there was `repaired`.
   merged_into: Int? = none,
   split_from: Int? = none,
 }
@@ -173,15 +174,23 @@ fn Model.merge(edit self, source: Int, target: Int) -> Answer {
   both = [@incident(source), @incident(target)]
   repaired = both.filter(incident => incident.stage is some(:repaired))
   unrepaired = both.filter(incident => incident.stage is not some(:repaired))
-  if repaired is [done] and unrepaired is [other] {
-    @incidents[to].crew = other.crew else done.crew
-    @incidents[to].stage = if other.crew is none { none } else { other.stage }
+  unfinished = both.filter(incident => not incident.has_finished)
+  if both.all(incident => incident.crew is not none) and unfinished is [busy] {
+    @incidents[to].take_crew_of(busy)
+  } else if repaired is [done] and unrepaired is [other] {
+    @incidents[to].take_crew_of(if other.crew is none { done } else { other })
+    if other.crew is none { @incidents[to].stage = none }
   } else if @incidents[to].crew is none {
-    @incidents[to].crew = @incidents[from].crew
-    @incidents[to].stage = @incidents[from].stage
+    @incidents[to].take_crew_of(both[0])
   }
 
   @showing(200, target)
+}
+
+fn Incident.take_crew_of(edit self, other: Incident) {
+  @crew = other.crew
+  @stage = other.stage
+  @has_finished = other.has_finished
 }
 
 fn Model.can_spare(self, id: Int, named: [Int]) -> Bool {
@@ -249,8 +258,7 @@ fn Model.close(edit self, id: Int) -> Answer {
 fn Model.assign(edit self, id: Int, crew: Int?) -> Answer {
   if not @is_open(id) { return Answer { status: 409 } }
   at = @at(id)
-  if @incidents[at].crew != crew { @incidents[at].stage = none }
-  @incidents[at].crew = crew
+  if @incidents[at].crew != crew { @incidents[at].take_crew_of(Incident { id, crew }) }
   @showing(200, id)
 }
 
@@ -260,6 +268,7 @@ fn Model.record(edit self, update: Update) -> Answer {
   if not @is_open(update.incident) { return Answer { status: 409 } }
   if update.stage == :repaired and @live_in(update.incident) > 0 { return Answer { status: 409 } }
   @incidents[at].stage = update.stage
+  @incidents[at].has_finished = update.stage == :repaired
   @updates.push(update)
   Answer { status: 201, id: update.id, has_crew: true, stage: update.stage }
 }

@@ -1,7 +1,7 @@
 // Compares the server with the model, after each step of a story.
 import random
 import server/scenarios
-import ./cast { Cast, hazards, own_reports, with_cast }
+import ./cast { Cast, hazards, incident_views, own_reports, with_cast }
 import ./helpers { Region, add_customer, ids_in, set_up_region, with_server }
 import ./model { Action, Hazard, Model, Stage, Who }
 
@@ -249,6 +249,40 @@ test "the server agrees with plain lists as moves carry hazards and feeders betw
     :close(0),
     :move(1, 0b1, 0),
   ])
+}
+
+// ## Which crew a merge keeps
+
+// Each thing that a crew may have done on an incident, where `who` has reported.
+fn histories(id: Int, crew: Int, who: Who) -> List<List<Action>> {
+  cleared: List<Action> = [:assign(id, crew), :record(id, crew, :repaired), :file(who)]
+  [
+    [],
+    [:assign(id, crew)],
+    [:assign(id, crew), :record(id, crew, :repairing)],
+    [:assign(id, crew), :record(id, crew, :repaired)],
+    cleared + [:assign(id, crew)],
+    cleared + [:record(id, crew, :en_route)],
+    cleared + [:assign(id, none), :assign(id, crew)],
+  ]
+}
+
+// The second merge shows whether the crew that the first one kept had finished.
+test "the server agrees with plain lists as crews with any two histories are merged, and then a third" {
+  set_time_limit(120s)
+  (reds, blues) = (each(0..7), each(0..7))
+  with_cast(cast => {
+    var model = Model()
+    (red, blue) = (cast.red.id, cast.blue.id)
+    ids = List.filled_by(3, who => cast.play(edit model, :file(who)).incident)
+    past = histories(ids[0], red, 0)[reds] + histories(ids[1], blue, 1)[blues]
+    third: List<Action> = [:assign(ids[2], red), :record(ids[2], red, :on_site)]
+    for action in past + third { _ = cast.play(edit model, action) }
+    for source in [ids[0], ids[2]] {
+      _ = cast.play(edit model, :merge(source, ids[1]))
+      expect incident_views(cast.dee) == model.seen_by_dispatcher()
+    }
+  })
 }
 
 // ## Where a first report goes
