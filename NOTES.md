@@ -11,7 +11,7 @@ None.
 5. Every open incident with no crew is in the dispatchers' queue, ranked by distinct customers. Reporting twice doesn't move me up. If a dispatcher asks for hazards first, several live hazards rank no higher than one.
 6. No other customer sees my reports. A crew sees, and records progress on, only the incidents that it's assigned. No count, order or refusal gives the rest away, apart from the numbering and the cleared `repaired` below.
 7. Recorded progress is never lost or rewritten.
-8. A merge never releases a crew that hasn't finished in favor of one that has.
+8. A merge never releases a crew that hasn't finished in favor of one that has, even one whose `repaired` has been cleared.
 9. I'm only told `repaired` if, after I filed my report, a crew recorded `repaired` on the incident that my report was in at that moment.
 10. My report is never lost or refused because a crew or a dispatcher was changing its incident, except that it may time out after 30 s behind very large merges, splits, moves or clearings, and have to be sent again.
 11. While my hazard is live, it's in the dispatchers' list of hazards, and my incident is neither closed nor `repaired`.
@@ -38,6 +38,7 @@ None.
 - A refused report doesn't clear `repaired`, and nor does a retry under an earlier report's `Idempotency-Key`. Splitting off or moving away the report that cleared it doesn't bring it back.
 - A customer who sees `repaired` turn to null may guess that someone has reported since, or that an unrepaired report was brought in, but learns nothing of who, where or what they said.
 - A `repaired` that an earlier build stored isn't corrected, so rule 9 may not hold of it.
+- A null stage that an earlier build stored counts as unfinished, even if it was a cleared `repaired`.
 - A move into a `repaired` incident makes its stage null, unless the reports come from a `repaired` incident too. It keeps its crew, so those reports are in no queue.
 - A merge moves the progress history along with the reports. A split or a move leaves it behind, and nothing says where a moved report came from.
 - Another program that writes to the database can rewrite a report's description or customer.

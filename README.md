@@ -3,7 +3,7 @@
 An HTTP service on Postgres that groups customers' power outage reports into incidents, which dispatchers merge, split and close without losing a report.
 
 ## Running it
-Build it with `stet release`, and run the program in out/ with these settings. It creates its own tables, and any number of copies of one build can share a database. Stop any copies from before hazards were tracked before you start this one, since they would close an incident with a live hazard. They can't start again afterward.
+Build it with `stet release`, and run the program in out/ with these settings. It creates its own tables, and any number of copies of one build can share a database. Stop any copies of an earlier build before you start this one, since they would lose track of which crews have finished. They can't start again afterward.
 
 | Setting | |
 |-|-|
@@ -56,7 +56,12 @@ A list is `{items, next}`, and takes `?limit=` up to 1,000 and `?after=` a page'
 
 **A report that joins a `repaired` incident** makes its stage null for everyone, until its crew records another. The incident keeps its crew and its progress history, so it stays out of the unassigned list. A report leaves any other stage as it is.
 
-**The incident that a merge leaves** keeps its crew and stage, or if it has no crew, takes the other's. But if just one of the two is `repaired`, it has the unrepaired one's crew and stage, whichever way round they're merged. If that one has no crew, it has the repaired one's crew, and a null stage.
+**A crew has finished** an incident from when it records `repaired` there until it records another stage or is taken off, even if a report, a move or a merge has since made the stage null.
+
+**The incident that a merge leaves** has the crew and stage of the first of these that applies. That crew stays finished or unfinished, as it was.
+1. If both have a crew and just one has finished, the other's.
+2. If just one is `repaired`, the unrepaired one's. If that has no crew, the repaired one's crew, and a null stage.
+3. Its own, or if it has no crew, the other's.
 
 **A move takes all of the reports that it names, or none.** The incidents may be on different feeders. Each keeps its crew, its progress history and its stage, except that a `repaired` one's stage becomes null if it takes reports from one that isn't. A move gets the first of these refusals that applies: 403 for the role, 400 for the body or for an `into` that's the same incident, 404 if either doesn't exist, 409 if either has ended, 409 `report_elsewhere`, and 409 `nothing_left`.
 
@@ -80,7 +85,8 @@ Proved:
 - **Closing.** Only a dispatcher closes an incident. A close that succeeds has closed the one that they asked for, in their name. An incident that's closed or merged away is never saved again.
 - **Splitting and moving.** Either needs every named report to be found in an open incident, and one to be left behind. It never succeeds without handing just those reports to the step that moves them. A split sends them to a new incident, and a move to `into`, which has to be open. That all of them then move, and no others, is only tested.
 - **What a move leaves alone.** It ends no incident and changes no crew. The only stage that it changes is a `repaired` on `into`, which becomes null. That it starts no incident is only tested.
-- **Merging.** The incident in the path goes into `into`, and both have to be open. It's only marked as merged after the step that moves all of its reports, and it keeps its crew and stage. The one that's left gets the crew and stage that the rule above gives. So it has a crew if either had one, and an unfinished crew if either did. A crew counts as unfinished whenever its stage isn't `repaired`, even if a report or a move cleared that.
+- **Merging.** The incident in the path goes into `into`, and both have to be open. It's only marked as merged after the step that moves all of its reports, and it keeps its crew and stage. The one that's left gets the crew and stage that the rule above gives. So it has a crew if either had one, and an unfinished crew if either did.
+- **Finishing.** Progress leaves a crew finished just if it's `repaired`, and a newly assigned crew hasn't finished. A merge keeps a crew as it was, and no other write changes whether it has finished.
 - **Crews.** Only a dispatcher changes an incident's crew, and only while it's open. Progress is only recorded on an open incident, by its own crew, and never closes it. That the entry is added to the history is only tested.
 - **Locks.** Staff only change an incident, or move reports in or out, while its feeders are locked against new reports. Each write takes the different kinds of lock in the order that src/locks.stet gives. That writes never deadlock is only tested.
 - **Roles.** Each check on a caller admits exactly the roles that it's for, under the caller's own id. A crew's reads of incidents are given a filter on that crew. That a customer sees only their own reports is only tested.

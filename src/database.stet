@@ -236,5 +236,20 @@ pub Migrations is db.Schema {
     ),
     db.step("fill_arrival", "update coverage set arrival = incident_id where arrival is null"),
     db.step("require_arrival", "alter table coverage alter column arrival set not null"),
+
+    // An older build would leave this set for the next crew, so it mustn't start.
+    db.step(
+      "add_is_repair_cleared",
+      """
+        alter table incident
+          add column is_repair_cleared boolean not null default false,
+          add constraint cleared_repair_has_crew check (
+            not is_repair_cleared or (crew_id is not null and stage is null)) not valid
+        """,
+    ).block_rollback(),
+    db.step(
+      "validate_cleared_repair",
+      "alter table incident validate constraint cleared_repair_has_crew",
+    ),
   ]
 }

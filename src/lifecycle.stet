@@ -17,6 +17,8 @@ pub data Incident {
   status: Status,
   crew_id: CrewId?,
   stage: Stage?,
+  // Its crew's last word was `repaired`, and it has had more reports since.
+  is_repair_cleared: Bool,
   closed_at: Moment?,
   closed_by: DispatcherId?,
   merged_into: IncidentId?,
@@ -25,6 +27,14 @@ pub data Incident {
 pub Incident is Row
 
 fn Incident.is_repaired(self) -> Bool { @stage is some(:repaired) }
+
+// A crew has finished from when it records `repaired` until it records another stage or is taken
+// off, even if the stage is cleared meanwhile.
+pub fn Incident.has_finished(self) -> Bool {
+  claim result == (@stage is some(:repaired) or @is_repair_cleared)
+
+  @is_repaired() or @is_repair_cleared
+}
 
 pub fn Incident.check_open(self) {
   claim succeeds == (@status == :open)
@@ -52,8 +62,13 @@ pub fn Incident.assigned(self, crew_id: CrewId?) -> Incident {
     result.stage == if crew_id == @crew_id { @stage } else { none }
   }
 
+  claim if succeeds {
+    result.has_finished() == (crew_id == @crew_id and @has_finished())
+  }
+
   @check_open()
-  if crew_id == @crew_id { self } else { Incident { ..self, crew_id, stage: none } }
+  if crew_id == @crew_id { return self }
+  Incident { ..self, crew_id, stage: none, is_repair_cleared: false }
 }
 
 pub fn Incident.advanced(self, by: Crew, stage: Stage, has_live_hazard: Bool) -> Incident {
@@ -64,22 +79,30 @@ pub fn Incident.advanced(self, by: Crew, stage: Stage, has_live_hazard: Bool) ->
 
   // Even a finished repair leaves the incident open, for a dispatcher to close.
   claim if succeeds { result.status == :open and result.stage == stage }
+  claim if succeeds { result.has_finished() == (stage == :repaired) }
 
   if @crew_id != some(by.id) { fail error.not_found() }
   @check_open()
   if stage == :repaired { check_safe(has_live_hazard) }
-  Incident { ..self, stage }
+  Incident { ..self, stage, is_repair_cleared: false }
 }
 
 // Returns the incident as it is once a new report has joined it.
 pub fn Incident.reported(self) -> Incident {
   claim succeeds == (@status == :open)
-  claim if succeeds {
-    result == Incident { ..self, stage: if @stage is some(:repaired) { none } else { @stage } }
-  }
+  claim if succeeds { result == @without_repaired() }
 
   @check_open()
-  if @is_repaired() { Incident { ..self, stage: none } } else { self }
+  if @is_repaired() { Incident { ..self, stage: none, is_repair_cleared: true } } else { self }
+}
+
+// A `repaired` becomes no stage, its crew has still finished, and nothing else changes.
+pub spec fn Incident.without_repaired(self) -> Incident {
+  Incident {
+    ..self,
+    stage: if @stage is some(:repaired) { none } else { @stage },
+    is_repair_cleared: @stage is some(:repaired) or @is_repair_cleared,
+  }
 }
 
 pub fn Incident.closed(self, by: Dispatcher, now: Moment, has_live_hazard: Bool) -> Incident {
@@ -91,8 +114,14 @@ pub fn Incident.closed(self, by: Dispatcher, now: Moment, has_live_hazard: Bool)
   Incident { ..self, status: :closed, closed_at: now, closed_by: by.id }
 }
 
-spec fn Incident.has_busy_crew(self) -> Bool {
-  @crew_id is not none and @stage is not some(:repaired)
+spec fn Incident.has_busy_crew(self) -> Bool { @crew_id is not none and not @has_finished() }
+
+spec fn is_just_one_crew_busy(a: Incident, b: Incident) -> Bool {
+  a.crew_id is not none and b.crew_id is not none and a.has_busy_crew() != b.has_busy_crew()
+}
+
+spec fn Incident.has_crew_of(self, other: Incident) -> Bool {
+  @crew_id == other.crew_id and @has_finished() == other.has_finished()
 }
 
 pub data Merger { source: Incident, target: Incident }
@@ -108,14 +137,22 @@ pub fn merge(source: Incident, target: Incident) -> Merger {
     result.target.status == :open and result.target.id == target.id
   }
 
-  // If both are repaired, or neither is, the target keeps its crew, or else takes the source's,
-  // along with how far that crew has got.
-  claim if succeeds and (source.stage is some(:repaired)) == (target.stage is some(:repaired)) {
-    kept = if target.crew_id is none { source } else { target }
-    result.target.crew_id == kept.crew_id and result.target.stage == kept.stage
+  // If both have a crew and just one has finished, the other's carries on.
+  claim if succeeds and is_just_one_crew_busy(source, target) {
+    busy = if source.has_busy_crew() { source } else { target }
+    result.target.has_crew_of(busy) and result.target.stage == busy.stage
   }
 
-  // If just one is, the other's crew carries on. If it has none, the repaired one's starts afresh.
+  // Otherwise, if both are repaired, or neither is, the target keeps its crew, or else takes the
+  // source's, along with how far that crew has got.
+  claim if succeeds
+      and not is_just_one_crew_busy(source, target)
+      and (source.stage is some(:repaired)) == (target.stage is some(:repaired)) {
+    kept = if target.crew_id is none { source } else { target }
+    result.target.has_crew_of(kept) and result.target.stage == kept.stage
+  }
+
+  // If just one is, the other's crew carries on. If it has none, the repaired one's has no stage.
   claim if succeeds and (source.stage is some(:repaired)) != (target.stage is some(:repaired)) {
     (done, other) = if source.stage is some(:repaired) {
       (source, target)
@@ -124,9 +161,9 @@ pub fn merge(source: Incident, target: Incident) -> Merger {
     }
 
     if other.crew_id is none {
-      result.target.crew_id == done.crew_id and result.target.stage is none
+      result.target.has_crew_of(done) and result.target.stage is none
     } else {
-      result.target.crew_id == other.crew_id and result.target.stage == other.stage
+      result.target.has_crew_of(other) and result.target.stage == other.stage
     }
   }
 
@@ -146,8 +183,8 @@ pub fn merge(source: Incident, target: Incident) -> Merger {
 
   // A crew that hasn't finished is only released in favor of another that hasn't.
   claim if succeeds and (source.has_busy_crew() or target.has_busy_crew()) {
-    (source.has_busy_crew() and result.target.crew_id == source.crew_id)
-      or (target.has_busy_crew() and result.target.crew_id == target.crew_id)
+    (source.has_busy_crew() and result.target.has_crew_of(source))
+      or (target.has_busy_crew() and result.target.has_crew_of(target))
   }
 
   if source.id == target.id {
@@ -157,21 +194,26 @@ pub fn merge(source: Incident, target: Incident) -> Merger {
   source.check_open()
   target.check_open()
 
-  (crew_id, stage) = merged_crew_and_stage(source, target)
+  Incident { crew_id, stage, is_repair_cleared, .. } = carrying_on(source, target)
   Merger {
     source: Incident { ..source, status: :merged, merged_into: target.id },
-    target: Incident { ..target, crew_id, stage },
+    target: Incident { ..target, crew_id, stage, is_repair_cleared },
   }
 }
 
-fn merged_crew_and_stage(source: Incident, target: Incident) -> (CrewId?, Stage?) {
+// Returns the incident whose crew a merge keeps, with the stage that it then has.
+fn carrying_on(source: Incident, target: Incident) -> Incident {
+  have_crews = source.crew_id is not none and target.crew_id is not none
+  if have_crews and source.has_finished() != target.has_finished() {
+    return if source.has_finished() { target } else { source }
+  }
+
   if source.is_repaired() == target.is_repaired() {
-    kept = if target.crew_id is none { source } else { target }
-    return (kept.crew_id, kept.stage)
+    return if target.crew_id is none { source } else { target }
   }
 
   (done, other) = if source.is_repaired() { (source, target) } else { (target, source) }
-  if other.crew_id is none { (done.crew_id, none) } else { (other.crew_id, other.stage) }
+  if other.crew_id is none { done.reported() } else { other }
 }
 
 // Returns `target` as it is once some of `source`'s reports have been moved there. The source stays
@@ -181,8 +223,7 @@ pub fn move(source: Incident, target: Incident) -> Incident {
 
   // Only the stage can change, and only from `repaired` to none.
   claim if succeeds {
-    is_cleared = target.stage is some(:repaired) and source.stage is not some(:repaired)
-    result == Incident { ..target, stage: if is_cleared { none } else { target.stage } }
+    result == if source.stage is some(:repaired) { target } else { target.without_repaired() }
   }
 
   // No customer is told `repaired` because someone else's fault was.

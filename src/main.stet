@@ -109,12 +109,7 @@ spec fn keeps_reports_out(id: access.IncidentId) -> Bool {
 claim before db.Tx.save<access.Incidents, sql.Everyone, lifecycle.Incident>(
   _, _, was, now,
 ) inside db.change {
-  keeps_reports_out(was.id)
-    or (is_being_joined(was)
-      and now == lifecycle.Incident {
-        ..was,
-        stage: if was.stage is some(:repaired) { none } else { was.stage },
-      })
+  keeps_reports_out(was.id) or (is_being_joined(was) and now == was.without_repaired())
 }
 
 spec fn is_being_joined(incident: lifecycle.Incident) -> Bool {
@@ -155,8 +150,12 @@ claim never uses access.reports_to_move except [regroup.move_reports, regroup.re
 claim before regroup.move_reports(_, _, from, to, which) inside db.change {
   match which {
     :all => any lifecycle.merge(source, target) returned _ { source.id == from and target.id == to }
-    :only(ids) => may_leave(from, ids) and (is_split_from(from, to) or is_ready_for(from, to))
+    :only(ids) => may_leave(from, ids)
   }
+}
+
+claim before regroup.move_reports(_, _, from, to, which) inside db.change {
+  if which is :only(_) { is_split_from(from, to) or is_ready_for(from, to) }
 }
 
 spec fn is_split_from(from: access.IncidentId, to: access.IncidentId) -> Bool {
@@ -292,6 +291,17 @@ claim before progress.add_update(crew, _, id, _) inside db.change {
   any db.Tx.find_for_update<lifecycle.Incident>(_, _, _) returned some(locked) {
     locked.id == id and locked.status == :open and locked.crew_id == some(crew.id)
   }
+}
+
+// Only its own progress, a change of crew or a merge changes whether an incident's crew has
+// finished.
+claim before db.Tx.save<access.Incidents, sql.Everyone, lifecycle.Incident>(
+  _, _, was, now,
+) inside db.change {
+  now.has_finished() == was.has_finished()
+    or (now.crew_id != was.crew_id and not now.has_finished())
+    or (any lifecycle.Incident.advanced(_, _, _, _) returned advanced { advanced == now })
+    or any lifecycle.merge(_, _) returned merged { merged.target == now }
 }
 
 // Who reported an incident, and its crews' notes, are only read for someone who may see it.

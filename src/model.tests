@@ -107,7 +107,11 @@ pub fn Model.apply(edit self, action: Action, gave: Answer) -> Answer {
 
 // An incident is on a feeder from when it gains a report from there, until it loses the last.
 fn Model.update_presences(edit self) {
-  now = @reports.map(report => Presence { incident: report.incident, feeder: feeder_of(report.who) })
+  now = @reports.map(report => Presence {
+    incident: report.incident,
+    feeder: feeder_of(report.who),
+  })
+
   known = @presences.filter(presence => now.has(presence))
   @presences = []
   for presence in known + now { _ = @presences.push_unique(presence) }

@@ -105,8 +105,7 @@ fn move(dispatcher: Dispatcher, edit tx: Tx, id: IncidentId, body: MoveRequest) 
   // It starts and ends no incident, and changes no crew. It only saves the one in the body.
   claim never uses start_split
   claim before Tx.save<access.Incidents, sql.Everyone, Incident>(_, _, was, now) {
-    now == Incident { ..was, stage: now.stage }
-      and (now.stage == was.stage or (was.stage is some(:repaired) and now.stage is none))
+    (now == was or now == was.without_repaired())
       and any locks.incident(_, _, asked) returned found { asked == body.into and found == was }
   }
 

@@ -1,8 +1,11 @@
 // Nobody who may still be in the dark is told `repaired`.
+import sql
+import server/db { Schema }
 import server/scenarios { Reply }
+import ./database
 import ./helpers {
   Person, Region, add_crew, add_customer, add_dispatcher, add_feeder, ids_in, set_up_region,
-  with_server,
+  with_rows_after, with_token, with_server,
 }
 
 with scenarios
@@ -300,5 +303,34 @@ test "a crew whose `repaired` a merge cleared has still finished, at the next me
       _ = blue.record(b, "on_site")
       expect crew_and_stage(dee.merge(b, c)) == (blue.id, "on_site")
     }
+  })
+}
+
+// Red recorded `repaired` on incidents 1 and 2, but a report has cleared it on 1. Blue is
+// repairing 3.
+const rows_before_finishing: [Sql] = [
+  "insert into feeder (name) values ('North'), ('South'), ('East')",
+  """
+    insert into account (role, token_hash)
+    select case when n <= 3 then 'customer' else 'crew' end, sha256(('token-of-account-' || n)::bytea)
+    from generate_series(1, 5) n
+    """,
+  "insert into customer select id, 'name', 'address', id from feeder",
+  "insert into crew values (4, 'Red'), (5, 'Blue')",
+  """
+    with started as (
+      insert into incident (crew_id, stage) values (4, null), (4, 'repaired'), (5, 'repairing')
+      returning id)
+    insert into coverage select id, id from started
+    """,
+  "insert into report (customer_id, feeder_id, incident_id, description) select id, id, id, '' from feeder",
+  "insert into progress (incident_id, crew_id, stage, note) values (1, 4, 'repaired', ''), (2, 4, 'repaired', '')",
+]
+
+test "a null stage that was already stored is unfinished, and a stored `repaired` is finished" {
+  (target, kept) = each((1, (4, "null")), (2, (5, "repairing")))
+  with_rows_after(database.Migrations.steps[..31], rows_before_finishing, () => {
+    expect with_token("c", "token-of-account-{target}").post("/reports", `{}`).status() == 201
+    expect crew_and_stage(add_dispatcher("dee").merge(3, target)) == kept
   })
 }
