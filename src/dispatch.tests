@@ -1,6 +1,8 @@
 import tasks
 import server/scenarios
-import ./helpers { admin, ids_in, refusal_of, set_up_town, with_server }
+import ./helpers {
+  Town, add_dispatcher, admin, ids_in, is_conflict, refusal_of, set_up_town, with_server,
+}
 
 with scenarios
 
@@ -37,6 +39,64 @@ test "only a dispatcher assigns, and only a crew can be assigned" {
 
     expect town.dee.assign(id, town.ann).status() == 404
     expect town.dee.assign(99, town.red).status() == 404
+  })
+}
+
+test "of two dispatchers who send a crew at once if there's none, one is told that there is" {
+  with_server(() => {
+    Town { dee, red, blue, incident_id: id, .. } = set_up_town()
+    (desks, crews) = ([dee, add_dispatcher("dan")], [red, blue])
+    replies = simulate(only: [], () => {
+      tasks.map_index(2, i => desks[i].assign_if_unassigned(id, crews[i]))
+    })
+
+    (first, other) = if replies[0].status() == 200 { (0, 1) } else { (1, 0) }
+    expect replies[first].status() == 200 and is_conflict(replies[other], "crew_assigned")
+    expect crews[first].record(id, "on_site").status() == 201
+
+    again = desks[first].assign_if_unassigned(id, crews[first])
+    expect again.int_at("crew_id") == crews[first].id and again.text_at("stage") == "on_site"
+  })
+}
+
+test "a crew is only replaced if `if_unassigned` is false or left out" {
+  is_left_out = each(false, true)
+  with_server(() => {
+    Town { dee, red, blue, incident_id: id, .. } = set_up_town()
+    _ = dee.assign(id, red)
+    _ = red.record(id, "on_site")
+    before = dee.client.get("/incidents/{id}").body
+    for bad in [`"yes"`, `"true"`, "1", "null", "[]"] {
+      expect dee.assign_if_unassigned(id, blue, bad).status() == 400
+    }
+
+    expect is_conflict(dee.assign_if_unassigned(id, blue), "crew_assigned")
+    expect dee.client.get("/incidents/{id}").body == before
+
+    reply = if is_left_out {
+      dee.assign(id, blue)
+    } else {
+      dee.assign_if_unassigned(id, blue, "false")
+    }
+
+    expect reply.int_at("crew_id") == blue.id and reply.json_at("stage") == "null"
+  })
+}
+
+test "an assignment's other refusals come before `crew_assigned`" {
+  with_server(() => {
+    Town { dee, red, blue, ann, bos, incident_id: id, .. } = set_up_town()
+    piece = dee.split(id, [bos]).int_at("id")
+    for each_id in [id, piece] { _ = dee.assign(each_id, red) }
+    expect red.assign_if_unassigned(id, blue).status() == 403
+    expect dee.assign_if_unassigned(id, ann).status() == 404
+    expect dee.assign_if_unassigned(99, blue).status() == 404
+
+    expect dee.merge(piece, id).status() == 200 and dee.close(id).status() == 200
+    for crew in [red, blue] {
+      expect is_conflict(dee.assign_if_unassigned(piece, crew), "incident_merged")
+      expect is_conflict(dee.assign_if_unassigned(id, crew), "incident_closed")
+    }
   })
 }
 

@@ -93,6 +93,15 @@ pub fn Person.assign(self, incident_id: Int, crew: Person) -> Reply {
   @client.put("/incidents/{incident_id}/crew", json.object().put("crew_id", crew.id).finish())
 }
 
+// `flag` is the JSON to send as `if_unassigned`.
+pub fn Person.assign_if_unassigned(self, incident_id: Int, crew: Person, flag: Str = "true") -> Reply {
+  @client.put("/incidents/{incident_id}/crew", "\{\"crew_id\":{crew.id},\"if_unassigned\":{flag}\}")
+}
+
+pub fn is_conflict(reply: Reply, code: Str) -> Bool {
+  reply.status() == 409 and reply.text_at("code") == code
+}
+
 // A dispatcher, two crews, and one incident that two neighbors have reported.
 pub data Town {
   dee: Person,

@@ -3,7 +3,7 @@ import sql
 import tasks
 import server/scenarios { Reply }
 import ./helpers {
-  Person, add_customer, add_dispatcher, add_feeder, admin, ids_in, set_up_town, with_rows,
+  Person, add_customer, add_dispatcher, add_feeder, admin, ids_in, is_conflict, set_up_town, with_rows,
   with_server,
 }
 
@@ -42,10 +42,6 @@ fn set_up_county() -> County {
 }
 
 fn incident(person: Person, id: Int) -> Reply { person.client.get("/incidents/{id}") }
-
-fn is_conflict(reply: Reply, code: Str) -> Bool {
-  reply.status() == 409 and reply.text_at("code") == code
-}
 
 // ## What moves
 
