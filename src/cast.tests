@@ -72,6 +72,7 @@ pub fn Cast.send(self, action: Action) -> Reply {
     :close(id) => @dee.close(id)
     :assign(id, some(crew)) => @dee.assign(id, @crew(crew))
     :assign(id, none) => @dee.client.delete("/incidents/{id}/crew")
+    :offer(id, crew) => @dee.assign_if_unassigned(id, @crew(crew))
     :record(id, crew, stage) => @crew(crew).record(id, stage.name)
   }
 }

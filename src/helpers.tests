@@ -94,7 +94,12 @@ pub fn Person.assign(self, incident_id: Int, crew: Person) -> Reply {
 }
 
 // `flag` is the JSON to send as `if_unassigned`.
-pub fn Person.assign_if_unassigned(self, incident_id: Int, crew: Person, flag: Str = "true") -> Reply {
+pub fn Person.assign_if_unassigned(
+  self,
+  incident_id: Int,
+  crew: Person,
+  flag: Str = "true",
+) -> Reply {
   @client.put("/incidents/{incident_id}/crew", "\{\"crew_id\":{crew.id},\"if_unassigned\":{flag}\}")
 }
 

@@ -23,6 +23,7 @@ pub type Action =
   | move(source: Int, reports: List<Int>, target: Int)
   | close(incident: Int)
   | assign(incident: Int, crew: Int?)
+  | offer(incident: Int, crew: Int)  // an assignment with `if_unassigned`
   | record(incident: Int, crew: Int, stage: Stage)
 
 // The server's answer to an action. A refusal has only its status.
@@ -98,6 +99,7 @@ pub fn Model.apply(edit self, action: Action, gave: Answer) -> Answer {
     :move(source, named, target) => @move(source, named, target)
     :close(id) => @close(id)
     :assign(id, crew) => @assign(id, crew)
+    :offer(id, crew) => @offer(id, crew)
     :record(id, crew, stage) => @record(Update { id: gave.id, crew, stage, incident: id })
   }
 
@@ -264,6 +266,11 @@ fn Model.assign(edit self, id: Int, crew: Int?) -> Answer {
   at = @at(id)
   if @incidents[at].crew != crew { @incidents[at].take_crew_of(Incident { id, crew }) }
   @showing(200, id)
+}
+
+fn Model.offer(edit self, id: Int, crew: Int) -> Answer {
+  if @incident(id).crew is some(other) and other != crew { return Answer { status: 409 } }
+  @assign(id, crew)
 }
 
 fn Model.record(edit self, update: Update) -> Answer {

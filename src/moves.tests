@@ -3,8 +3,8 @@ import sql
 import tasks
 import server/scenarios { Reply }
 import ./helpers {
-  Person, add_customer, add_dispatcher, add_feeder, admin, ids_in, is_conflict, set_up_town, with_rows,
-  with_server,
+  Person, add_customer, add_dispatcher, add_feeder, admin, ids_in, is_conflict, set_up_town,
+  with_rows, with_server,
 }
 
 with scenarios

@@ -155,6 +155,24 @@ test "a merge races with a crew's assignment to its target" {
   race((cast, storm) => [:merge(storm.wide, storm.narrow), :assign(storm.narrow, cast.blue.id)])
 }
 
+// ## With a crew that's only sent if there's none
+
+test "an offer of a crew races with another, and with a plain assignment" {
+  race((cast, storm) => [
+    :offer(storm.narrow, cast.red.id),
+    :offer(storm.narrow, cast.blue.id),
+    :assign(storm.narrow, cast.blue.id),
+  ])
+}
+
+test "an offer of a crew races with a merge that brings another, and with that one's removal" {
+  race((cast, storm) => [
+    :offer(storm.narrow, cast.blue.id),
+    :merge(storm.wide, storm.narrow),
+    :assign(storm.wide, none),
+  ])
+}
+
 // ## With hazards
 
 test "a hazard races with a repair and a close" {

@@ -18,6 +18,7 @@ type Step =
   | move(Pick, u8, Pick)
   | close(Pick)
   | assign(Pick, Van)
+  | offer(Pick, Van)
   | unassign(Pick)
   | record(Pick, Stage)  // Both crews try, whichever is assigned.
   | warn(Who, Hazard)
@@ -48,6 +49,8 @@ fn Step.actions(self, cast: Cast, model: Model) -> List<Action> {
     :close(pick) => [:close(picked[pick])]
     :assign(pick, :red) => [:assign(picked[pick], cast.red.id)]
     :assign(pick, :blue) => [:assign(picked[pick], cast.blue.id)]
+    :offer(pick, :red) => [:offer(picked[pick], cast.red.id)]
+    :offer(pick, :blue) => [:offer(picked[pick], cast.blue.id)]
     :unassign(pick) => [:assign(picked[pick], none)]
     :record(pick, stage) =>
       [cast.red.id, cast.blue.id].map(crew => { Action.record(picked[pick], crew, stage) })
@@ -251,7 +254,7 @@ test "the server agrees with plain lists as moves carry hazards and feeders betw
   ])
 }
 
-// ## Which crew a merge keeps
+// ## Which crew an incident keeps
 
 // Each thing that a crew may have done on an incident, where `who` has reported.
 fn histories(id: Int, crew: Int, who: Who) -> List<List<Action>> {
@@ -265,6 +268,17 @@ fn histories(id: Int, crew: Int, who: Who) -> List<List<Action>> {
     cleared + [:record(id, crew, :en_route)],
     cleared + [:assign(id, none), :assign(id, crew)],
   ]
+}
+
+test "the server agrees with plain lists as either crew is offered an incident with any history" {
+  (past, is_red) = (each(0..7), each(true, false))
+  with_cast(cast => {
+    var model = Model()
+    id = cast.play(edit model, :file(0)).incident
+    for action in histories(id, cast.red.id, 0)[past] { _ = cast.play(edit model, action) }
+    _ = cast.play(edit model, :offer(id, if is_red { cast.red.id } else { cast.blue.id }))
+    cast.expect_same_lists(model)
+  })
 }
 
 // The second merge shows whether the crew that the first one kept had finished.
