@@ -21,6 +21,7 @@ None.
 15. A move starts and ends no incident, and changes no incident's crew.
 16. The queue stays quick, however large another incident is or was, within README.md's limit, and with nobody tending the database.
 17. Moving or splitting off my neighbors' reports never changes which incident my first report joins, so long as that incident still has a report from my feeder.
+18. An assignment with `if_unassigned` never takes another crew off, however many dispatchers act at once.
 
 ## Other rules
 - Incidents on different feeders may be merged. An incident is *on* every feeder that one of its reports comes from.

@@ -34,7 +34,7 @@ call "$ann" /reports/1
 | Customer | `POST /reports` | `{description?, hazard?}`. Joins an open incident on their feeder, or starts one. A hazard is `wire_down`, `pole_down` or `fire` |
 | | `GET /reports`, `GET /reports/:id` | Their own reports, each with its incident's `status`, `has_crew` and `stage` |
 | Dispatcher | `GET /incidents/unassigned` | Every open incident with no crew, by most distinct customers and then by earliest report. `?hazards=first` puts those with any live hazard before the rest |
-| | `PUT`, `DELETE /incidents/:id/crew` | `{crew_id}` assigns a crew, and DELETE removes it |
+| | `PUT`, `DELETE /incidents/:id/crew` | `{crew_id, if_unassigned?}` assigns a crew, and DELETE removes it |
 | | `POST /incidents/:id/merge` | `{into}`. Moves every report there. Which crew it then has is below |
 | | `POST /incidents/:id/split` | `{report_ids}`. Moves those to a new incident with no crew. At least one has to stay |
 | | `POST /incidents/:id/move` | `{report_ids, into}`. Moves those to the incident `into`, and returns it. At least one has to stay |
@@ -55,6 +55,8 @@ A list is `{items, next}`, and takes `?limit=` up to 1,000 and `?after=` a page'
 **When a split or a move leaves several open incidents on a feeder,** a new report prefers those that its customer has already reported. Among those, or else among all, it joins the one that has been on that feeder longest. An incident comes onto a feeder when it gains a report from there and had none, and that time is forgotten if it loses the last. The incident that a merge leaves has been on each feeder since the earlier of the two was.
 
 **A report that joins a `repaired` incident** makes its stage null for everyone, until its crew records another. The incident keeps its crew and its progress history, so it stays out of the unassigned list. A report leaves any other stage as it is.
+
+**An assignment replaces any other crew, unless `if_unassigned` is true.** It then gets 409 `crew_assigned` and changes nothing, after any other refusal. Send that when you take an incident from the queue, since another dispatcher may be taking it too. It has to be true or false, and is false if it's left out.
 
 **A crew has finished** an incident from when it records `repaired` there until it records another stage or is taken off, even if a report, a move or a merge has since made the stage null.
 
@@ -87,7 +89,7 @@ Proved:
 - **What a move leaves alone.** It ends no incident and changes no crew. The only stage that it changes is a `repaired` on `into`, which becomes null. That it starts no incident is only tested.
 - **Merging.** The incident in the path goes into `into`, and both have to be open. It's only marked as merged after the step that moves all of its reports, and it keeps its crew and stage. The one that's left gets the crew and stage that the rule above gives. So it has a crew if either had one, and an unfinished crew if either did.
 - **Finishing.** Progress leaves a crew finished just if it's `repaired`, and a newly assigned crew hasn't finished. A merge keeps a crew as it was, and no other write changes whether it has finished.
-- **Crews.** Only a dispatcher changes an incident's crew, and only while it's open. Progress is only recorded on an open incident, by its own crew, and never closes it. That the entry is added to the history is only tested.
+- **Crews.** Only a dispatcher changes an incident's crew, and only while it's open. An assignment with `if_unassigned` never changes an incident that had a crew when it was locked. Progress is only recorded on an open incident, by its own crew, and never closes it. That the entry is added to the history is only tested.
 - **Locks.** Staff only change an incident, or move reports in or out, while its feeders are locked against new reports. Each write takes the different kinds of lock in the order that src/locks.stet gives. That writes never deadlock is only tested.
 - **Roles.** Each check on a caller admits exactly the roles that it's for, under the caller's own id. A crew's reads of incidents are given a filter on that crew. That a customer sees only their own reports is only tested.
 

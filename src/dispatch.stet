@@ -20,28 +20,44 @@ pub fn add_routes(edit router: Router) {
 
 // ## Crews
 
-data Assignment is Json { crew_id: CrewId }
+data Assignment is Json { crew_id: CrewId, if_unassigned: Bool = false }
 
 fn assign_crew(dispatcher: Dispatcher, edit tx: Tx, id: IncidentId, body: Assignment) -> Summary {
+  claim before set_crew(_, _, _, _, if_unassigned) { if_unassigned == body.if_unassigned }
+
   crew = tx.one<CrewId>(
     "select id from {access.crews_to_assign(dispatcher)} where id = {body.crew_id}"
   ) else fail error.not_found("There's no such crew.")
-  set_crew(dispatcher, edit tx, id, crew)
+  set_crew(dispatcher, edit tx, id, crew, body.if_unassigned)
 }
 
 fn remove_crew(dispatcher: Dispatcher, edit tx: Tx, id: IncidentId) -> Summary {
-  set_crew(dispatcher, edit tx, id, none)
+  set_crew(dispatcher, edit tx, id, none, if_unassigned: false)
 }
 
-fn set_crew(dispatcher: Dispatcher, edit tx: Tx, id: IncidentId, crew: CrewId?) -> Summary {
+fn set_crew(
+  dispatcher: Dispatcher,
+  edit tx: Tx,
+  id: IncidentId,
+  crew: CrewId?,
+  if_unassigned: Bool,
+) -> Summary {
   claim if succeeds {
     any Tx.save<access.Incidents, sql.Everyone, Incident>(_, _, _, saved) returned _ {
       saved.crew_id == crew
     }
   }
 
+  // With `if_unassigned`, no crew is ever taken off.
+  claim if if_unassigned {
+    every Tx.save<access.Incidents, sql.Everyone, Incident>(_, _, was, saved) returned _ {
+      was.crew_id is none or saved == was
+    }
+  }
+
   incident = locks.one_incident(dispatcher, edit tx, id)
-  tx.save(access.incidents_to_dispatch(dispatcher), incident, incident.assigned(crew))
+  assigned = incident.assigned(crew, if_unassigned)
+  tx.save(access.incidents_to_dispatch(dispatcher), incident, assigned)
   incidents.summary(dispatcher.as_responder(), edit tx, id)
 }
 

@@ -52,9 +52,11 @@ fn check_safe(has_live_hazard: Bool) {
   }
 }
 
-// Gives the incident to a crew, or with none, to nobody.
-pub fn Incident.assigned(self, crew_id: CrewId?) -> Incident {
-  claim succeeds == (@status == :open)
+// Gives the incident to a crew, or with none, to nobody. With `if_unassigned`, it won't take
+// another crew off.
+pub fn Incident.assigned(self, crew_id: CrewId?, if_unassigned: Bool) -> Incident {
+  claim succeeds
+    == (@status == :open and (not if_unassigned or @crew_id is none or @crew_id == crew_id))
   claim if succeeds { result.crew_id == crew_id and result.status == :open }
 
   // Customers are never told that a crew is on site because the last one was.
@@ -68,6 +70,10 @@ pub fn Incident.assigned(self, crew_id: CrewId?) -> Incident {
 
   @check_open()
   if crew_id == @crew_id { return self }
+  if if_unassigned and @crew_id is not none {
+    fail error.conflict("The incident has another crew.", code: "crew_assigned")
+  }
+
   Incident { ..self, crew_id, stage: none, is_repair_cleared: false }
 }
 
