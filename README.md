@@ -88,7 +88,7 @@ Proved:
 - **Splitting and moving.** Either needs every named report to be found in an open incident, and one to be left behind. It never succeeds without handing just those reports to the step that moves them. A split sends them to a new incident, and a move to `into`, which has to be open. That all of them then move, and no others, is only tested.
 - **What a move leaves alone.** It ends no incident and changes no crew. The only stage that it changes is a `repaired` on `into`, which becomes null. That it starts no incident is only tested.
 - **Merging.** The incident in the path goes into `into`, and both have to be open. It's only marked as merged after the step that moves all of its reports, and it keeps its crew and stage. The one that's left gets the crew and stage that the rule above gives. So it has a crew if either had one, and an unfinished crew if either did.
-- **Finishing.** Progress leaves a crew finished just if it's `repaired`, and a newly assigned crew hasn't finished. A merge keeps a crew as it was, and no other write changes whether it has finished.
+- **Finishing.** A newly assigned crew hasn't finished, and only finishes by recording `repaired`. It stays so until it records another stage or is taken off. A merge keeps a crew as it was.
 - **Crews.** Only a dispatcher changes an incident's crew, and only while it's open. An assignment with `if_unassigned` never changes an incident that had a crew when it was locked. Progress is only recorded on an open incident, by its own crew, and never closes it. That the entry is added to the history is only tested.
 - **Locks.** Staff only change an incident, or move reports in or out, while its feeders are locked against new reports. Each write takes the different kinds of lock in the order that src/locks.stet gives. That writes never deadlock is only tested.
 - **Roles.** Each check on a caller admits exactly the roles that it's for, under the caller's own id. A crew's reads of incidents are given a filter on that crew. That a customer sees only their own reports is only tested.

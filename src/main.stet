@@ -298,8 +298,7 @@ claim before progress.add_update(crew, _, id, _) inside db.change {
 claim before db.Tx.save<access.Incidents, sql.Everyone, lifecycle.Incident>(
   _, _, was, now,
 ) inside db.change {
-  now.has_finished() == was.has_finished()
-    or (now.crew_id != was.crew_id and not now.has_finished())
+  now.has_finished() == (now.crew_id == was.crew_id and was.has_finished())
     or (any lifecycle.Incident.advanced(_, _, _, _) returned advanced { advanced == now })
     or any lifecycle.merge(_, _) returned merged { merged.target == now }
 }
