@@ -1,4 +1,5 @@
 # Reviews
+The owner has accepted points 2, 4, 5, 6, 7 and 9 below. Points 1, 3 and 8, and the bug, have been fixed.
 
 ## 2027-01-07, at 8719705: no bug found
 Tried on the built program, with Postgres 15:
