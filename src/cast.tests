@@ -39,17 +39,13 @@ pub fn with_cast(scene: fn(Cast)) {
   })
 }
 
-fn keyed(person: Person, key: Str) -> Person {
-  Person { id: person.id, client: person.client.with_header("idempotency-key", key) }
-}
-
 // Returns the same people, who now all send this idempotency key.
 pub fn Cast.under_key(self, key: Str) -> Cast {
   Cast {
-    customers: @customers.map(customer => keyed(customer, key)),
-    dee: keyed(@dee, key),
-    red: keyed(@red, key),
-    blue: keyed(@blue, key),
+    customers: @customers.map(customer => customer.under_key(key)),
+    dee: @dee.under_key(key),
+    red: @red.under_key(key),
+    blue: @blue.under_key(key),
   }
 }
 

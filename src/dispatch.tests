@@ -23,7 +23,7 @@ test "a crew sees an incident only while it's assigned" {
     expect red.get("/incidents/{id}/reports").status() == 404
 
     expect town.dee.client.delete("/incidents/{id}/crew").json_at("crew_id") == "null"
-    expect town.blue.client.get("/incidents/{id}").status() == 404
+    expect town.blue.incident(id).status() == 404
     expect town.ann.client.get("/reports/{town.anns}").json_at("has_crew") == "false"
   })
 }
@@ -65,13 +65,13 @@ test "a crew is only replaced if `if_unassigned` is false or left out" {
     Town { dee, red, blue, incident_id: id, .. } = set_up_town()
     _ = dee.assign(id, red)
     _ = red.record(id, "on_site")
-    before = dee.client.get("/incidents/{id}").body
+    before = dee.incident(id).body
     for bad in [`"yes"`, `"true"`, "1", "null", "[]"] {
       expect dee.assign_if_unassigned(id, blue, bad).status() == 400
     }
 
     expect is_conflict(dee.assign_if_unassigned(id, blue), "crew_assigned")
-    expect dee.client.get("/incidents/{id}").body == before
+    expect dee.incident(id).body == before
 
     reply = if is_left_out {
       dee.assign(id, blue)
@@ -131,7 +131,7 @@ test "a closed incident never changes, and the next report starts another" {
     next = town.ann.file().incident_id
     expect next != id and ids_in(town.dee.client.get("/incidents/unassigned")) == [next]
     expect ids_in(town.dee.client.get("/incidents?status=closed")) == [id]
-    expect town.dee.client.get("/incidents/{id}").body == closed.body
+    expect town.dee.incident(id).body == closed.body
   })
 }
 

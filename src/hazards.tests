@@ -1,11 +1,9 @@
 import sql
 import tasks
-import server/db { Schema }
 import server/scenarios { Reply }
-import ./database
 import ./helpers {
-  Person, add_crew, add_customer, add_dispatcher, add_feeder, admin, ids_in, refusal_of, count,
-  with_rows_after, with_server, with_token,
+  Person, add_crew, add_customer, add_dispatcher, add_feeder, admin, ids_in, is_conflict,
+  refusal_of, count, with_rows_before, with_server, with_token,
 }
 
 with scenarios
@@ -25,10 +23,8 @@ fn set_up_county() -> County {
   }
 }
 
-fn incident(person: Person, id: Int) -> Reply { person.client.get("/incidents/{id}") }
-
 // Returns the `hazard_status` that a customer sees.
-fn told(customer: Person, report_id: Int) -> Text {
+fn hazard_status_for(customer: Person, report_id: Int) -> Text {
   customer.client.get("/reports/{report_id}").text_at("hazard_status")
 }
 
@@ -63,13 +59,13 @@ test "a report's hazard is one of three, or none, and each is counted" {
 
     kinds: [Str] = ["wire_down", "pole_down", "fire", "fire"]
     a = kinds.map(kind => ann.warn_of(kind))[0].incident_id
-    expect incident(dee, a).int_at("live_hazards") == 4 and incident(dee, a).int_at("reports") == 6
+    expect dee.incident(a).int_at("live_hazards") == 4 and dee.incident(a).int_at("reports") == 6
 
     listed = dee.client.get("/incidents/{a}/reports")
     expect are_null(listed, "items.0.", hazard_fields)
     expect listed.text_at("items.3.hazard") == "pole_down"
     expect listed.text_at("items.3.hazard_status") == "live"
-    expect told(ann, listed.int_at("items.3.id")) == "live"
+    expect hazard_status_for(ann, listed.int_at("items.3.id")) == "live"
   })
 }
 
@@ -85,7 +81,7 @@ const rows_before_hazards: [Sql] = [
 ]
 
 test "a report that was stored before there were hazards has none" {
-  with_rows_after(database.Migrations.steps[..19], rows_before_hazards, () => {
+  with_rows_before("add column hazard", rows_before_hazards, () => {
     dee = add_dispatcher("dee")
     expect are_null(with_token("ann", "token-of-account-1").get("/reports/1"), "", hazard_fields)
     expect are_null(
@@ -151,12 +147,6 @@ test "hazards are paged from the lowest id, and a crew sees those of the inciden
 
 // ## Clearing
 
-// Returns the code of a 409.
-fn conflict(reply: Reply) -> Text {
-  expect reply.status() == 409
-  reply.text_at("code")
-}
-
 // Returns the status of an incident's report at this position, who cleared it, and their note.
 fn clearing_of(person: Person, id: Int, at: Int) -> (Text, Int, Text) {
   listed = person.client.get("/incidents/{id}/reports")
@@ -193,20 +183,20 @@ test "a clearing takes all that it names or none, and is only repeated under its
     (anns, a) = (first.id, first.incident_id)
     _ = dee.assign(a, red)
 
-    expect conflict(red.clear(a, [anns, bos])) == "hazard_not_live"
+    expect is_conflict(red.clear(a, [anns, bos]), "hazard_not_live")
     elsewhere = red.clear(a, [anns, bos, cys])
-    expect conflict(elsewhere) == "report_elsewhere"
+    expect is_conflict(elsewhere, "report_elsewhere")
     for missing in [99, 0, -1, Int.max_value()] {
       expect red.clear(a, [anns, bos, missing]).body == elsewhere.body
     }
 
     expect blue.clear(a, [anns]).status() == 404 and ann.clear(a, [anns]).status() == 403
-    expect told(ann, anns) == "live"
+    expect hazard_status_for(ann, anns) == "live"
 
-    keyed = Person { id: red.id, client: red.client.with_header("idempotency-key", "k") }
+    keyed = red.under_key("k")
     (cleared, repeated) = (keyed.clear(a, [anns, anns]), keyed.clear(a, [anns, anns]))
     expect cleared.status() == 200 and repeated.status() == 200 and repeated.body == cleared.body
-    expect conflict(red.clear(a, [anns, anns])) == "hazard_not_live"
+    expect is_conflict(red.clear(a, [anns, anns]), "hazard_not_live")
     expect clearing_of(red, a, 0) == ("made_safe", red.id, "")
   })
 }
@@ -233,8 +223,8 @@ test "a clearing is refused for its role, then its body, its incident, and last 
       expect person.clear(99, [], "why").status() == 400
       expect person.clear(99, [99], "é".repeat(2001)).status() == 400
       expect person.clear(99, [99], "é".repeat(2000)).status() == 404
-      expect conflict(person.clear(a, [99], "why")) == "incident_merged"
-      expect conflict(person.clear(c, [99], "why")) == "incident_closed"
+      expect is_conflict(person.clear(a, [99], "why"), "incident_merged")
+      expect is_conflict(person.clear(c, [99], "why"), "incident_closed")
     }
 
     for id in [a, c] {
@@ -254,10 +244,10 @@ test "of a crew and a dispatcher who clear a hazard at once, just one is recorde
     })
 
     if reds.status() == 200 {
-      expect conflict(dees) == "hazard_not_live"
+      expect is_conflict(dees, "hazard_not_live")
       expect clearing_of(dee, a, 0) == ("made_safe", red.id, "Put out")
     } else {
-      expect dees.status() == 200 and conflict(reds) == "hazard_not_live"
+      expect dees.status() == 200 and is_conflict(reds, "hazard_not_live")
       expect clearing_of(dee, a, 0) == ("dismissed", dee.id, "A grill")
     }
   })
@@ -298,19 +288,20 @@ test "an incident is neither repaired nor closed until its last hazard is cleare
     _ = dee.assign(a, red)
     expect red.record(a, "on_site").status() == 201
     expect blue.record(a, "repaired").status() == 404
-    expect conflict(red.record(a, "repaired")) == "hazard_live"
-    expect conflict(dee.close(a)) == "hazard_live"
+    expect is_conflict(red.record(a, "repaired"), "hazard_live")
+    expect is_conflict(dee.close(a), "hazard_live")
 
     bos = bo.warn_of("wire_down")
     cleared = red.clear(a, [anns.id])
     expect cleared.int_at("id") == a and cleared.int_at("live_hazards") == 1
     expect cleared.text_at("stage") == "on_site"
     expect dee.client.get("/incidents/{a}/progress").int_at("items.size") == 1
-    expect conflict(dee.close(a)) == "hazard_live"
+    expect is_conflict(dee.close(a), "hazard_live")
 
     expect red.clear(a, [bos.id]).status() == 200 and red.record(a, "repaired").status() == 201
     expect dee.close(a).status() == 200
-    expect told(ann, anns.id) == "made_safe" and told(bo, bos.id) == "made_safe"
+    expect hazard_status_for(ann, anns.id) == "made_safe"
+      and hazard_status_for(bo, bos.id) == "made_safe"
     for at in [0, 1] { expect clearing_of(dee, a, at) == ("made_safe", red.id, "") }
   })
 }
@@ -323,8 +314,8 @@ test "a hazard that's split off holds up the new incident, and leaves the old on
     split = dee.split(a, [anns])
     b = split.int_at("id")
 
-    expect incident(dee, a).int_at("live_hazards") == 0 and dee.close(a).status() == 200
-    expect split.int_at("live_hazards") == 1 and conflict(dee.close(b)) == "hazard_live"
+    expect dee.incident(a).int_at("live_hazards") == 0 and dee.close(a).status() == 200
+    expect split.int_at("live_hazards") == 1 and is_conflict(dee.close(b), "hazard_live")
     expect ids_in(red.client.get("/hazards")) == [] and red.clear(b, [anns]).status() == 404
     listed = dee.client.get("/hazards")
     expect ids_in(listed) == [anns] and listed.int_at("items.0.incident_id") == b
@@ -344,11 +335,11 @@ test "a hazard that's merged into a repaired incident holds it up, and a cleared
 
     merged = dee.merge(a, c)
     expect merged.int_at("crew_id") == blue.id and merged.json_at("stage") == "null"
-    expect merged.int_at("live_hazards") == 1 and conflict(dee.close(c)) == "hazard_live"
-    expect incident(dee, a).int_at("live_hazards") == 0
+    expect merged.int_at("live_hazards") == 1 and is_conflict(dee.close(c), "hazard_live")
+    expect dee.incident(a).int_at("live_hazards") == 0
     listed = blue.client.get("/hazards")
     expect ids_in(listed) == [anns.id] and listed.int_at("items.0.incident_id") == c
-    expect told(cy, cys.id) == "made_safe"
+    expect hazard_status_for(cy, cys.id) == "made_safe"
     expect dee.client.get("/incidents/{c}/reports").json_at("items.1") == before.json_at("items.0")
   })
 }
@@ -360,11 +351,11 @@ test "a hazard that races with a close stops it, or starts a new incident" {
     (closed, bos) =
       simulate(only: [], () => tasks.all(() => dee.close(a), () => bo.warn_of("wire_down")))
     if bos.incident_id == a {
-      expect conflict(closed) == "hazard_live"
+      expect is_conflict(closed, "hazard_live")
     } else {
       expect closed.text_at("status") == "closed"
     }
 
-    expect incident(dee, bos.incident_id).text_at("status") == "open"
+    expect dee.incident(bos.incident_id).text_at("status") == "open"
   })
 }

@@ -14,11 +14,19 @@ pub fn with_server(scene: fn()) { with_rows([], scene) }
 
 // Starts the server on a database that has some rows already.
 pub fn with_rows(inserts: [Sql], scene: fn()) {
-  with_rows_after(database.Migrations.steps, inserts, scene)
+  run_server(database.Migrations.steps, inserts, scene)
 }
 
-// The same, where only these migrations had run. The server runs the rest.
-pub fn with_rows_after(steps: [db.Step], inserts: [Sql], scene: fn()) {
+// The same, for rows that an earlier build stored. The server then runs the migration whose
+// statement has these words, and all that follow. A step's own name can't be read.
+pub fn with_rows_before(words: Str, inserts: [Sql], scene: fn()) {
+  steps = database.Migrations.steps
+  at = steps.find_where(step => step.statement().with_placeholders().contains(words))
+    else panic("no migration has those words")
+  run_server(steps[..at], inserts, scene)
+}
+
+fn run_server(steps: [db.Step], inserts: [Sql], scene: fn()) {
   settings: [Str] = ["ADMIN_TOKEN={admin_token}"]
   test_db.run(main.main, steps, settings: settings, inserts: inserts, scene)
 }
@@ -34,6 +42,11 @@ pub fn named(name: Str) -> Text { json.object().put("name", name).finish() }
 pub fn add_feeder(name: Str) -> Int { admin().post("/feeders", named(name)).int_at("id") }
 
 pub data Person { id: Int, client: TestClient }
+
+// Returns the same person, who now sends this idempotency key.
+pub fn Person.under_key(self, key: Str) -> Person {
+  Person { id: @id, client: @client.with_header("idempotency-key", key) }
+}
 
 fn add_person(path: Str, name: Str, body: Str) -> Person {
   id = admin().post(path, body).int_at("id")
@@ -149,6 +162,8 @@ pub fn Person.close(self, incident_id: Int) -> Reply {
 pub fn Person.merge(self, source: Int, target: Int) -> Reply {
   @client.post("/incidents/{source}/merge", json.object().put("into", target).finish())
 }
+
+pub fn Person.incident(self, id: Int) -> Reply { @client.get("/incidents/{id}") }
 
 // Returns the ids of an incident's reports.
 pub fn Person.reports_in(self, incident_id: Int) -> List<Int> {

@@ -41,8 +41,6 @@ fn set_up_county() -> County {
   }
 }
 
-fn incident(person: Person, id: Int) -> Reply { person.client.get("/incidents/{id}") }
-
 // ## What moves
 
 test "a moved report is the same report, in the other incident" {
@@ -51,7 +49,7 @@ test "a moved report is the same report, in the other incident" {
     before = bo.client.get("/reports/{bos}")
 
     reply = dee.move(a, [bos], c)
-    expect reply.status() == 200 and reply.body == incident(dee, c).body
+    expect reply.status() == 200 and reply.body == dee.incident(c).body
     expect reply.int_at("reports") == 2 and reply.int_at("customers") == 2
     expect reply.json_at("feeders") == `["North","South"]`
     expect dee.reports_in(a) == [anns]
@@ -76,7 +74,7 @@ test "a move leaves each incident its crew, its stage and its progress" {
 
     expect dee.move(a, [bos], c).status() == 200
     for (crew, id, stage) in jobs {
-      (summary, progress) = (incident(dee, id), dee.client.get("/incidents/{id}/progress"))
+      (summary, progress) = (dee.incident(id), dee.client.get("/incidents/{id}/progress"))
       expect summary.int_at("crew_id") == crew.id and summary.text_at("stage") == stage
       expect progress.int_at("items.size") == 1 and progress.int_at("items.0.crew_id") == crew.id
     }
@@ -95,7 +93,7 @@ test "a customer's new reports follow the ones that were moved" {
 
     back = dee.move(c, [bos, second.id, bos], a)
     expect back.int_at("reports") == 3 and back.int_at("customers") == 2
-    expect incident(dee, c).json_at("feeders") == `["South"]`
+    expect dee.incident(c).json_at("feeders") == `["South"]`
     expect bo.file().incident_id == a
   })
 }
@@ -111,7 +109,7 @@ test "live and cleared hazards move with their reports" {
     expect before.text_at("items.3.cleared_note") == "A barbecue"
 
     expect dee.move(a, [bos, wire, fire], c).json_at("crew_id") == "null"
-    expect incident(dee, a).int_at("live_hazards") == 0 and dee.close(a).status() == 200
+    expect dee.incident(a).int_at("live_hazards") == 0 and dee.close(a).status() == 200
     expect is_conflict(dee.close(c), "hazard_live")
     expect ids_in(red.client.get("/hazards")).is_empty()
 
@@ -188,7 +186,7 @@ test "a move needs both incidents to exist, and then to be open, whichever repor
 test "a move that's repeated under its key gets the first reply" {
   with_server(() => {
     County { dee, bos, a, c, .. } = set_up_county()
-    keyed = Person { id: dee.id, client: dee.client.with_header("idempotency-key", "k") }
+    keyed = dee.under_key("k")
     (first, again) = (keyed.move(a, [bos], c), keyed.move(a, [bos], c))
     expect first.status() == 200 and again.status() == 200 and again.body == first.body
     expect is_conflict(dee.move(a, [bos], c), "report_elsewhere")
@@ -215,7 +213,7 @@ test "a move whose reply was over 1 MiB gets `already_done` when it's repeated" 
   set_time_limit(120s)
   with_rows(wide_and_narrow, () => {
     dee = add_dispatcher("dee")
-    keyed = Person { id: dee.id, client: dee.client.with_header("idempotency-key", "k") }
+    keyed = dee.under_key("k")
     (first, again) = (keyed.move(2, [1], 1), keyed.move(2, [1], 1))
     expect first.status() == 200 and first.body.size > 1 << 20
     expect is_conflict(again, "already_done") and dee.reports_in(2) == [2]

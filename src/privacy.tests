@@ -69,7 +69,7 @@ test "an idempotency key never fetches someone else's reply" {
   with_server(() => {
     town = set_up_town()
     for person in [town.ann, town.bo] {
-      reply = person.client.with_header("idempotency-key", "k").post("/reports", `{}`)
+      reply = person.under_key("k").client.post("/reports", `{}`)
       expect person.client.get("/reports/{reply.int_at("id")}").status() == 200
     }
   })

@@ -50,7 +50,7 @@ test "progress that races with a new assignment isn't credited to the new crew" 
     })
 
     expect assigned.status() == 200 and recorded.status() is 201 | 404
-    expect town.dee.client.get("/incidents/{id}").json_at("stage") == "null"
+    expect town.dee.incident(id).json_at("stage") == "null"
     saved = town.dee.client.get("/incidents/{id}/progress").int_at("items.size")
     expect saved == if recorded.status() == 201 { 1 } else { 0 }
   })

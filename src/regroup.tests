@@ -25,7 +25,7 @@ test "a merged incident's reports move, and its feeder's new reports follow them
     expect merged.json_at("feeders") == `["North","South"]` and merged.int_at("customers") == 3
     expect town.dee.reports_in(south.incident_id) == [town.anns, town.bos, south.id]
 
-    emptied = town.dee.client.get("/incidents/{north}")
+    emptied = town.dee.incident(north)
     expect emptied.text_at("status") == "merged" and emptied.int_at("reports") == 0
     expect emptied.int_at("merged_into") == south.incident_id
     expect ids_in(town.dee.client.get("/incidents/unassigned")) == [south.incident_id]
@@ -50,7 +50,7 @@ test "a merge keeps the target's crew, or else the source's, and all of the prog
     expect second.int_at("crew_id") == town.blue.id and second.json_at("stage") == "null"
     expect town.blue.client.get("/incidents/{east}/progress").contains("A line is down.")
     expect town.red.record(south, "repairing").status() == 409
-    expect town.red.client.get("/incidents/{south}").int_at("merged_into") == east
+    expect town.red.incident(south).int_at("merged_into") == east
   })
 }
 
@@ -102,7 +102,7 @@ test "whatever fails, a merge happens entirely or not at all" {
     reply = simulate(() => town.dee.merge(north, south.incident_id))
     let_it_finish(reply)
 
-    is_merged = town.dee.client.get("/incidents/{north}").text_at("status") == "merged"
+    is_merged = town.dee.incident(north).text_at("status") == "merged"
     expect is_merged or reply.end is not :status(200)
     (left, joined) = (town.dee.reports_in(north), town.dee.reports_in(south.incident_id))
     if is_merged {
@@ -164,7 +164,7 @@ test "an incident leaves a feeder when its last report from there is split off" 
     _ = town.dee.merge(town.incident_id, south.incident_id)
     north = town.dee.split(south.incident_id, [town.anns, town.bos])
     expect north.json_at("feeders") == `["North"]`
-    expect town.dee.client.get("/incidents/{south.incident_id}").json_at("feeders") == `["South"]`
+    expect town.dee.incident(south.incident_id).json_at("feeders") == `["South"]`
 
     _ = town.dee.close(north.int_at("id"))
     expect town.ann.file().incident_id > north.int_at("id")

@@ -1,11 +1,9 @@
 // Nobody who may still be in the dark is told `repaired`.
 import sql
-import server/db { Schema }
 import server/scenarios { Reply }
-import ./database
 import ./helpers {
   Person, Region, add_crew, add_customer, add_dispatcher, add_feeder, ids_in, set_up_region,
-  with_rows_after, with_token, with_server,
+  with_rows_before, with_token, with_server,
 }
 
 with scenarios
@@ -42,8 +40,6 @@ fn County.send_crew(self, crew: Person, id: Int, stage: Str) {
   expect @dee.assign(id, crew).status() == 200 and crew.record(id, stage).status() == 201
 }
 
-fn incident(person: Person, id: Int) -> Reply { person.client.get("/incidents/{id}") }
-
 fn progress_count(person: Person, id: Int) -> Int {
   person.client.get("/incidents/{id}/progress").int_at("items.size")
 }
@@ -55,7 +51,7 @@ fn crew_and_stage(summary: Reply) -> (Int, Text) {
 }
 
 // Returns the stage of a customer's latest report, whose incident has to have a crew.
-fn told(customer: Person) -> Text {
+fn stage_for(customer: Person) -> Text {
   reports = customer.client.get("/reports")
   expect reports.json_at("items.0.has_crew") == "true"
   stage_at(reports, "items.0.stage")
@@ -72,16 +68,16 @@ test "a report clears `repaired` for everyone, until the crew records it again" 
     reply = bo.client.post("/reports", `{"description":"Wire down and sparking"}`)
     expect reply.status() == 201 and reply.int_at("incident_id") == a
     expect reply.json_at("has_crew") == "true" and reply.json_at("stage") == "null"
-    expect told(ann) == "null"
+    expect stage_for(ann) == "null"
     for person in [dee, red] {
-      expect crew_and_stage(incident(person, a)) == (red.id, "null")
+      expect crew_and_stage(person.incident(a)) == (red.id, "null")
     }
 
     expect ids_in(dee.client.get("/incidents/unassigned")) == [c]
     expect progress_count(dee, a) == 1
 
     expect red.record(a, "repaired").status() == 201
-    expect told(ann) == "repaired" and told(bo) == "repaired"
+    expect stage_for(ann) == "repaired" and stage_for(bo) == "repaired"
   })
 }
 
@@ -94,12 +90,12 @@ test "a second report clears `repaired` too, and splitting it off doesn't bring 
     _ = red.record(a, "repaired")
 
     second = ann.file()
-    summary = incident(dee, a)
+    summary = dee.incident(a)
     expect crew_and_stage(summary) == (red.id, "null")
     expect summary.int_at("reports") == 3 and summary.int_at("customers") == 2
 
     expect dee.split(a, [second.id]).status() == 201
-    expect crew_and_stage(incident(dee, a)) == (red.id, "null")
+    expect crew_and_stage(dee.incident(a)) == (red.id, "null")
   })
 }
 
@@ -107,13 +103,13 @@ test "a retried or a refused report clears nothing" {
   with_server(() => {
     county = set_up_county()
     County { dee, red, bo, a, .. } = county
-    keyed = bo.client.with_header("idempotency-key", "k")
+    keyed = bo.under_key("k").client
     first = keyed.post("/reports", `{}`)
     county.send_crew(red, a, "repaired")
 
     expect keyed.post("/reports", `{}`).body == first.body
     expect bo.client.post("/reports", `{"description":"` + "x".repeat(2001) + `"}`).status() == 400
-    summary = incident(dee, a)
+    summary = dee.incident(a)
     expect summary.int_at("reports") == 2 and crew_and_stage(summary) == (red.id, "repaired")
   })
 }
@@ -125,7 +121,7 @@ test "a report over the daily limit clears nothing" {
     for _ in 1..100 { _ = ann.file() }
     county.send_crew(red, a, "repaired")
 
-    expect ann.client.post("/reports", `{}`).status() == 429 and told(ann) == "repaired"
+    expect ann.client.post("/reports", `{}`).status() == 429 and stage_for(ann) == "repaired"
   })
 }
 
@@ -138,7 +134,7 @@ test "of two repaired incidents on a feeder, a report only clears the one that i
     county.send_crew(blue, bos, "repaired")
 
     expect bo.file().incident_id == bos
-    expect told(bo) == "null" and told(ann) == "repaired"
+    expect stage_for(bo) == "null" and stage_for(ann) == "repaired"
   })
 }
 
@@ -153,8 +149,8 @@ test "a crew that's at work takes over the repaired incident that its own is mer
 
     expect crew_and_stage(dee.merge(a, c)) == (red.id, "on_site")
     expect progress_count(red, c) == 2
-    expect told(ann) == "on_site" and told(cy) == "on_site"
-    expect incident(blue, c).status() == 404 and blue.record(c, "repaired").status() == 404
+    expect stage_for(ann) == "on_site" and stage_for(cy) == "on_site"
+    expect blue.incident(c).status() == 404 and blue.record(c, "repaired").status() == 404
     expect red.record(c, "repairing").status() == 201
   })
 }
@@ -167,7 +163,7 @@ test "a repaired incident that's merged away keeps its crew and stage to itself"
     county.send_crew(blue, c, "repaired")
 
     expect crew_and_stage(dee.merge(c, a)) == (red.id, "on_site")
-    gone = incident(dee, c)
+    gone = dee.incident(c)
     expect gone.text_at("status") == "merged" and crew_and_stage(gone) == (blue.id, "repaired")
   })
 }
@@ -181,7 +177,7 @@ test "a merge of a repaired incident and one with no crew has that crew, and no 
 
     left = if is_into_repaired { dee.merge(a, c) } else { dee.merge(c, a) }
     expect crew_and_stage(left) == (blue.id, "null")
-    expect told(ann) == "null" and told(cy) == "null"
+    expect stage_for(ann) == "null" and stage_for(cy) == "null"
   })
 }
 
@@ -205,7 +201,7 @@ test "a merge of two repaired incidents is repaired, until someone on either rep
 
     expect crew_and_stage(dee.merge(a, c)) == (blue.id, "repaired")
     expect bo.file().incident_id == c
-    expect crew_and_stage(incident(dee, c)) == (blue.id, "null")
+    expect crew_and_stage(dee.incident(c)) == (blue.id, "null")
   })
 }
 
@@ -219,10 +215,10 @@ test "an unrepaired report clears `repaired` where it's moved, and taking it bac
     bos = if has_hazard { bo.warn_of("fire").id } else { bo.file().id }
     county.send_crew(blue, c, "repaired")
 
-    expect dee.move(a, [bos, 99], c).status() == 409 and told(cy) == "repaired"
+    expect dee.move(a, [bos, 99], c).status() == 409 and stage_for(cy) == "repaired"
     expect crew_and_stage(dee.move(a, [bos], c)) == (blue.id, "null")
-    expect told(bo) == "null" and told(cy) == "null" and progress_count(blue, c) == 1
-    expect dee.move(c, [bos], a).status() == 200 and told(cy) == "null"
+    expect stage_for(bo) == "null" and stage_for(cy) == "null" and progress_count(blue, c) == 1
+    expect dee.move(c, [bos], a).status() == 200 and stage_for(cy) == "null"
   })
 }
 
@@ -236,7 +232,7 @@ test "a move out of a repaired incident changes neither stage" {
     county.send_crew(red, a, "repaired")
 
     expect dee.move(a, [bos], c).text_at("stage") == stage
-    expect told(ann) == "repaired" and told(bo) == stage
+    expect stage_for(ann) == "repaired" and stage_for(bo) == stage
   })
 }
 
@@ -247,7 +243,7 @@ fn finish_c(region: Region, is_cleared_by_move: Bool = false) {
   Region { dee, red, cy, bos, a, c, .. } = region
   expect dee.assign(c, red).status() == 200 and red.record(c, "repaired").status() == 201
   if is_cleared_by_move { _ = dee.move(a, [bos], c) } else { _ = cy.file() }
-  expect crew_and_stage(incident(dee, c)) == (red.id, "null")
+  expect crew_and_stage(dee.incident(c)) == (red.id, "null")
 }
 
 test "a merge keeps the crew that hasn't finished, though the other's `repaired` was cleared" {
@@ -262,7 +258,7 @@ test "a merge keeps the crew that hasn't finished, though the other's `repaired`
 
     left = if is_into_c { dee.merge(a, c) } else { dee.merge(c, a) }
     expect crew_and_stage(left) == (blue.id, stage)
-    expect incident(red, left.int_at("id")).status() == 404
+    expect red.incident(left.int_at("id")).status() == 404
   })
 }
 
@@ -329,7 +325,7 @@ const rows_before_finishing: [Sql] = [
 
 test "a null stage that was already stored is unfinished, and a stored `repaired` is finished" {
   (target, kept) = each((1, (4, "null")), (2, (5, "repairing")))
-  with_rows_after(database.Migrations.steps[..31], rows_before_finishing, () => {
+  with_rows_before("add column is_repair_cleared", rows_before_finishing, () => {
     expect with_token("c", "token-of-account-{target}").post("/reports", `{}`).status() == 201
     expect crew_and_stage(add_dispatcher("dee").merge(3, target)) == kept
   })

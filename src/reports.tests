@@ -56,7 +56,7 @@ test "simultaneous reports start one incident" {
 
 test "whatever fails, a report that's retried under its key is filed once" {
   with_server(() => {
-    ann = add_customer("ann", add_feeder("North")).client.with_header("idempotency-key", "k")
+    ann = add_customer("ann", add_feeder("North")).under_key("k").client
     _ = simulate(() => ann.post("/reports", `{}`))
     expect ann.post("/reports", `{}`).status() == 201
     expect count("select count(*) from report") == 1 and count("select count(*) from incident") == 1

@@ -1,10 +1,8 @@
 // Which incident a new report joins, once there are several on its feeder.
 import sql
-import server/db { Schema }
 import server/scenarios
-import ./database
 import ./helpers {
-  Region, add_customer, add_dispatcher, ids_in, set_up_region, with_rows_after, with_server,
+  Region, add_customer, add_dispatcher, ids_in, set_up_region, with_rows_before, with_server,
 }
 
 with scenarios
@@ -80,7 +78,7 @@ const rows_before_arrivals: [Sql] = [
 ]
 
 test "incidents that were already stored came onto their feeders oldest first, and before any other" {
-  with_rows_after(database.Migrations.steps[..28], rows_before_arrivals, () => {
+  with_rows_before("add column arrival", rows_before_arrivals, () => {
     dee = add_dispatcher("dee")
     expect dee.move(3, [dee.reports_in(3)[0]], 1).status() == 200
     expect add_customer("bo", 1).file().incident_id == 2

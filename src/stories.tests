@@ -341,7 +341,7 @@ test "moving or splitting off neighbors' reports never changes where a first rep
       }
 
       for at, (name, id) in feeders {
-        is_still_there = dee.client.get("/incidents/{joined[at]}").json_at("feeders").contains(name)
+        is_still_there = dee.incident(joined[at]).json_at("feeders").contains(name)
         next = add_customer("new", id).file().incident_id
         if is_still_there and step is not :merge(_, _) { expect next == joined[at] }
         joined[at] = next
