@@ -2,26 +2,11 @@ import sql
 import tasks
 import server/scenarios { Reply }
 import ./helpers {
-  Person, add_crew, add_customer, add_dispatcher, add_feeder, admin, ids_in, is_conflict,
-  refusal_of, count, with_rows_before, with_server, with_token,
+  Person, Town, add_dispatcher, admin, ids_in, is_conflict, refusal_of, set_up_town,
+  with_rows_before, with_server, with_token,
 }
 
 with scenarios
-
-// Ann and Bo are on North, and Cy is on South. Nobody has reported yet.
-data County { dee: Person, red: Person, blue: Person, ann: Person, bo: Person, cy: Person }
-
-fn set_up_county() -> County {
-  (north, south) = (add_feeder("North"), add_feeder("South"))
-  County {
-    dee: add_dispatcher("dee"),
-    red: add_crew("Red"),
-    blue: add_crew("Blue"),
-    ann: add_customer("ann", north),
-    bo: add_customer("bo", north),
-    cy: add_customer("cy", south),
-  }
-}
 
 // Returns the `hazard_status` that a customer sees.
 fn hazard_status_for(customer: Person, report_id: Int) -> Text {
@@ -39,7 +24,7 @@ const clearing_fields: [Str] = ["cleared_by", "cleared_at", "cleared_note"]
 
 test "a report's hazard is one of three, or none, and each is counted" {
   with_server(() => {
-    County { dee, ann, bo, .. } = set_up_county()
+    Town { dee, ann, bo, .. } = set_up_town()
     for body in [`{}`, `{"hazard":null}`] {
       expect are_null(bo.client.post("/reports", body), "", hazard_fields)
     }
@@ -105,7 +90,7 @@ fn queue(dee: Person, query: Str) -> List<(Int, Int)> {
 
 test "a dispatcher finds a hazard in its own list, or at the top of the queue" {
   with_server(() => {
-    County { dee, red, ann, bo, cy, .. } = set_up_county()
+    Town { dee, red, ann, bo, cy, .. } = set_up_town()
     a = [ann.file(), bo.file()][0].incident_id
     expect cy.client.post("/reports", `{"hazard":"flood"}`).status() == 400
     cys = cy.warn_of("wire_down")
@@ -128,7 +113,7 @@ test "a dispatcher finds a hazard in its own list, or at the top of the queue" {
 
 test "hazards are paged from the lowest id, and a crew sees those of the incidents that it has" {
   with_server(() => {
-    County { dee, red, blue, ann, bo, cy } = set_up_county()
+    Town { dee, red, blue, ann, bo, cy, .. } = set_up_town()
     (anns, cys, bos) = (ann.warn_of("fire"), cy.warn_of("fire"), bo.warn_of("fire"))
     first = dee.client.get("/hazards?limit=2")
     expect ids_in(first) == [anns.id, cys.id]
@@ -159,7 +144,7 @@ fn clearing_of(person: Person, id: Int, at: Int) -> (Text, Int, Text) {
 
 test "a dispatcher dismisses a false alarm with a note, which the customer doesn't see" {
   with_server(() => {
-    County { dee, ann, bo, cy, .. } = set_up_county()
+    Town { dee, ann, bo, cy, .. } = set_up_town()
     c = List.filled_by(3, _ => cy.warn_of("fire"))[0].incident_id
     (anns, a) = (ann.warn_of("pole_down").id, bo.file().incident_id)
     expect queue(dee, "?hazards=first") == [(a, 1), (c, 3)]
@@ -178,7 +163,7 @@ test "a dispatcher dismisses a false alarm with a note, which the customer doesn
 
 test "a clearing takes all that it names or none, and is only repeated under its key" {
   with_server(() => {
-    County { dee, red, blue, ann, bo, cy } = set_up_county()
+    Town { dee, red, blue, ann, bo, cy, .. } = set_up_town()
     (first, bos, cys) = (ann.warn_of("fire"), bo.file().id, cy.warn_of("fire").id)
     (anns, a) = (first.id, first.incident_id)
     _ = dee.assign(a, red)
@@ -203,7 +188,7 @@ test "a clearing takes all that it names or none, and is only repeated under its
 
 test "a clearing is refused for its role, then its body, its incident, and last its reports" {
   with_server(() => {
-    County { dee, red, blue, ann, cy, .. } = set_up_county()
+    Town { dee, red, blue, ann, cy, .. } = set_up_town()
     (a, c) = (ann.file().incident_id, cy.file().incident_id)
     _ = (dee.assign(a, red), dee.merge(a, c), dee.close(c))
 
@@ -235,7 +220,7 @@ test "a clearing is refused for its role, then its body, its incident, and last 
 
 test "of a crew and a dispatcher who clear a hazard at once, just one is recorded" {
   with_server(() => {
-    County { dee, red, ann, .. } = set_up_county()
+    Town { dee, red, ann, .. } = set_up_town()
     anns = ann.warn_of("fire")
     a = anns.incident_id
     _ = dee.assign(a, red)
@@ -255,7 +240,7 @@ test "of a crew and a dispatcher who clear a hazard at once, just one is recorde
 
 test "the database refuses to drop a hazard, or to undo or rewrite its clearing" {
   with_server(() => {
-    County { dee, red, ann, .. } = set_up_county()
+    Town { dee, red, ann, .. } = set_up_town()
     a = List.filled_by(3, _ => ann.warn_of("fire"))[0].incident_id
     for id in [1, 2] { _ = dee.clear(a, [id], "A grill") }
 
@@ -282,7 +267,7 @@ test "the database refuses to drop a hazard, or to undo or rewrite its clearing"
 
 test "an incident is neither repaired nor closed until its last hazard is cleared" {
   with_server(() => {
-    County { dee, red, blue, ann, bo, .. } = set_up_county()
+    Town { dee, red, blue, ann, bo, .. } = set_up_town()
     anns = ann.warn_of("wire_down")
     a = anns.incident_id
     _ = dee.assign(a, red)
@@ -308,7 +293,7 @@ test "an incident is neither repaired nor closed until its last hazard is cleare
 
 test "a hazard that's split off holds up the new incident, and leaves the old one's crew" {
   with_server(() => {
-    County { dee, red, ann, bo, .. } = set_up_county()
+    Town { dee, red, ann, bo, .. } = set_up_town()
     (anns, a) = (ann.warn_of("wire_down").id, bo.file().incident_id)
     _ = dee.assign(a, red)
     split = dee.split(a, [anns])
@@ -325,7 +310,7 @@ test "a hazard that's split off holds up the new incident, and leaves the old on
 
 test "a hazard that's merged into a repaired incident holds it up, and a cleared one stays so" {
   with_server(() => {
-    County { dee, blue, ann, cy, .. } = set_up_county()
+    Town { dee, blue, ann, cy, .. } = set_up_town()
     (anns, cys) = (ann.warn_of("pole_down"), cy.warn_of("fire"))
     (a, c) = (anns.incident_id, cys.incident_id)
     _ = dee.assign(c, blue)
@@ -346,7 +331,7 @@ test "a hazard that's merged into a repaired incident holds it up, and a cleared
 
 test "a hazard that races with a close stops it, or starts a new incident" {
   with_server(() => {
-    County { dee, ann, bo, .. } = set_up_county()
+    Town { dee, ann, bo, .. } = set_up_town()
     a = ann.file().incident_id
     (closed, bos) =
       simulate(only: [], () => tasks.all(() => dee.close(a), () => bo.warn_of("wire_down")))

@@ -62,12 +62,48 @@ pub fn add_customer(name: Str, feeder_id: Int) -> Person {
 pub fn add_crew(name: Str) -> Person { add_person("/crews", name, named(name)) }
 pub fn add_dispatcher(name: Str) -> Person { add_person("/dispatchers", name, named(name)) }
 
+// Ann, Bo and Di are on North, and Cy is on South. Dee is a dispatcher, and Red and Blue are crews.
+// Nobody has reported, so each test shows who does. By custom, `a` is the incident that Ann starts,
+// `c` is Cy's, and `anns` is Ann's report.
+pub data Town {
+  north: Int,
+  south: Int,
+  ann: Person,
+  bo: Person,
+  cy: Person,
+  di: Person,
+  dee: Person,
+  red: Person,
+  blue: Person,
+}
+
+pub fn set_up_town() -> Town {
+  (north, south) = (add_feeder("North"), add_feeder("South"))
+  Town {
+    north,
+    south,
+    ann: add_customer("ann", north),
+    bo: add_customer("bo", north),
+    cy: add_customer("cy", south),
+    di: add_customer("di", north),
+    dee: add_dispatcher("dee"),
+    red: add_crew("Red"),
+    blue: add_crew("Blue"),
+  }
+}
+
 pub data Filed is json.Json { id: Int, incident_id: Int }
 
 pub fn Person.file(self) -> Filed {
   reply = @client.post("/reports", `{"description":"The lights are out."}`)
   expect reply.status() == 201
   json.decode<Filed>(reply.body)
+}
+
+// Has two neighbors report in turn. Returns their incident's id, and then each report's.
+pub fn both_file(first: Person, second: Person) -> (Int, Int, Int) {
+  (earlier, later) = (first.file(), second.file())
+  (earlier.incident_id, earlier.id, later.id)
 }
 
 pub fn Person.warn_of(self, hazard: Str) -> Filed {
@@ -120,36 +156,6 @@ pub fn is_conflict(reply: Reply, code: Str) -> Bool {
   reply.status() == 409 and reply.text_at("code") == code
 }
 
-// A dispatcher, two crews, and one incident that two neighbors have reported.
-pub data Town {
-  dee: Person,
-  red: Person,
-  blue: Person,
-  feeder_id: Int,
-  ann: Person,
-  bo: Person,
-  anns: Int,  // Ann's report
-  bos: Int,
-  incident_id: Int,
-}
-
-pub fn set_up_town() -> Town {
-  feeder_id = add_feeder("North")
-  (ann, bo) = (add_customer("ann", feeder_id), add_customer("bo", feeder_id))
-  (first, second) = (ann.file(), bo.file())
-  Town {
-    dee: add_dispatcher("dee"),
-    red: add_crew("Red"),
-    blue: add_crew("Blue"),
-    feeder_id,
-    ann,
-    bo,
-    anns: first.id,
-    bos: second.id,
-    incident_id: first.incident_id,
-  }
-}
-
 pub fn Person.record(self, incident_id: Int, stage: Str, note: Str = "") -> Reply {
   body = json.object().put("stage", stage).put("note", note)
   @client.post("/incidents/{incident_id}/progress", body.finish())
@@ -186,28 +192,8 @@ pub fn Person.clear(self, incident_id: Int, report_ids: [Int], note: Str? = none
   @client.post("/incidents/{incident_id}/hazards/clear", body.finish())
 }
 
-// Cy's report has started `c` on South. Ann's has then started `a` on North, and Bo's has joined
-// it. Di is on North too, and hasn't reported.
-pub data Region {
-  dee: Person,
-  red: Person,
-  blue: Person,
-  north: Int,
-  south: Int,
-  bo: Person,
-  cy: Person,
-  di: Person,
-  anns: Int,
-  bos: Int,
-  a: Int,
-  c: Int,
-}
-
-pub fn set_up_region() -> Region {
-  south = add_feeder("South")
-  cy = add_customer("cy", south)
-  c = cy.file().incident_id
-  Town { dee, red, blue, feeder_id, bo, anns, bos, incident_id, .. } = set_up_town()
-  di = add_customer("di", feeder_id)
-  Region { dee, red, blue, north: feeder_id, south, bo, cy, di, anns, bos, a: incident_id, c }
+// Assigns a crew, which then records this stage.
+pub fn Person.send_crew(self, crew: Person, incident_id: Int, stage: Str) {
+  expect @assign(incident_id, crew).status() == 200
+  expect crew.record(incident_id, stage).status() == 201
 }

@@ -3,49 +3,19 @@ import sql
 import tasks
 import server/scenarios { Reply }
 import ./helpers {
-  Person, add_customer, add_dispatcher, add_feeder, admin, ids_in, is_conflict, set_up_town,
-  with_rows, with_server,
+  Filed, Town, add_customer, add_dispatcher, add_feeder, admin, both_file, ids_in, is_conflict,
+  set_up_town, with_rows, with_server,
 }
 
 with scenarios
-
-// Incident `a` has Ann's and Bo's reports, from North, and `c` has Cy's, from South.
-data County {
-  dee: Person,
-  red: Person,
-  blue: Person,
-  bo: Person,
-  cy: Person,
-  anns: Int,
-  bos: Int,
-  cys: Int,
-  a: Int,
-  c: Int,
-}
-
-fn set_up_county() -> County {
-  town = set_up_town()
-  cy = add_customer("cy", add_feeder("South"))
-  south = cy.file()
-  County {
-    dee: town.dee,
-    red: town.red,
-    blue: town.blue,
-    bo: town.bo,
-    cy,
-    anns: town.anns,
-    bos: town.bos,
-    cys: south.id,
-    a: town.incident_id,
-    c: south.incident_id,
-  }
-}
 
 // ## What moves
 
 test "a moved report is the same report, in the other incident" {
   with_server(() => {
-    County { dee, bo, anns, bos, a, c, .. } = set_up_county()
+    Town { dee, ann, bo, cy, .. } = set_up_town()
+    (a, anns, bos) = both_file(ann, bo)
+    c = cy.file().incident_id
     before = bo.client.get("/reports/{bos}")
 
     reply = dee.move(a, [bos], c)
@@ -66,7 +36,9 @@ test "a moved report is the same report, in the other incident" {
 
 test "a move leaves each incident its crew, its stage and its progress" {
   with_server(() => {
-    County { dee, red, blue, bo, anns, bos, cys, a, c, .. } = set_up_county()
+    Town { dee, red, blue, ann, bo, cy, .. } = set_up_town()
+    (a, anns, bos) = both_file(ann, bo)
+    Filed { id: cys, incident_id: c } = cy.file()
     jobs = [(red, a, "on_site"), (blue, c, "en_route")]
     for (crew, id, stage) in jobs {
       expect dee.assign(id, crew).status() == 200 and crew.record(id, stage).status() == 201
@@ -86,7 +58,9 @@ test "a move leaves each incident its crew, its stage and its progress" {
 
 test "a customer's new reports follow the ones that were moved" {
   with_server(() => {
-    County { dee, bo, bos, a, c, .. } = set_up_county()
+    Town { dee, ann, bo, cy, .. } = set_up_town()
+    (a, _, bos) = both_file(ann, bo)
+    c = cy.file().incident_id
     _ = dee.move(a, [bos], c)
     second = bo.file()
     expect second.incident_id == c
@@ -100,7 +74,9 @@ test "a customer's new reports follow the ones that were moved" {
 
 test "live and cleared hazards move with their reports" {
   with_server(() => {
-    County { dee, red, bo, bos, a, c, .. } = set_up_county()
+    Town { dee, red, ann, bo, cy, .. } = set_up_town()
+    (a, _, bos) = both_file(ann, bo)
+    c = cy.file().incident_id
     (wire, fire) = (bo.warn_of("wire_down").id, bo.warn_of("fire").id)
     _ = dee.clear(a, [fire], "A barbecue")
     _ = dee.assign(a, red)
@@ -123,7 +99,9 @@ test "live and cleared hazards move with their reports" {
 
 test "a move is refused for the role, and then for its body, before its incidents are looked for" {
   with_server(() => {
-    County { dee, red, bo, anns, bos, a, c, .. } = set_up_county()
+    Town { dee, red, ann, bo, cy, .. } = set_up_town()
+    (a, anns, bos) = both_file(ann, bo)
+    c = cy.file().incident_id
     for client in [bo.client, red.client, admin()] {
       expect client.post("/incidents/{a}/move", "\{\"report_ids\":[{bos}],\"into\":{c}\}").status()
         == 403
@@ -149,7 +127,9 @@ test "a move is refused for the role, and then for its body, before its incident
 
 test "a move names only its incident's reports, and not all of them" {
   with_server(() => {
-    County { dee, anns, bos, cys, a, c, .. } = set_up_county()
+    Town { dee, ann, bo, cy, .. } = set_up_town()
+    (a, anns, bos) = both_file(ann, bo)
+    Filed { id: cys, incident_id: c } = cy.file()
     expect is_conflict(dee.move(a, [anns, bos, cys], c), "report_elsewhere")
     for stray in [cys, 99, 0, -1, Int.max_value()] {
       expect is_conflict(dee.move(a, [bos, stray], c), "report_elsewhere")
@@ -163,8 +143,10 @@ test "a move names only its incident's reports, and not all of them" {
 test "a move needs both incidents to exist, and then to be open, whichever reports it names" {
   code = each("incident_closed", "incident_merged")
   with_server(() => {
-    County { dee, anns, bos, cys, a, c, .. } = set_up_county()
-    east = add_customer("di", add_feeder("East")).file().incident_id
+    Town { dee, ann, bo, cy, .. } = set_up_town()
+    (a, anns, bos) = both_file(ann, bo)
+    Filed { id: cys, incident_id: c } = cy.file()
+    east = add_customer("ed", add_feeder("East")).file().incident_id
     _ = if code == "incident_closed" { dee.close(c) } else { dee.merge(c, east) }
 
     for id in [a, c] {
@@ -185,7 +167,9 @@ test "a move needs both incidents to exist, and then to be open, whichever repor
 
 test "a move that's repeated under its key gets the first reply" {
   with_server(() => {
-    County { dee, bos, a, c, .. } = set_up_county()
+    Town { dee, ann, bo, cy, .. } = set_up_town()
+    (a, _, bos) = both_file(ann, bo)
+    c = cy.file().incident_id
     keyed = dee.under_key("k")
     (first, again) = (keyed.move(a, [bos], c), keyed.move(a, [bos], c))
     expect first.status() == 200 and again.status() == 200 and again.body == first.body
@@ -224,7 +208,9 @@ test "a move whose reply was over 1 MiB gets `already_done` when it's repeated" 
 
 test "two moves at once can't empty an incident" {
   with_server(() => {
-    County { dee, anns, bos, a, c, .. } = set_up_county()
+    Town { dee, ann, bo, cy, .. } = set_up_town()
+    (a, anns, bos) = both_file(ann, bo)
+    c = cy.file().incident_id
     reports = [anns, bos]
     replies = simulate(only: [], () => tasks.map_index(2, i => dee.move(a, [reports[i]], c)))
 
@@ -236,7 +222,9 @@ test "two moves at once can't empty an incident" {
 
 test "two moves at once in opposite directions both work" {
   with_server(() => {
-    County { dee, cy, anns, bos, cys, a, c, .. } = set_up_county()
+    Town { dee, ann, bo, cy, .. } = set_up_town()
+    (a, anns, bos) = both_file(ann, bo)
+    Filed { id: cys, incident_id: c } = cy.file()
     second = cy.file().id
     (there, back) = simulate(only: [], () => {
       tasks.all(() => dee.move(a, [bos], c), () => dee.move(c, [second], a))

@@ -3,22 +3,19 @@
 // route in both.
 import server/scenarios { anonymous }
 import server/two_worlds { Worlds }
-import ./helpers { Person, Town, add_customer, add_feeder, admin, set_up_town, with_server }
+import ./helpers { Town, add_customer, add_feeder, admin, both_file, set_up_town, with_server }
 
 with scenarios
 
-// Red has the town's incident. Blue has another, which Cy reported from another feeder.
-data County { town: Town, cy: Person, south: Int }
-
-fn set_up_county(edit worlds: Worlds) -> County {
-  town = set_up_town()
-  cy = add_customer("cy", add_feeder("South"))
-  south = cy.file().incident_id
-  _ = town.dee.assign(town.incident_id, town.red)
-  _ = town.dee.assign(south, town.blue)
-  _ = town.blue.record(south, "on_site")
+// Ann and Bo report `a`, which Red is assigned. Cy reports `c`, where Blue is on site.
+// Returns `(a, c, anns, bos)`.
+fn start_two_repairs(edit worlds: Worlds, town: Town) -> (Int, Int, Int, Int) {
+  (a, anns, bos) = both_file(town.ann, town.bo)
+  c = town.cy.file().incident_id
+  _ = town.dee.assign(a, town.red)
+  town.dee.send_crew(town.blue, c, "on_site")
   worlds.also_get(["/reports?limit=1", "/incidents?limit=1", "/hazards?limit=1"])
-  County { town, cy, south }
+  (a, c, anns, bos)
 }
 
 // ## Reports
@@ -28,11 +25,13 @@ fn set_up_county(edit worlds: Worlds) -> County {
 test "a neighbor or another crew can't tell that a customer has reported, except by filing one" {
   set_time_limit(120s)
   two_worlds.run(with_server, except: ["POST /reports"], worlds => {
-    County { town, cy, south: _ } = set_up_county(edit worlds)
+    town = set_up_town()
+    Town { blue, ann, bo, cy, .. } = town
+    _ = start_two_repairs(edit worlds, town)
     _ = worlds.secretly(
-      owner: town.ann.client,
-      outsiders: [town.bo.client, cy.client, town.blue.client, admin()],
-      () => town.ann.client.post("/reports", `{"description":"We are away until May."}`),
+      owner: ann.client,
+      outsiders: [bo.client, cy.client, blue.client, admin()],
+      () => ann.client.post("/reports", `{"description":"We are away until May."}`),
     )
   })
 }
@@ -40,11 +39,13 @@ test "a neighbor or another crew can't tell that a customer has reported, except
 test "a neighbor can't tell who has reported, from which feeder, or what they said" {
   set_time_limit(120s)
   two_worlds.run(with_server, worlds => {
-    County { town, cy, south: _ } = set_up_county(edit worlds)
+    town = set_up_town()
+    Town { ann, bo, cy, .. } = town
+    _ = start_two_repairs(edit worlds, town)
     _ = worlds.secretly_either(
-      owner: town.ann.client,
-      outsiders: [town.bo.client],
-      () => town.ann.client.post("/reports", `{"description":"We are away until May."}`),
+      owner: ann.client,
+      outsiders: [bo.client],
+      () => ann.client.post("/reports", `{"description":"We are away until May."}`),
       () => cy.client.post("/reports", `{"description":"Our oxygen pump is off."}`),
     )
   })
@@ -53,13 +54,15 @@ test "a neighbor can't tell who has reported, from which feeder, or what they sa
 test "a customer whose `repaired` is cleared can't tell who reported, where, or what they said" {
   set_time_limit(120s)
   two_worlds.run(with_server, worlds => {
-    County { town, cy, south } = set_up_county(edit worlds)
-    _ = town.dee.merge(south, town.incident_id)
-    _ = town.red.record(town.incident_id, "repaired")
+    town = set_up_town()
+    Town { dee, red, ann, bo, cy, .. } = town
+    (a, c, _, _) = start_two_repairs(edit worlds, town)
+    _ = dee.merge(c, a)
+    _ = red.record(a, "repaired")
     _ = worlds.secretly_either(
-      owner: town.ann.client,
-      outsiders: [town.bo.client],
-      () => town.ann.client.post("/reports", `{"description":"We are away until May."}`),
+      owner: ann.client,
+      outsiders: [bo.client],
+      () => ann.client.post("/reports", `{"description":"We are away until May."}`),
       () => cy.client.post("/reports", `{"description":"Our oxygen pump is off."}`),
     )
   })
@@ -67,8 +70,9 @@ test "a customer whose `repaired` is cleared can't tell who reported, where, or 
 
 test "an idempotency key never fetches someone else's reply" {
   with_server(() => {
-    town = set_up_town()
-    for person in [town.ann, town.bo] {
+    Town { ann, bo, .. } = set_up_town()
+    _ = both_file(ann, bo)
+    for person in [ann, bo] {
       reply = person.under_key("k").client.post("/reports", `{}`)
       expect person.client.get("/reports/{reply.int_at("id")}").status() == 200
     }
@@ -80,30 +84,28 @@ test "an idempotency key never fetches someone else's reply" {
 test "a crew or a customer can't tell that someone else's incident was split or closed" {
   set_time_limit(120s)
   two_worlds.run(with_server, worlds => {
-    County { town, cy, south } = set_up_county(edit worlds)
-    id = town.incident_id
+    town = set_up_town()
+    Town { dee, blue, cy, .. } = town
+    (a, c, _, bos) = start_two_repairs(edit worlds, town)
     split = worlds.secretly(
-      owner: town.dee.client,
-      outsiders: [town.blue.client, cy.client, anonymous()],
+      owner: dee.client,
+      outsiders: [blue.client, cy.client, anonymous()],
       () => {
-        reply = town.dee.split(id, [town.bos])
-        _ = town.dee.close(id)
+        reply = dee.split(a, [bos])
+        _ = dee.close(a)
         reply
       },
     )
 
     // One is closed or open, and the other is open or doesn't exist.
-    for hidden in [id, split.int_at("id")] {
-      _ = town.blue.record(hidden, "on_site")
-      for outsider in [town.blue.client, cy.client, anonymous()] {
-        _ = outsider.post("/incidents/{hidden}/hazards/clear", "\{\"report_ids\":[{town.bos}]\}")
-        _ = outsider.post(
-          "/incidents/{hidden}/move",
-          "\{\"report_ids\":[{town.bos}],\"into\":{south}\}",
-        )
+    for hidden in [a, split.int_at("id")] {
+      _ = blue.record(hidden, "on_site")
+      for outsider in [blue.client, cy.client, anonymous()] {
+        _ = outsider.post("/incidents/{hidden}/hazards/clear", "\{\"report_ids\":[{bos}]\}")
+        _ = outsider.post("/incidents/{hidden}/move", "\{\"report_ids\":[{bos}],\"into\":{c}\}")
       }
 
-      for outsider in [town.blue, cy] { _ = outsider.merge(hidden, south) }
+      for outsider in [blue, cy] { _ = outsider.merge(hidden, c) }
     }
   })
 }
@@ -111,54 +113,59 @@ test "a crew or a customer can't tell that someone else's incident was split or 
 test "a crew that a merge has released can't tell what became of its reports" {
   set_time_limit(120s)
   two_worlds.run(with_server, worlds => {
-    County { town, cy: _, south } = set_up_county(edit worlds)
-    _ = town.red.record(town.incident_id, "on_site")
-    _ = town.dee.merge(town.incident_id, south)
-    _ = worlds.secretly(owner: town.blue.client, outsiders: [town.red.client], () => {
-      _ = town.ann.file()
-      _ = town.blue.record(south, "repaired", "It was a squirrel.")
-      town.dee.close(south)
+    town = set_up_town()
+    Town { dee, red, blue, ann, .. } = town
+    (a, c, anns, _) = start_two_repairs(edit worlds, town)
+    _ = red.record(a, "on_site")
+    _ = dee.merge(a, c)
+    _ = worlds.secretly(owner: blue.client, outsiders: [red.client], () => {
+      _ = ann.file()
+      _ = blue.record(c, "repaired", "It was a squirrel.")
+      dee.close(c)
     })
 
-    _ = town.red.record(south, "on_site")
-    _ = town.red.clear(south, [town.anns])
+    _ = red.record(c, "on_site")
+    _ = red.clear(c, [anns])
   })
 }
 
 test "a crew or a neighbor can't tell where a report was moved to" {
   set_time_limit(120s)
   two_worlds.run(with_server, worlds => {
-    County { town, cy: _, south } = set_up_county(edit worlds)
-    east = add_customer("di", add_feeder("East")).file().incident_id
-    (id, fire) = (town.incident_id, town.bo.warn_of("fire").id)
+    town = set_up_town()
+    Town { dee, red, ann, bo, .. } = town
+    (a, c, _, _) = start_two_repairs(edit worlds, town)
+    east = add_customer("ed", add_feeder("East")).file().incident_id
+    fire = bo.warn_of("fire").id
     _ = worlds.secretly_either(
-      owner: town.dee.client,
-      outsiders: [town.red.client, town.ann.client],
-      () => town.dee.move(id, [fire], south),
-      () => town.dee.move(id, [fire], east),
+      owner: dee.client,
+      outsiders: [red.client, ann.client],
+      () => dee.move(a, [fire], c),
+      () => dee.move(a, [fire], east),
     )
 
-    for outsider in [town.red, town.ann] { _ = outsider.clear(south, [fire]) }
+    for outsider in [red, ann] { _ = outsider.clear(c, [fire]) }
   })
 }
 
 test "a customer can't tell which crew is at work, or what it has noted" {
   set_time_limit(120s)
   two_worlds.run(with_server, worlds => {
-    town = set_up_county(edit worlds).town
-    id = town.incident_id
+    town = set_up_town()
+    Town { dee, red, blue, ann, .. } = town
+    (a, _, anns, _) = start_two_repairs(edit worlds, town)
     _ = worlds.secretly_either(
-      owner: town.dee.client,
-      outsiders: [town.ann.client],
-      () => town.red.record(id, "on_site", "The gate code is 4417."),
+      owner: dee.client,
+      outsiders: [ann.client],
+      () => red.record(a, "on_site", "The gate code is 4417."),
       () => {
-        _ = town.dee.assign(id, town.blue)
-        _ = town.blue.record(id, "en_route")
-        town.blue.record(id, "on_site", "Beware of the dog.")
+        _ = dee.assign(a, blue)
+        _ = blue.record(a, "en_route")
+        blue.record(a, "on_site", "Beware of the dog.")
       },
     )
 
-    _ = town.ann.clear(id, [town.anns])
+    _ = ann.clear(a, [anns])
   })
 }
 
@@ -167,33 +174,37 @@ test "a customer can't tell which crew is at work, or what it has noted" {
 test "a neighbor or another crew can't tell whether a report has a hazard" {
   set_time_limit(120s)
   two_worlds.run(with_server, worlds => {
-    County { town, cy: _, south } = set_up_county(edit worlds)
+    town = set_up_town()
+    Town { blue, ann, bo, .. } = town
+    (a, c, _, _) = start_two_repairs(edit worlds, town)
     filed = worlds.secretly_either(
-      owner: town.ann.client,
-      outsiders: [town.bo.client, town.blue.client],
-      () => town.ann.client.post("/reports", `{"hazard":"wire_down"}`),
-      () => town.ann.client.post("/reports", `{}`),
+      owner: ann.client,
+      outsiders: [bo.client, blue.client],
+      () => ann.client.post("/reports", `{"hazard":"wire_down"}`),
+      () => ann.client.post("/reports", `{}`),
     )
 
-    for id in [town.incident_id, south] { _ = town.blue.clear(id, [filed.int_at("id")]) }
+    for id in [a, c] { _ = blue.clear(id, [filed.int_at("id")]) }
   })
 }
 
 test "a customer can't tell which crew cleared their hazard, or what it noted" {
   set_time_limit(120s)
   two_worlds.run(with_server, worlds => {
-    town = set_up_county(edit worlds).town
-    (id, fire) = (town.incident_id, town.ann.warn_of("fire").id)
+    town = set_up_town()
+    Town { dee, red, blue, ann, .. } = town
+    (a, _, _, _) = start_two_repairs(edit worlds, town)
+    fire = ann.warn_of("fire").id
     _ = worlds.secretly_either(
-      owner: town.dee.client,
-      outsiders: [town.ann.client],
-      () => town.red.clear(id, [fire], "It looks like arson."),
+      owner: dee.client,
+      outsiders: [ann.client],
+      () => red.clear(a, [fire], "It looks like arson."),
       () => {
-        _ = town.dee.assign(id, town.blue)
-        town.blue.clear(id, [fire])
+        _ = dee.assign(a, blue)
+        blue.clear(a, [fire])
       },
     )
 
-    _ = town.ann.clear(id, [fire])
+    _ = ann.clear(a, [fire])
   })
 }

@@ -2,43 +2,11 @@
 import sql
 import server/scenarios { Reply }
 import ./helpers {
-  Person, Region, add_crew, add_customer, add_dispatcher, add_feeder, ids_in, set_up_region,
-  with_rows_before, with_token, with_server,
+  Person, Town, add_dispatcher, both_file, ids_in, set_up_town, with_rows_before, with_server,
+  with_token,
 }
 
 with scenarios
-
-// Ann and Bo are on North, and Cy is on South. Ann's report has started `a`, and Cy's `c`.
-data County {
-  dee: Person,
-  red: Person,
-  blue: Person,
-  ann: Person,
-  bo: Person,
-  cy: Person,
-  a: Int,
-  c: Int,
-}
-
-fn set_up_county() -> County {
-  (north, south) = (add_feeder("North"), add_feeder("South"))
-  (ann, cy) = (add_customer("ann", north), add_customer("cy", south))
-  (a, c) = (ann.file().incident_id, cy.file().incident_id)
-  County {
-    dee: add_dispatcher("dee"),
-    red: add_crew("Red"),
-    blue: add_crew("Blue"),
-    ann,
-    bo: add_customer("bo", north),
-    cy,
-    a,
-    c,
-  }
-}
-
-fn County.send_crew(self, crew: Person, id: Int, stage: Str) {
-  expect @dee.assign(id, crew).status() == 200 and crew.record(id, stage).status() == 201
-}
 
 fn progress_count(person: Person, id: Int) -> Int {
   person.client.get("/incidents/{id}/progress").int_at("items.size")
@@ -61,9 +29,9 @@ fn stage_for(customer: Person) -> Text {
 
 test "a report clears `repaired` for everyone, until the crew records it again" {
   with_server(() => {
-    county = set_up_county()
-    County { dee, red, ann, bo, a, c, .. } = county
-    county.send_crew(red, a, "repaired")
+    Town { dee, red, ann, bo, cy, .. } = set_up_town()
+    (a, c) = (ann.file().incident_id, cy.file().incident_id)
+    dee.send_crew(red, a, "repaired")
 
     reply = bo.client.post("/reports", `{"description":"Wire down and sparking"}`)
     expect reply.status() == 201 and reply.int_at("incident_id") == a
@@ -83,9 +51,9 @@ test "a report clears `repaired` for everyone, until the crew records it again" 
 
 test "a second report clears `repaired` too, and splitting it off doesn't bring that back" {
   with_server(() => {
-    county = set_up_county()
-    County { dee, red, ann, bo, a, .. } = county
-    county.send_crew(red, a, "repairing")
+    Town { dee, red, ann, bo, .. } = set_up_town()
+    a = ann.file().incident_id
+    dee.send_crew(red, a, "repairing")
     expect bo.client.post("/reports", `{}`).text_at("stage") == "repairing"
     _ = red.record(a, "repaired")
 
@@ -101,11 +69,11 @@ test "a second report clears `repaired` too, and splitting it off doesn't bring 
 
 test "a retried or a refused report clears nothing" {
   with_server(() => {
-    county = set_up_county()
-    County { dee, red, bo, a, .. } = county
+    Town { dee, red, ann, bo, .. } = set_up_town()
+    a = ann.file().incident_id
     keyed = bo.under_key("k").client
     first = keyed.post("/reports", `{}`)
-    county.send_crew(red, a, "repaired")
+    dee.send_crew(red, a, "repaired")
 
     expect keyed.post("/reports", `{}`).body == first.body
     expect bo.client.post("/reports", `{"description":"` + "x".repeat(2001) + `"}`).status() == 400
@@ -116,10 +84,10 @@ test "a retried or a refused report clears nothing" {
 
 test "a report over the daily limit clears nothing" {
   with_server(() => {
-    county = set_up_county()
-    County { red, ann, a, .. } = county
+    Town { dee, red, ann, .. } = set_up_town()
+    a = ann.file().incident_id
     for _ in 1..100 { _ = ann.file() }
-    county.send_crew(red, a, "repaired")
+    dee.send_crew(red, a, "repaired")
 
     expect ann.client.post("/reports", `{}`).status() == 429 and stage_for(ann) == "repaired"
   })
@@ -127,11 +95,11 @@ test "a report over the daily limit clears nothing" {
 
 test "of two repaired incidents on a feeder, a report only clears the one that it joins" {
   with_server(() => {
-    county = set_up_county()
-    County { dee, red, blue, ann, bo, a, .. } = county
+    Town { dee, red, blue, ann, bo, .. } = set_up_town()
+    a = ann.file().incident_id
     bos = dee.split(a, [bo.file().id]).int_at("id")
-    county.send_crew(red, a, "repaired")
-    county.send_crew(blue, bos, "repaired")
+    dee.send_crew(red, a, "repaired")
+    dee.send_crew(blue, bos, "repaired")
 
     expect bo.file().incident_id == bos
     expect stage_for(bo) == "null" and stage_for(ann) == "repaired"
@@ -142,10 +110,10 @@ test "of two repaired incidents on a feeder, a report only clears the one that i
 
 test "a crew that's at work takes over the repaired incident that its own is merged into" {
   with_server(() => {
-    county = set_up_county()
-    County { dee, red, blue, ann, cy, a, c, .. } = county
-    county.send_crew(red, a, "on_site")
-    county.send_crew(blue, c, "repaired")
+    Town { dee, red, blue, ann, cy, .. } = set_up_town()
+    (a, c) = (ann.file().incident_id, cy.file().incident_id)
+    dee.send_crew(red, a, "on_site")
+    dee.send_crew(blue, c, "repaired")
 
     expect crew_and_stage(dee.merge(a, c)) == (red.id, "on_site")
     expect progress_count(red, c) == 2
@@ -157,10 +125,10 @@ test "a crew that's at work takes over the repaired incident that its own is mer
 
 test "a repaired incident that's merged away keeps its crew and stage to itself" {
   with_server(() => {
-    county = set_up_county()
-    County { dee, red, blue, a, c, .. } = county
-    county.send_crew(red, a, "on_site")
-    county.send_crew(blue, c, "repaired")
+    Town { dee, red, blue, ann, cy, .. } = set_up_town()
+    (a, c) = (ann.file().incident_id, cy.file().incident_id)
+    dee.send_crew(red, a, "on_site")
+    dee.send_crew(blue, c, "repaired")
 
     expect crew_and_stage(dee.merge(c, a)) == (red.id, "on_site")
     gone = dee.incident(c)
@@ -171,9 +139,9 @@ test "a repaired incident that's merged away keeps its crew and stage to itself"
 test "a merge of a repaired incident and one with no crew has that crew, and no stage" {
   is_into_repaired = each(true, false)
   with_server(() => {
-    county = set_up_county()
-    County { dee, blue, ann, cy, a, c, .. } = county
-    county.send_crew(blue, c, "repaired")
+    Town { dee, blue, ann, cy, .. } = set_up_town()
+    (a, c) = (ann.file().incident_id, cy.file().incident_id)
+    dee.send_crew(blue, c, "repaired")
 
     left = if is_into_repaired { dee.merge(a, c) } else { dee.merge(c, a) }
     expect crew_and_stage(left) == (blue.id, "null")
@@ -183,10 +151,10 @@ test "a merge of a repaired incident and one with no crew has that crew, and no 
 
 test "a crew that has recorded nothing takes over a repaired incident in a merge" {
   with_server(() => {
-    county = set_up_county()
-    County { dee, red, blue, a, c, .. } = county
+    Town { dee, red, blue, ann, cy, .. } = set_up_town()
+    (a, c) = (ann.file().incident_id, cy.file().incident_id)
     _ = dee.assign(a, red)
-    county.send_crew(blue, c, "repaired")
+    dee.send_crew(blue, c, "repaired")
 
     expect crew_and_stage(dee.merge(a, c)) == (red.id, "null")
   })
@@ -194,10 +162,10 @@ test "a crew that has recorded nothing takes over a repaired incident in a merge
 
 test "a merge of two repaired incidents is repaired, until someone on either reports" {
   with_server(() => {
-    county = set_up_county()
-    County { dee, red, blue, bo, a, c, .. } = county
-    county.send_crew(red, a, "repaired")
-    county.send_crew(blue, c, "repaired")
+    Town { dee, red, blue, ann, bo, cy, .. } = set_up_town()
+    (a, c) = (ann.file().incident_id, cy.file().incident_id)
+    dee.send_crew(red, a, "repaired")
+    dee.send_crew(blue, c, "repaired")
 
     expect crew_and_stage(dee.merge(a, c)) == (blue.id, "repaired")
     expect bo.file().incident_id == c
@@ -210,10 +178,10 @@ test "a merge of two repaired incidents is repaired, until someone on either rep
 test "an unrepaired report clears `repaired` where it's moved, and taking it back doesn't undo that" {
   has_hazard = each(false, true)
   with_server(() => {
-    county = set_up_county()
-    County { dee, blue, bo, cy, a, c, .. } = county
+    Town { dee, blue, ann, bo, cy, .. } = set_up_town()
+    (a, c) = (ann.file().incident_id, cy.file().incident_id)
     bos = if has_hazard { bo.warn_of("fire").id } else { bo.file().id }
-    county.send_crew(blue, c, "repaired")
+    dee.send_crew(blue, c, "repaired")
 
     expect dee.move(a, [bos, 99], c).status() == 409 and stage_for(cy) == "repaired"
     expect crew_and_stage(dee.move(a, [bos], c)) == (blue.id, "null")
@@ -225,11 +193,11 @@ test "an unrepaired report clears `repaired` where it's moved, and taking it bac
 test "a move out of a repaired incident changes neither stage" {
   stage = each("on_site", "repaired")
   with_server(() => {
-    county = set_up_county()
-    County { dee, red, blue, ann, bo, a, c, .. } = county
-    county.send_crew(blue, c, stage)
+    Town { dee, red, blue, ann, bo, cy, .. } = set_up_town()
+    (a, c) = (ann.file().incident_id, cy.file().incident_id)
+    dee.send_crew(blue, c, stage)
     bos = bo.file().id
-    county.send_crew(red, a, "repaired")
+    dee.send_crew(red, a, "repaired")
 
     expect dee.move(a, [bos], c).text_at("stage") == stage
     expect stage_for(ann) == "repaired" and stage_for(bo) == stage
@@ -238,21 +206,16 @@ test "a move out of a repaired incident changes neither stage" {
 
 // ## Merges after `repaired` was cleared
 
-// Red records `repaired` on `c`, and then a late report or a moved one clears it.
-fn finish_c(region: Region, is_cleared_by_move: Bool = false) {
-  Region { dee, red, cy, bos, a, c, .. } = region
-  expect dee.assign(c, red).status() == 200 and red.record(c, "repaired").status() == 201
-  if is_cleared_by_move { _ = dee.move(a, [bos], c) } else { _ = cy.file() }
-  expect crew_and_stage(dee.incident(c)) == (red.id, "null")
-}
-
 test "a merge keeps the crew that hasn't finished, though the other's `repaired` was cleared" {
   (is_cleared_by_move, is_into_c) = (each(false, true), each(true, false))
   stage = each("repairing", "null")
   with_server(() => {
-    region = set_up_region()
-    Region { dee, red, blue, a, c, .. } = region
-    finish_c(region, is_cleared_by_move)
+    Town { dee, red, blue, ann, bo, cy, .. } = set_up_town()
+    c = cy.file().incident_id
+    (a, _, bos) = both_file(ann, bo)
+    dee.send_crew(red, c, "repaired")
+    if is_cleared_by_move { _ = dee.move(a, [bos], c) } else { _ = cy.file() }
+    expect crew_and_stage(dee.incident(c)) == (red.id, "null")
     _ = dee.assign(a, blue)
     if stage != "null" { _ = blue.record(a, stage) }
 
@@ -265,9 +228,12 @@ test "a merge keeps the crew that hasn't finished, though the other's `repaired`
 test "a crew is unfinished again once it records another stage, or is taken off and put back" {
   is_taken_off = each(false, true)
   with_server(() => {
-    region = set_up_region()
-    Region { dee, red, blue, a, c, .. } = region
-    finish_c(region)
+    Town { dee, red, blue, ann, bo, cy, .. } = set_up_town()
+    c = cy.file().incident_id
+    (a, _, _) = both_file(ann, bo)
+    dee.send_crew(red, c, "repaired")
+    _ = cy.file()
+    expect crew_and_stage(dee.incident(c)) == (red.id, "null")
     _ = dee.assign(a, blue)
     _ = blue.record(a, "repairing")
     if is_taken_off {
@@ -285,7 +251,9 @@ test "a crew is unfinished again once it records another stage, or is taken off 
 test "a crew whose `repaired` a merge cleared has still finished, at the next merge" {
   has_blue_finished = each(false, true)
   with_server(() => {
-    Region { dee, red, blue, bo, bos, a, c, .. } = set_up_region()
+    Town { dee, red, blue, ann, bo, cy, .. } = set_up_town()
+    c = cy.file().incident_id
+    (a, _, bos) = both_file(ann, bo)
     _ = dee.assign(c, red)
     _ = red.record(c, "repaired")
     expect crew_and_stage(dee.merge(a, c)) == (red.id, "null")

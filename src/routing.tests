@@ -2,14 +2,16 @@
 import sql
 import server/scenarios
 import ./helpers {
-  Region, add_customer, add_dispatcher, ids_in, set_up_region, with_rows_before, with_server,
+  Town, add_customer, add_dispatcher, both_file, ids_in, set_up_town, with_rows_before, with_server,
 }
 
 with scenarios
 
 test "a moved report draws its own customer's reports after it, and no neighbor's" {
   with_server(() => {
-    Region { dee, red, bo, di, bos, a, c, .. } = set_up_region()
+    Town { dee, red, ann, bo, cy, di, .. } = set_up_town()
+    c = cy.file().incident_id
+    (a, _, bos) = both_file(ann, bo)
     _ = dee.assign(a, red)
     expect dee.move(a, [bos], c).status() == 200
     expect bo.file().incident_id == c
@@ -21,14 +23,18 @@ test "a moved report draws its own customer's reports after it, and no neighbor'
 
 test "an incident keeps its time on a feeder when the report that started it is moved" {
   with_server(() => {
-    Region { dee, di, anns, a, c, .. } = set_up_region()
+    Town { dee, ann, bo, cy, di, .. } = set_up_town()
+    c = cy.file().incident_id
+    (a, anns, _) = both_file(ann, bo)
     expect dee.move(a, [anns], c).status() == 200 and di.file().incident_id == a
   })
 }
 
 test "a piece that's split off and merged elsewhere draws no neighbor after it" {
   with_server(() => {
-    Region { dee, di, bos, a, c, .. } = set_up_region()
+    Town { dee, ann, bo, cy, di, .. } = set_up_town()
+    c = cy.file().incident_id
+    (a, _, bos) = both_file(ann, bo)
     expect dee.merge(dee.split(a, [bos]).int_at("id"), c).status() == 200
     expect di.file().incident_id == a
   })
@@ -36,7 +42,9 @@ test "a piece that's split off and merged elsewhere draws no neighbor after it" 
 
 test "a report joins the incident that came later, once the earlier one is closed" {
   with_server(() => {
-    Region { dee, di, bos, a, c, .. } = set_up_region()
+    Town { dee, ann, bo, cy, di, .. } = set_up_town()
+    c = cy.file().incident_id
+    (a, _, bos) = both_file(ann, bo)
     expect dee.move(a, [bos], c).status() == 200 and dee.close(a).status() == 200
     expect di.file().incident_id == c
   })
@@ -44,7 +52,9 @@ test "a report joins the incident that came later, once the earlier one is close
 
 test "the incident that a merge leaves has been on a feeder since the earlier of the two was" {
   with_server(() => {
-    Region { dee, bo, di, bos, a, .. } = set_up_region()
+    Town { dee, ann, bo, cy, di, .. } = set_up_town()
+    _ = cy.file()
+    (a, _, bos) = both_file(ann, bo)
     second = bo.file().id
     expect dee.split(a, [bos]).status() == 201
     d = dee.split(a, [second]).int_at("id")
@@ -55,7 +65,9 @@ test "the incident that a merge leaves has been on a feeder since the earlier of
 
 test "an incident that leaves a feeder and comes back starts its time there again" {
   with_server(() => {
-    Region { dee, south, cy, di, anns, bos, a, c, .. } = set_up_region()
+    Town { dee, south, ann, bo, cy, di, .. } = set_up_town()
+    c = cy.file().incident_id
+    (a, anns, bos) = both_file(ann, bo)
     expect dee.move(c, [cy.file().id], a).status() == 200
     expect dee.move(a, [anns, bos], c).status() == 200 and dee.move(c, [anns], a).status() == 200
     expect di.file().incident_id == c and add_customer("ed", south).file().incident_id == c

@@ -2,7 +2,7 @@
 import random
 import server/scenarios
 import ./cast { Cast, hazards, incident_views, own_reports, with_cast }
-import ./helpers { Region, add_customer, ids_in, set_up_region, with_server }
+import ./helpers { Town, add_customer, both_file, ids_in, set_up_town, with_server }
 import ./model { Action, Hazard, Model, Stage, Who }
 
 with scenarios
@@ -326,7 +326,9 @@ test "moving or splitting off neighbors' reports never changes where a first rep
 ) {
   set_time_limit(120s)
   with_server(() => {
-    Region { dee, north, south, .. } = set_up_region()
+    Town { dee, north, south, ann, bo, cy, .. } = set_up_town()
+    _ = cy.file()
+    _ = both_file(ann, bo)
     feeders: List<(Text, Int)> = [("North", north), ("South", south)]
     var joined = feeders.map(((_, id)) => add_customer("new", id).file().incident_id)
     for step in regroupings(seed, 12) {
