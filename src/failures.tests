@@ -3,7 +3,10 @@ import sql
 import server/scenarios { Reply, wait }
 import server/test_db
 import ./cast { Cast, Storm, incident_views, with_cast }
-import ./helpers { admin, count, refusal_of }
+import ./helpers {
+  add_crew, add_customer, add_dispatcher, add_feeder, admin, both_file, count, ids_in, refusal_of,
+  with_server,
+}
 import ./model { Action, Answer }
 
 with scenarios
@@ -80,6 +83,28 @@ test "whatever fails, a clearing clears all of its hazards, or none" {
     fires = [cast.start_fire(edit storm), cast.start_fire(edit storm)]
     clear = Action.clear(storm.wide, :crew(cast.red.id), fires, "Put out")
     expect_whole_or_none(cast, storm, clear, () => simulate(() => cast.send(clear)))
+  })
+}
+
+// A long search found these faults, which the gate's shorter one may miss. They reset every
+// connection just after the split is sent, and it still runs on and commits. They only do that
+// after these exact steps, so this test can't use the town.
+const reset_during_split: Str =
+  "random_fault(step, 1), random_fault(step, 4), order(3248624000), dice(812156)"
+
+test "a split whose client is cut off runs on, and happens entirely" {
+  with_server(() => {
+    north = add_feeder("North")
+    (a, anns, bos) = both_file(add_customer("ann", north), add_customer("bo", north))
+    dee = add_dispatcher("dee")
+    _ = (add_crew("Red"), add_crew("Blue"))
+
+    reply = simulate(replay: reset_during_split, () => dee.split(a, [bos]))
+    expect reply.end is :truncated  // If this fails, the faults no longer land where they did.
+    wait(30s)
+
+    [b, _] = ids_in(dee.client.get("/incidents")) else panic("the split didn't start one incident")
+    expect dee.reports_in(a) == [anns] and dee.reports_in(b) == [bos]
   })
 }
 

@@ -197,3 +197,20 @@ pub fn Person.send_crew(self, crew: Person, incident_id: Int, stage: Str) {
   expect @assign(incident_id, crew).status() == 200
   expect crew.record(incident_id, stage).status() == 201
 }
+
+pub fn Person.progress_count(self, id: Int) -> Int {
+  @client.get("/incidents/{id}/progress").int_at("items.size")
+}
+
+fn stage_at(reply: Reply, path: Str) -> Text { reply.json_at(path).replace(`"`, "") }
+
+pub fn crew_and_stage(summary: Reply) -> (Int, Text) {
+  (summary.int_at("crew_id"), stage_at(summary, "stage"))
+}
+
+// Returns the stage of a customer's latest report, whose incident has to have a crew.
+pub fn stage_for(customer: Person) -> Text {
+  reports = customer.client.get("/reports")
+  expect reports.json_at("items.0.has_crew") == "true"
+  stage_at(reports, "items.0.stage")
+}

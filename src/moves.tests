@@ -56,22 +56,6 @@ test "a move leaves each incident its crew, its stage and its progress" {
   })
 }
 
-test "a customer's new reports follow the ones that were moved" {
-  with_server(() => {
-    Town { dee, ann, bo, cy, .. } = set_up_town()
-    (a, _, bos) = both_file(ann, bo)
-    c = cy.file().incident_id
-    _ = dee.move(a, [bos], c)
-    second = bo.file()
-    expect second.incident_id == c
-
-    back = dee.move(c, [bos, second.id, bos], a)
-    expect back.int_at("reports") == 3 and back.int_at("customers") == 2
-    expect dee.incident(c).json_at("feeders") == `["South"]`
-    expect bo.file().incident_id == a
-  })
-}
-
 test "live and cleared hazards move with their reports" {
   with_server(() => {
     Town { dee, red, ann, bo, cy, .. } = set_up_town()

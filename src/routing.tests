@@ -7,6 +7,35 @@ import ./helpers {
 
 with scenarios
 
+test "after a split, a report joins its customer's own incident, or else the one longest on the feeder" {
+  with_server(() => {
+    Town { dee, ann, bo, di, .. } = set_up_town()
+    (a, _, bos) = both_file(ann, bo)
+    b = dee.split(a, [bos]).int_at("id")
+    expect bo.file().incident_id == b and ann.file().incident_id == a
+    expect di.file().incident_id == a
+
+    _ = dee.close(a)
+    expect ann.file().incident_id == b
+  })
+}
+
+test "a customer's new reports follow the ones that were moved" {
+  with_server(() => {
+    Town { dee, ann, bo, cy, .. } = set_up_town()
+    (a, _, bos) = both_file(ann, bo)
+    c = cy.file().incident_id
+    _ = dee.move(a, [bos], c)
+    second = bo.file()
+    expect second.incident_id == c
+
+    back = dee.move(c, [bos, second.id, bos], a)
+    expect back.int_at("reports") == 3 and back.int_at("customers") == 2
+    expect dee.incident(c).json_at("feeders") == `["South"]`
+    expect bo.file().incident_id == a
+  })
+}
+
 test "a moved report draws its own customer's reports after it, and no neighbor's" {
   with_server(() => {
     Town { dee, red, ann, bo, cy, di, .. } = set_up_town()

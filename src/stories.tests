@@ -116,7 +116,7 @@ fn check_story(story: [Step], first_to_report: [Who] = [0, 1, 3, 4]) {
   })
 }
 
-test "the server agrees with plain lists" (story: Story) {
+test "the server agrees with the model through any story" (story: Story) {
   set_time_limit(120s)
   check_story(story)
 }
@@ -124,7 +124,7 @@ test "the server agrees with plain lists" (story: Story) {
 // A drawn story seldom gets as far as a repair, so these begin after one.
 type Sequel = List<Step> where it.size <= 8
 
-test "the server agrees with plain lists after a repair" (other: Stage, sequel: Sequel) {
+test "the server agrees with the model after a repair" (other: Stage, sequel: Sequel) {
   set_time_limit(120s)
   opening: List<Step> = [
     :file(2),
@@ -147,21 +147,21 @@ const others: List<List<Step>> = [
   [:assign(1, :red), :record(1, :en_route)],
 ]
 
-test "the server agrees with plain lists as a repaired incident is merged with any other" {
+test "the server agrees with the model as a repaired incident is merged with any other" {
   set_time_limit(120s)
   check_story(repair + others[each(0..5)] + [each(Step.merge(0, 1), :merge(1, 0))])
 }
 
-test "the server agrees with plain lists as a report moves to or from a repaired incident" {
+test "the server agrees with the model as a report moves to or from a repaired incident" {
   set_time_limit(120s)
   check_story(repair + others[each(0..5)] + [each(Step.move(0, 0b01, 1), :move(1, 0b01, 0))])
 }
 
-test "the server agrees with plain lists as anyone reports after a repair on two feeders" {
+test "the server agrees with the model as anyone reports after a repair on two feeders" {
   check_story([:merge(0, 1), :assign(1, :red), :record(1, :repaired), :file(each(0..5))])
 }
 
-test "the server agrees with plain lists through merges and splits across feeders" {
+test "the server agrees with the model through merges and splits across feeders" {
   check_story([
     :file(2),
     :assign(0, :red),
@@ -180,7 +180,7 @@ test "the server agrees with plain lists through merges and splits across feeder
   ])
 }
 
-test "the server agrees with plain lists as two crews' incidents change hands" {
+test "the server agrees with the model as two crews' incidents change hands" {
   check_story([
     :file(2),
     :assign(0, :red),
@@ -203,7 +203,7 @@ test "the server agrees with plain lists as two crews' incidents change hands" {
   ])
 }
 
-test "the server agrees with plain lists beside live and cleared hazards" (sequel: Sequel) {
+test "the server agrees with the model beside live and cleared hazards" (sequel: Sequel) {
   set_time_limit(120s)
   opening: List<Step> = [
     :warn(0, :fire),
@@ -214,7 +214,7 @@ test "the server agrees with plain lists beside live and cleared hazards" (seque
   check_story(opening + sequel)
 }
 
-test "the server agrees with plain lists as hazards meet repairs, and change hands" {
+test "the server agrees with the model as hazards meet repairs, and change hands" {
   check_story([
     :assign(0, :red),
     :record(0, :repaired),
@@ -236,7 +236,7 @@ test "the server agrees with plain lists as hazards meet repairs, and change han
   ])
 }
 
-test "the server agrees with plain lists as moves carry hazards and feeders between crews" {
+test "the server agrees with the model as moves carry hazards and feeders between crews" {
   check_story([
     :assign(0, :red),
     :record(0, :repaired),
@@ -270,7 +270,7 @@ fn histories(id: Int, crew: Int, who: Who) -> List<List<Action>> {
   ]
 }
 
-test "the server agrees with plain lists as either crew is offered an incident with any history" {
+test "the server agrees with the model as either crew is offered an incident with any history" {
   (past, is_red) = (each(0..7), each(true, false))
   with_cast(cast => {
     var model = Model()
@@ -282,7 +282,7 @@ test "the server agrees with plain lists as either crew is offered an incident w
 }
 
 // The second merge shows whether the crew that the first one kept had finished.
-test "the server agrees with plain lists as crews with any two histories are merged, and then a third" {
+test "the server agrees with the model as crews with any two histories are merged, and then a third" {
   set_time_limit(120s)
   (reds, blues) = (each(0..7), each(0..7))
   with_cast(cast => {
@@ -315,7 +315,7 @@ fn regroupings(seed: u64, count: Size) -> List<Step> {
   })
 }
 
-test "the server agrees with plain lists as first reports follow any regrouping" (seed: u64) {
+test "the server agrees with the model as first reports follow any regrouping" (seed: u64) {
   set_time_limit(120s)
   check_story(regroupings(seed, 8) + [:file(3), :file(4), :file(0)], [0, 0, 0, 1, 1, 1, 2, 2])
 }
