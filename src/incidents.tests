@@ -1,5 +1,8 @@
 import server/scenarios
-import ./helpers { add_crew, add_customer, add_dispatcher, add_feeder, admin, ids_in, with_server }
+import ./helpers {
+  Town, add_crew, add_customer, add_dispatcher, add_feeder, admin, both_file, ids_in, set_up_town,
+  with_server,
+}
 
 with scenarios
 
@@ -22,6 +25,31 @@ test "a dispatcher sees each incident, with its feeder and its reports" {
     for path in ["/incidents/99", "/incidents/99/reports"] { expect dee.get(path).status() == 404 }
     for path in ["/incidents", "/incidents/{id}", "/incidents/{id}/reports"] {
       expect ann.client.get(path).status() == 403 and admin().get(path).status() == 403
+    }
+  })
+}
+
+test "incidents are listed newest first, by status and in pages" {
+  with_server(() => {
+    Town { dee, red, ann, bo, cy, .. } = set_up_town()
+    c = cy.file().incident_id
+    (a, _, bos) = both_file(ann, bo)
+    _ = dee.assign(a, red)
+    b = dee.split(a, [bos]).int_at("id")
+    expect dee.merge(a, c).status() == 200 and dee.close(b).status() == 200
+
+    for (status, id) in [("merged", a), ("closed", b), ("open", c)] {
+      path = "/incidents?status={status}"
+      expect ids_in(dee.client.get(path)) == [id]
+      expect ids_in(red.client.get(path)) == if id == b { [] } else { [id] }
+    }
+
+    first = dee.client.get("/incidents?limit=1")
+    expect ids_in(first) == [b]
+    expect ids_in(dee.client.get("/incidents?after={first.text_at("next")}")) == [a, c]
+    expect ids_in(dee.client.get("/incidents?limit=1000")) == [b, a, c]
+    for bad in ["status=Open", "limit=0", "limit=1001", "after=junk"] {
+      for person in [dee, red] { expect person.client.get("/incidents?{bad}").status() == 400 }
     }
   })
 }

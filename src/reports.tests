@@ -1,7 +1,8 @@
 import tasks
 import server/scenarios { move_clock }
 import ./helpers {
-  add_crew, add_customer, add_dispatcher, add_feeder, admin, count, refusal_of, with_server,
+  Town, add_crew, add_customer, add_dispatcher, add_feeder, admin, both_file, count, ids_in,
+  is_conflict, refusal_of, set_up_town, with_server,
 }
 
 with scenarios
@@ -63,6 +64,17 @@ test "whatever fails, a report that's retried under its key is filed once" {
   })
 }
 
+test "another report under the same key is refused" {
+  with_server(() => {
+    Town { ann, bo, .. } = set_up_town()
+    _ = both_file(ann, bo)
+    keyed = bo.under_key("k").client
+    expect keyed.post("/reports", `{"description":"Dark"}`).status() == 201
+    expect is_conflict(keyed.post("/reports", `{"description":"Still dark"}`), "key_reused")
+    expect ids_in(bo.client.get("/reports")).size == 2
+  })
+}
+
 test "a customer files at most 100 reports a day" {
   with_server(() => {
     north = add_feeder("North")
@@ -74,6 +86,23 @@ test "a customer files at most 100 reports a day" {
 
     move_clock(25h)
     _ = ann.file()
+  })
+}
+
+test "each report counts toward the limit for 24 hours from when it was filed" {
+  with_server(() => {
+    di = set_up_town().di
+    _ = di.file()
+    move_clock(12h)
+    for _ in 0..99 { _ = di.file() }
+
+    move_clock(11h)
+    refused = di.client.post("/reports", `{}`)
+    expect refused.status() == 429 and refused.text_at("code") == "too_many_reports"
+
+    move_clock(2h)
+    _ = di.file()
+    expect di.client.post("/reports", `{}`).status() == 429
   })
 }
 
