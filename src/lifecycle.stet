@@ -12,29 +12,72 @@ pub Status is Json, Row
 pub type Stage = en_route | on_site | repairing | repaired
 pub Stage is Json, Row
 
-pub data Incident {
-  id: IncidentId,
-  status: Status,
-  crew_id: CrewId?,
-  stage: Stage?,
-  // Its crew's last word was `repaired`, and it has had more reports since.
-  is_repair_cleared: Bool,
-  closed_at: Moment?,
-  closed_by: DispatcherId?,
-  merged_into: IncidentId?,
+// An incident's row. Its crew, its stage and `is_repair_cleared` are changed together, as a `Job`.
+pub type Incident {
+  pub readonly id: IncidentId,
+  pub readonly status: Status,
+  pub readonly crew_id: CrewId?,
+  pub readonly stage: Stage?,
+  pub readonly is_repair_cleared: Bool,
+  pub readonly closed_at: Moment?,
+  pub readonly closed_by: DispatcherId?,
+  pub readonly merged_into: IncidentId?,
 }
+  // The table's constraints `stage_has_crew` and `cleared_repair_has_crew` say the same.
+  claim @stage is none or @crew_id is not none
+  claim not @is_repair_cleared or (@crew_id is not none and @stage is none)
 
 pub Incident is Row
 
-fn Incident.is_repaired(self) -> Bool { @stage is some(:repaired) }
+// ## A crew's job
+
+// Who is on an incident, and how far they've got.
+type Job =
+  | unassigned
+  | assigned(CrewId)  // It has recorded nothing yet.
+  | recorded(CrewId, Stage)
+  | repair_cleared(CrewId)  // Its last word was `repaired`, but more reports have come since.
+
+fn Incident.job(self) -> Job {
+  crew = @crew_id else return :unassigned
+  if @stage is some(stage) { return :recorded(crew, stage) }
+  if @is_repair_cleared { :repair_cleared(crew) } else { :assigned(crew) }
+}
+
+fn Incident.with_job(self, job: Job) -> Incident {
+  (crew_id, stage): (CrewId?, Stage?) = match job {
+    :unassigned => (none, none)
+    :assigned(crew) | :repair_cleared(crew) => (crew, none)
+    :recorded(crew, recorded) => (crew, recorded)
+  }
+
+  Incident { ..self, crew_id, stage, is_repair_cleared: job is :repair_cleared(_) }
+}
+
+fn Job.is_repaired(self) -> Bool { self is :recorded(_, :repaired) }
+
+// A `repaired` isn't true of a report that comes in unrepaired, whether it's new, moved or merged.
+fn Job.with_repair_cleared(self) -> Job {
+  if self is :recorded(crew, :repaired) { :repair_cleared(crew) } else { self }
+}
+
+// The claims use these two, which read the row and not its `Job`, so that a slip there can't change
+// them too.
 
 // A crew has finished from when it records `repaired` until it records another stage or is taken
 // off, even if the stage is cleared meanwhile.
-pub fn Incident.has_finished(self) -> Bool {
-  claim result == (@stage is some(:repaired) or @is_repair_cleared)
+pub spec fn Incident.has_finished(self) -> Bool { @stage is some(:repaired) or @is_repair_cleared }
 
-  @is_repaired() or @is_repair_cleared
+// A `repaired` becomes no stage, its crew has still finished, and nothing else changes.
+pub spec fn Incident.without_repaired(self) -> Incident {
+  Incident {
+    ..self,
+    stage: if @stage is some(:repaired) { none } else { @stage },
+    is_repair_cleared: @stage is some(:repaired) or @is_repair_cleared,
+  }
 }
+
+// ## Changing one incident
 
 pub fn Incident.check_open(self) {
   claim succeeds == (@status == :open)
@@ -74,7 +117,7 @@ pub fn Incident.assigned(self, crew_id: CrewId?, if_unassigned: Bool) -> Inciden
     fail error.conflict("The incident has another crew.", code: "crew_assigned")
   }
 
-  Incident { ..self, crew_id, stage: none, is_repair_cleared: false }
+  @with_job(if crew_id is some(crew) { :assigned(crew) } else { :unassigned })
 }
 
 pub fn Incident.advanced(self, by: Crew, stage: Stage, has_live_hazard: Bool) -> Incident {
@@ -90,25 +133,16 @@ pub fn Incident.advanced(self, by: Crew, stage: Stage, has_live_hazard: Bool) ->
   if @crew_id != some(by.id) { fail error.not_found() }
   @check_open()
   if stage == :repaired { check_safe(has_live_hazard) }
-  Incident { ..self, stage, is_repair_cleared: false }
+  @with_job(:recorded(by.id, stage))
 }
 
-// Returns the incident as it is once a new report has joined it.
-pub fn Incident.reported(self) -> Incident {
+// Returns the incident as it is once it has taken in a report that nobody has repaired.
+pub fn Incident.with_unrepaired_report(self) -> Incident {
   claim succeeds == (@status == :open)
   claim if succeeds { result == @without_repaired() }
 
   @check_open()
-  if @is_repaired() { Incident { ..self, stage: none, is_repair_cleared: true } } else { self }
-}
-
-// A `repaired` becomes no stage, its crew has still finished, and nothing else changes.
-pub spec fn Incident.without_repaired(self) -> Incident {
-  Incident {
-    ..self,
-    stage: if @stage is some(:repaired) { none } else { @stage },
-    is_repair_cleared: @stage is some(:repaired) or @is_repair_cleared,
-  }
+  @with_job(@job().with_repair_cleared())
 }
 
 pub fn Incident.closed(self, by: Dispatcher, now: Moment, has_live_hazard: Bool) -> Incident {
@@ -120,62 +154,30 @@ pub fn Incident.closed(self, by: Dispatcher, now: Moment, has_live_hazard: Bool)
   Incident { ..self, status: :closed, closed_at: now, closed_by: by.id }
 }
 
-spec fn Incident.has_busy_crew(self) -> Bool { @crew_id is not none and not @has_finished() }
-
-spec fn is_just_one_crew_busy(a: Incident, b: Incident) -> Bool {
-  a.crew_id is not none and b.crew_id is not none and a.has_busy_crew() != b.has_busy_crew()
-}
-
-spec fn Incident.has_crew_of(self, other: Incident) -> Bool {
-  @crew_id == other.crew_id and @has_finished() == other.has_finished()
-}
+// ## Merging
 
 pub data Merger { source: Incident, target: Incident }
 
 // Returns the two incidents as they are once `source` has become part of `target`.
 pub fn merge(source: Incident, target: Incident) -> Merger {
+  // What a merge is.
   claim succeeds == (source.id != target.id and source.status == :open and target.status == :open)
   claim if succeeds {
     result.source.status == :merged and result.source.merged_into == target.id
   }
 
   claim if succeeds {
-    result.target.status == :open and result.target.id == target.id
-  }
-
-  // If both have a crew and just one has finished, the other's carries on.
-  claim if succeeds and is_just_one_crew_busy(source, target) {
-    busy = if source.has_busy_crew() { source } else { target }
-    result.target.has_crew_of(busy) and result.target.stage == busy.stage
-  }
-
-  // Otherwise, if both are repaired, or neither is, the target keeps its crew, or else takes the
-  // source's, along with how far that crew has got.
-  claim if succeeds
-      and not is_just_one_crew_busy(source, target)
-      and (source.stage is some(:repaired)) == (target.stage is some(:repaired)) {
-    kept = if target.crew_id is none { source } else { target }
-    result.target.has_crew_of(kept) and result.target.stage == kept.stage
-  }
-
-  // If just one is, the other's crew carries on. If it has none, the repaired one's has no stage.
-  claim if succeeds and (source.stage is some(:repaired)) != (target.stage is some(:repaired)) {
-    (done, other) = if source.stage is some(:repaired) {
-      (source, target)
-    } else {
-      (target, source)
-    }
-
-    if other.crew_id is none {
-      result.target.has_crew_of(done) and result.target.stage is none
-    } else {
-      result.target.has_crew_of(other) and result.target.stage == other.stage
-    }
+    result.source.crew_id == source.crew_id and result.source.stage == source.stage
   }
 
   claim if succeeds {
-    result.source.crew_id == source.crew_id and result.source.stage == source.stage
+    result.target.status == :open and result.target.id == target.id
   }
+
+  // Which crew it keeps. This one defines the choice, so it changes if README.md's rule does.
+  claim if succeeds { follows_crew_rule(source, target, result.target) }
+
+  // The rest are promises to users, which any other rule would have to keep too.
 
   // No customer who had a crew is left without one.
   claim if succeeds and result.target.crew_id is none {
@@ -199,28 +201,55 @@ pub fn merge(source: Incident, target: Incident) -> Merger {
 
   source.check_open()
   target.check_open()
-
-  Incident { crew_id, stage, is_repair_cleared, .. } = carrying_on(source, target)
   Merger {
     source: Incident { ..source, status: :merged, merged_into: target.id },
-    target: Incident { ..target, crew_id, stage, is_repair_cleared },
+    target: target.with_job(merged_job(source.job(), target.job())),
   }
 }
 
-// Returns the incident whose crew a merge keeps, with the stage that it then has.
-fn carrying_on(source: Incident, target: Incident) -> Incident {
+// A merge keeps the crew that's likelier to mend whatever is still dark. In a tie that's the
+// target's, as the dispatcher chose to keep that incident.
+fn merged_job(source: Job, target: Job) -> Job {
+  kept = if priority(source) > priority(target) { source } else { target }
+  if source.is_repaired() and target.is_repaired() { kept } else { kept.with_repair_cleared() }
+}
+
+table priority(job: Job) -> Int {
+  :unassigned                     => 0  // Any crew is better than none.
+  :recorded(_, :repaired)         => 1  // It has finished, and nobody has said otherwise.
+  :repair_cleared(_)              => 2  // It has finished, but has unrepaired reports to go back to.
+  :assigned(_) or :recorded(_, _) => 3  // It's still on the job.
+}
+
+// README.md's three cases, in its order. `left` is the incident that the merge leaves.
+spec fn follows_crew_rule(source: Incident, target: Incident, left: Incident) -> Bool {
   have_crews = source.crew_id is not none and target.crew_id is not none
+  is_source_repaired = source.stage is some(:repaired)
   if have_crews and source.has_finished() != target.has_finished() {
-    return if source.has_finished() { target } else { source }
+    left.carries_on(if source.has_finished() { target } else { source })
+  } else if is_source_repaired != (target.stage is some(:repaired)) {
+    (done, other) = if is_source_repaired { (source, target) } else { (target, source) }
+    if other.crew_id is none {
+      left.has_crew_of(done) and left.stage is none
+    } else {
+      left.carries_on(other)
+    }
+  } else {
+    left.carries_on(if target.crew_id is none { source } else { target })
   }
-
-  if source.is_repaired() == target.is_repaired() {
-    return if target.crew_id is none { source } else { target }
-  }
-
-  (done, other) = if source.is_repaired() { (source, target) } else { (target, source) }
-  if other.crew_id is none { done.reported() } else { other }
 }
+
+spec fn Incident.has_busy_crew(self) -> Bool { @crew_id is not none and not @has_finished() }
+
+spec fn Incident.has_crew_of(self, other: Incident) -> Bool {
+  @crew_id == other.crew_id and @has_finished() == other.has_finished()
+}
+
+spec fn Incident.carries_on(self, other: Incident) -> Bool {
+  @has_crew_of(other) and @stage == other.stage
+}
+
+// ## Moving and splitting
 
 // Returns `target` as it is once some of `source`'s reports have been moved there. The source stays
 // as it was.
@@ -237,7 +266,7 @@ pub fn move(source: Incident, target: Incident) -> Incident {
 
   source.check_open()
   target.check_open()
-  if source.is_repaired() { target } else { target.reported() }
+  if source.job().is_repaired() { target } else { target.with_unrepaired_report() }
 }
 
 pub type Departure = split | move

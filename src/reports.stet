@@ -78,7 +78,7 @@ fn file_report(customer: Customer, edit tx: Tx, new: NewReport) -> Created<OwnRe
 
 fn clear_repair(customer: Customer, edit tx: Tx, id: IncidentId) {
   incident = lock_incident(customer, edit tx, id)
-  tx.save(access.incidents_to_join(customer), incident, incident.reported())
+  tx.save(access.incidents_to_join(customer), incident, incident.with_unrepaired_report())
 }
 
 fn lock_incident(customer: Customer, edit tx: Tx, id: IncidentId) -> Incident {
