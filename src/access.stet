@@ -152,14 +152,15 @@ pub type Clearings {}
 Clearings is tables.Shared { name = "clearing" }
 
 // ## Progress
+// Each row is one entry in an incident's history.
 
-pub type Updates {}
-pub type UpdateId = Id<Updates>
-Updates is tables.Shared { name = "progress" }
+pub type Progress {}
+pub type ProgressId = Id<Progress>
+Progress is tables.Shared { name = "progress" }
 
-pub Updates is row_ids.Table {
+pub Progress is row_ids.Table {
   Key = Int
-  fn column() -> row_ids.Column { Updates.whole().ids_in("id") }
+  fn column() -> row_ids.Column { Progress.whole().ids_in("id") }
 }
 
 // ## What staff see
@@ -172,7 +173,7 @@ pub type Scope {
   pub readonly coverage: sql.Rows<Coverage>,
   pub readonly feeders: sql.Rows<Feeders>,
   pub readonly reports: sql.Rows<Reports>,
-  updates: sql.Rows<Updates>,
+  progress: sql.Rows<Progress>,
 }
 
 // A dispatcher sees everything. A crew sees the incidents that it's assigned, and who reported
@@ -191,13 +192,13 @@ pub fn scope(responder: Responder) -> Scope {
     coverage: Coverage.rows().read_only(),
     feeders: Feeders.rows().read_only(),
     reports: Reports.rows().read_only(),
-    updates: Updates.rows().read_only(),
+    progress: Progress.rows().read_only(),
   }
 
   if responder.only_for is some(crew) {
     scope.incidents = scope.incidents.where(assigned_to(crew))
     scope.reports = scope.reports.where("incident_id in (select i.id from {scope.incidents} i)")
-    scope.updates = scope.updates.where("incident_id in (select i.id from {scope.incidents} i)")
+    scope.progress = scope.progress.where("incident_id in (select i.id from {scope.incidents} i)")
   }
 
   scope
@@ -253,8 +254,8 @@ pub fn Scope.live_hazards(self) -> sql.Rows<LiveHazard> {
     """
 }
 
-pub fn Scope.updates_in(self, incident: IncidentId) -> sql.Rows<Updates> {
-  @updates.where("incident_id = {incident}")
+pub fn Scope.progress_in(self, incident: IncidentId) -> sql.Rows<Progress> {
+  @progress.where("incident_id = {incident}")
 }
 
 // ## What staff change
@@ -270,7 +271,7 @@ pub fn coverage_to_dispatch(_: Dispatcher) -> sql.Writable<Coverage, sql.Everyon
 }
 
 pub fn reports_to_move(_: Dispatcher) -> sql.Writable<Reports, sql.Everyone> { Reports.rows() }
-pub fn updates_to_move(_: Dispatcher) -> sql.Writable<Updates, sql.Everyone> { Updates.rows() }
+pub fn progress_to_move(_: Dispatcher) -> sql.Writable<Progress, sql.Everyone> { Progress.rows() }
 
 pub fn feeders_to_lock(
   _: Responder,
@@ -285,8 +286,8 @@ pub fn incidents_to_repair(crew: Crew) -> sql.Writable<Incidents, sql.Everyone> 
   Incidents.rows().restrict_to(assigned_to(crew.id))
 }
 
-pub fn own_updates(crew: Crew) -> sql.Writable<Updates, sql.Everyone> {
-  Updates.rows().restrict_to("crew_id = {crew.id}")
+pub fn own_progress(crew: Crew) -> sql.Writable<Progress, sql.Everyone> {
+  Progress.rows().restrict_to("crew_id = {crew.id}")
 }
 
 pub fn reports_to_clear(

@@ -5,7 +5,7 @@ import server/scenarios { Reply }
 import ./helpers { Person, with_rows, with_token }
 import ./model {
   Action, Answer, HazardLine, IncidentView, Model, OwnReport, ReportLine, Stage, Summary,
-  UpdateLine,
+  ProgressLine,
 }
 
 pub data Cast { customers: List<Person>, dee: Person, red: Person, blue: Person }
@@ -145,7 +145,7 @@ pub fn incident_views(person: Person) -> List<IncidentView> {
   items<Summary>(person, "/incidents").map(summary => IncidentView {
     summary,
     reports: items<ReportLine>(person, "/incidents/{summary.id}/reports"),
-    progress: items<UpdateLine>(person, "/incidents/{summary.id}/progress"),
+    progress: items<ProgressLine>(person, "/incidents/{summary.id}/progress"),
   })
 }
 

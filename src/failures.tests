@@ -104,7 +104,7 @@ test "a split whose client is cut off runs on, and happens entirely" {
     wait(30s)
 
     [b, _] = ids_in(dee.client.get("/incidents")) else panic("the split didn't start one incident")
-    expect dee.reports_in(a) == [anns] and dee.reports_in(b) == [bos]
+    expect dee.report_ids_in(a) == [anns] and dee.report_ids_in(b) == [bos]
   })
 }
 

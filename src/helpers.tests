@@ -171,8 +171,7 @@ pub fn Person.merge(self, source: Int, target: Int) -> Reply {
 
 pub fn Person.incident(self, id: Int) -> Reply { @client.get("/incidents/{id}") }
 
-// Returns the ids of an incident's reports.
-pub fn Person.reports_in(self, incident_id: Int) -> List<Int> {
+pub fn Person.report_ids_in(self, incident_id: Int) -> List<Int> {
   ids_in(@client.get("/incidents/{incident_id}/reports"))
 }
 

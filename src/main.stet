@@ -131,7 +131,7 @@ claim before lifecycle.Incident.closed(incident, _, _, _) inside db.change {
 claim before regroup.move_reports(_, _, from, _, _) inside db.change { keeps_reports_out(from) }
 
 // So none can arrive between the look at them and their move.
-claim before regroup.reports_in(_, _, id) inside db.change {
+claim before regroup.report_ids_in(_, _, id) inside db.change {
   any locks.feeders_of(_, _, ids) returned _ { ids.has(id) }
 }
 
@@ -145,7 +145,7 @@ claim before regroup.move_reports(_, _, from, _, _) inside db.change {
 // A merge moves all of its source's reports to its target. A split or a move takes just those that
 // its check accepted, given the reports that it found in that incident. A split takes them to an
 // incident that it has started, and a move to one that it has made ready for them.
-claim never uses access.reports_to_move except [regroup.move_reports, regroup.reports_in]
+claim never uses access.reports_to_move except [regroup.move_reports, regroup.report_ids_in]
 
 claim before regroup.move_reports(_, _, from, to, which) inside db.change {
   match which {
@@ -179,7 +179,7 @@ spec fn is_ready_for(from: access.IncidentId, to: access.IncidentId) -> Bool {
 }
 
 spec fn may_leave(from: access.IncidentId, ids: [access.ReportId]) -> Bool {
-  any regroup.reports_in(_, _, searched) returned found {
+  any regroup.report_ids_in(_, _, searched) returned found {
     searched == from and any lifecycle.check_leaving(held, named, _) returned _ {
       held == Set.of(found) and named == Set.of(ids)
     }
@@ -285,9 +285,9 @@ claim before hazards.add_clearing(by, _, _, new, status) inside db.change {
 // ## Crews
 
 // Progress is only recorded on an open incident, by the crew that's assigned to it.
-claim never uses access.own_updates except [progress.add_update]
+claim never uses access.own_progress except [progress.add_progress]
 
-claim before progress.add_update(crew, _, id, _) inside db.change {
+claim before progress.add_progress(crew, _, id, _) inside db.change {
   any db.Tx.find_for_update<lifecycle.Incident>(_, _, _) returned some(locked) {
     locked.id == id and locked.status == :open and locked.crew_id == some(crew.id)
   }
@@ -308,7 +308,7 @@ claim before access.Scope.reports_in(_, id) inside http.run_route {
   any incidents.find_visible(_, _, _) returned found { found.id == id }
 }
 
-claim before access.Scope.updates_in(_, id) inside http.run_route {
+claim before access.Scope.progress_in(_, id) inside http.run_route {
   any incidents.find_visible(_, _, _) returned found { found.id == id }
 }
 

@@ -14,7 +14,7 @@ test "a merged incident's reports move, and its feeder's new reports follow them
     Filed { id: cys, incident_id: c } = cy.file()
     merged = dee.merge(a, c)
     expect merged.json_at("feeders") == `["North","South"]` and merged.int_at("customers") == 3
-    expect dee.reports_in(c) == [anns, bos, cys]
+    expect dee.report_ids_in(c) == [anns, bos, cys]
 
     emptied = dee.incident(a)
     expect emptied.text_at("status") == "merged" and emptied.int_at("reports") == 0
@@ -38,7 +38,7 @@ test "only a dispatcher merges, and only two different open incidents" {
     expect dee.merge(a, 99).status() == 404 and dee.merge(99, a).status() == 404
     _ = dee.close(c)
     expect dee.merge(a, c).status() == 409 and dee.merge(c, a).status() == 409
-    expect dee.reports_in(a) == [anns, bos]
+    expect dee.report_ids_in(a) == [anns, bos]
   })
 }
 
@@ -51,7 +51,7 @@ test "a report that races with a merge ends up in the incident that's left" {
       simulate(only: [], () => { tasks.all(() => dee.merge(a, c), () => ann.file()) })
 
     expect merged.status() == 200 and count("select count(*) from incident") == 2
-    expect dee.reports_in(c) == [anns, bos, cys, filed.id]
+    expect dee.report_ids_in(c) == [anns, bos, cys, filed.id]
   })
 }
 
@@ -63,7 +63,7 @@ test "when two incidents are merged into each other at once, one is left with ev
     statuses =
       simulate(only: [], () => tasks.map_index(2, i => dee.merge(ids[i], ids[1 - i]).status()))
     expect statuses.sorted() == [200, 409]
-    expect dee.reports_in(if statuses[0] == 200 { ids[1] } else { ids[0] }).size == 3
+    expect dee.report_ids_in(if statuses[0] == 200 { ids[1] } else { ids[0] }).size == 3
   })
 }
 

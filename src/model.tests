@@ -29,7 +29,7 @@ pub type Action =
 // The server's answer to an action. A refusal has only its status.
 pub data Answer {
   status: Int,
-  id: Int = 0,        // the report, the update or the incident that it shows
+  id: Int = 0,        // the report, the entry or the incident that it shows
   incident: Int = 0,  // where a report went
   reports: Int = 0,   // how many an incident has
   has_crew: Bool = false,
@@ -56,7 +56,7 @@ fn Report.hazard_status(self) -> HazardStatus? {
   if @is_live() { :live } else { @cleared?.status }
 }
 
-data Update { id: Int, crew: Int, stage: Stage, incident: Int }
+data ProgressEntry { id: Int, crew: Int, stage: Stage, incident: Int }
 
 data Presence { incident: Int, feeder: Text }
 
@@ -64,7 +64,7 @@ pub type Model {
   incidents: List<Incident> = [],
   presences: List<Presence> = [],  // The longer that one has lasted, the earlier it is.
   reports: List<Report> = [],
-  updates: List<Update> = [],
+  progress: List<ProgressEntry> = [],
 }
 
 pub fn Model.new() -> Model { Model {} }
@@ -100,7 +100,7 @@ pub fn Model.apply(edit self, action: Action, gave: Answer) -> Answer {
     :close(id) => @close(id)
     :assign(id, crew) => @assign(id, crew)
     :offer(id, crew) => @offer(id, crew)
-    :record(id, crew, stage) => @record(Update { id: gave.id, crew, stage, incident: id })
+    :record(id, crew, stage) => @record(ProgressEntry { id: gave.id, crew, stage, incident: id })
   }
 
   @update_presences()
@@ -166,8 +166,8 @@ fn Model.merge(edit self, source: Int, target: Int) -> Answer {
     if report.incident == source { report.incident = target }
   }
 
-  for edit update in @updates {
-    if update.incident == source { update.incident = target }
+  for edit entry in @progress {
+    if entry.incident == source { entry.incident = target }
   }
 
   for edit presence in @presences {
@@ -273,15 +273,15 @@ fn Model.offer(edit self, id: Int, crew: Int) -> Answer {
   @assign(id, crew)
 }
 
-fn Model.record(edit self, update: Update) -> Answer {
-  at = @at(update.incident)
-  if @incidents[at].crew != some(update.crew) { return Answer { status: 404 } }
-  if not @is_open(update.incident) { return Answer { status: 409 } }
-  if update.stage == :repaired and @live_in(update.incident) > 0 { return Answer { status: 409 } }
-  @incidents[at].stage = update.stage
-  @incidents[at].has_finished = update.stage == :repaired
-  @updates.push(update)
-  Answer { status: 201, id: update.id, has_crew: true, stage: update.stage }
+fn Model.record(edit self, entry: ProgressEntry) -> Answer {
+  at = @at(entry.incident)
+  if @incidents[at].crew != some(entry.crew) { return Answer { status: 404 } }
+  if not @is_open(entry.incident) { return Answer { status: 409 } }
+  if entry.stage == :repaired and @live_in(entry.incident) > 0 { return Answer { status: 409 } }
+  @incidents[at].stage = entry.stage
+  @incidents[at].has_finished = entry.stage == :repaired
+  @progress.push(entry)
+  Answer { status: 201, id: entry.id, has_crew: true, stage: entry.stage }
 }
 
 // ## Reads
@@ -311,8 +311,8 @@ pub data ReportLine is Json {
 }
 
 pub data HazardLine is Json { id: Int, incident_id: Int, crew_id: Int? }
-pub data UpdateLine is Json { id: Int, crew_id: Int, stage: Stage }
-pub data IncidentView { summary: Summary, reports: List<ReportLine>, progress: List<UpdateLine> }
+pub data ProgressLine is Json { id: Int, crew_id: Int, stage: Stage }
+pub data IncidentView { summary: Summary, reports: List<ReportLine>, progress: List<ProgressLine> }
 
 pub data OwnReport is Json {
   id: Int,
@@ -355,9 +355,9 @@ pub fn Model.seen_by_dispatcher(self) -> List<IncidentView> {
         cleared_note: report.cleared?.note,
       }
     }),
-    progress: @updates
-      .filter(update => update.incident == id)
-      .map(update => UpdateLine { id: update.id, crew_id: update.crew, stage: update.stage })
+    progress: @progress
+      .filter(entry => entry.incident == id)
+      .map(entry => ProgressLine { id: entry.id, crew_id: entry.crew, stage: entry.stage })
       .sorted_by(line => line.id),
   })
 }

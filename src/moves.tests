@@ -22,7 +22,7 @@ test "a moved report is the same report, in the other incident" {
     expect reply.status() == 200 and reply.body == dee.incident(c).body
     expect reply.int_at("reports") == 2 and reply.int_at("customers") == 2
     expect reply.json_at("feeders") == `["North","South"]`
-    expect dee.reports_in(a) == [anns]
+    expect dee.report_ids_in(a) == [anns]
     expect ids_in(dee.client.get("/incidents/unassigned")) == [c, a]
     expect ids_in(dee.client.get("/incidents")) == [c, a]
 
@@ -52,7 +52,7 @@ test "a move leaves each incident its crew, its stage and its progress" {
     }
 
     expect bo.client.get("/reports/{bos}").text_at("stage") == "en_route"
-    expect red.reports_in(a) == [anns] and blue.reports_in(c) == [bos, cys]
+    expect red.report_ids_in(a) == [anns] and blue.report_ids_in(c) == [bos, cys]
   })
 }
 
@@ -105,7 +105,7 @@ test "a move is refused for the role, and then for its body, before its incident
       }
     }
 
-    expect dee.reports_in(a) == [anns, bos]
+    expect dee.report_ids_in(a) == [anns, bos]
   })
 }
 
@@ -120,7 +120,7 @@ test "a move names only its incident's reports, and not all of them" {
     }
 
     expect is_conflict(dee.move(a, [anns, bos], c), "nothing_left")
-    expect dee.reports_in(a) == [anns, bos] and dee.reports_in(c) == [cys]
+    expect dee.report_ids_in(a) == [anns, bos] and dee.report_ids_in(c) == [cys]
   })
 }
 
@@ -145,7 +145,7 @@ test "a move needs both incidents to exist, and then to be open, whichever repor
     // As in a merge, the incident in the path is looked at first.
     _ = dee.close(a)
     expect dee.move(c, [cys], a).body == dee.merge(c, a).body
-    expect dee.reports_in(a) == [anns, bos]
+    expect dee.report_ids_in(a) == [anns, bos]
   })
 }
 
@@ -184,7 +184,7 @@ test "a move whose reply was over 1 MiB gets `already_done` when it's repeated" 
     keyed = dee.under_key("k")
     (first, again) = (keyed.move(2, [1], 1), keyed.move(2, [1], 1))
     expect first.status() == 200 and first.body.size > 1 << 20
-    expect is_conflict(again, "already_done") and dee.reports_in(2) == [2]
+    expect is_conflict(again, "already_done") and dee.report_ids_in(2) == [2]
   })
 }
 
@@ -200,7 +200,7 @@ test "two moves at once can't empty an incident" {
 
     refused = if replies[0].status() == 200 { 1 } else { 0 }
     expect replies[1 - refused].status() == 200 and is_conflict(replies[refused], "nothing_left")
-    expect dee.reports_in(a) == [reports[refused]]
+    expect dee.report_ids_in(a) == [reports[refused]]
   })
 }
 
@@ -215,6 +215,6 @@ test "two moves at once in opposite directions both work" {
     })
 
     expect there.status() == 200 and back.status() == 200
-    expect dee.reports_in(a) == [anns, second] and dee.reports_in(c) == [bos, cys]
+    expect dee.report_ids_in(a) == [anns, second] and dee.report_ids_in(c) == [bos, cys]
   })
 }

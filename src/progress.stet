@@ -5,7 +5,7 @@ import server/db { Page, Tx }
 import server/http { Created }
 import server/row
 import server/verbs { Verbs }
-import ./access { CrewId, IncidentId, UpdateId }
+import ./access { CrewId, IncidentId, ProgressId }
 import ./callers { Crew, Responder, Router }
 import ./directory { Paging }
 import ./hazards
@@ -19,29 +19,34 @@ pub fn add_routes(edit router: Router) {
 }
 
 type Note = Text where it.char_count() <= 2000, "must be at most 2000 characters"
-data NewUpdate is Json { stage: Stage, note: Note = "" }
+data NewProgress is Json { stage: Stage, note: Note = "" }
 
-data Update is Json, Row {
-  id: UpdateId,
+data ProgressEntry is Json, Row {
+  id: ProgressId,
   crew_id: CrewId,
   stage: Stage,
   note: Text,
   recorded_at: Moment,
 }
 
-fn record_progress(crew: Crew, edit tx: Tx, id: IncidentId, new: NewUpdate) -> Created<Update> {
+fn record_progress(
+  crew: Crew,
+  edit tx: Tx,
+  id: IncidentId,
+  new: NewProgress,
+) -> Created<ProgressEntry> {
   // The lock keeps the incident theirs until the commit.
   incident = locks.assigned_incident(crew, edit tx, id)
   has_live_hazard = hazards.any_live(crew.as_responder(), edit tx, incident.id)
   advanced = incident.advanced(crew, new.stage, has_live_hazard)
   tx.save(access.incidents_to_repair(crew), incident, advanced)
-  Created(add_update(crew, edit tx, incident.id, new))
+  Created(add_progress(crew, edit tx, incident.id, new))
 }
 
 // The default time is when the transaction began, which may be before a report that it waited for.
-fn add_update(crew: Crew, edit tx: Tx, id: IncidentId, new: NewUpdate) -> Update {
-  row.required(tx.execute_one<Update>("""
-    insert into {access.own_updates(crew)} (incident_id, crew_id, stage, note, recorded_at)
+fn add_progress(crew: Crew, edit tx: Tx, id: IncidentId, new: NewProgress) -> ProgressEntry {
+  row.required(tx.execute_one<ProgressEntry>("""
+    insert into {access.own_progress(crew)} (incident_id, crew_id, stage, note, recorded_at)
     values ({id}, {crew.id}, {new.stage}, {new.note}, clock_timestamp()) returning *
     """))
 }
@@ -51,7 +56,7 @@ fn list_progress(
   edit tx: Tx,
   id: IncidentId,
   paging: Paging,
-) -> Page<Update> {
+) -> Page<ProgressEntry> {
   incident = incidents.find_visible(responder, edit tx, id)
-  tx.page<Update>(access.scope(responder).updates_in(incident.id), "id", paging.page())
+  tx.page<ProgressEntry>(access.scope(responder).progress_in(incident.id), "id", paging.page())
 }

@@ -51,7 +51,7 @@ fn merge(dispatcher: Dispatcher, edit tx: Tx, id: IncidentId, body: MergeRequest
 
   move_reports(dispatcher, edit tx, source.id, target.id, :all)
   tx.execute("""
-    update {access.updates_to_move(dispatcher)} set incident_id = {target.id}
+    update {access.progress_to_move(dispatcher)} set incident_id = {target.id}
     where incident_id = {source.id}
     """)
   tx.save(access.incidents_to_dispatch(dispatcher), source, merged.source)
@@ -83,7 +83,7 @@ fn split(
   }
 
   locks.one_incident(dispatcher, edit tx, id).check_open()
-  held = reports_in(dispatcher, edit tx, id)
+  held = report_ids_in(dispatcher, edit tx, id)
   lifecycle.check_leaving(Set.of(held), Set.of(body.report_ids), :split)
 
   new_id = start_split(dispatcher, edit tx, id)
@@ -115,7 +115,7 @@ fn move(dispatcher: Dispatcher, edit tx: Tx, id: IncidentId, body: MoveRequest) 
 
   (source, target) = locks.two_incidents(dispatcher, edit tx, id, body.into)
   joined = lifecycle.move(source, target)
-  held = reports_in(dispatcher, edit tx, id)
+  held = report_ids_in(dispatcher, edit tx, id)
   lifecycle.check_leaving(Set.of(held), Set.of(body.report_ids), :move)
 
   tx.save(access.incidents_to_dispatch(dispatcher), target, joined)
@@ -123,7 +123,7 @@ fn move(dispatcher: Dispatcher, edit tx: Tx, id: IncidentId, body: MoveRequest) 
   incidents.summary(dispatcher.as_responder(), edit tx, body.into)
 }
 
-fn reports_in(dispatcher: Dispatcher, edit tx: Tx, id: IncidentId) -> List<ReportId> {
+fn report_ids_in(dispatcher: Dispatcher, edit tx: Tx, id: IncidentId) -> List<ReportId> {
   tx.all<ReportId>("select id from {access.reports_to_move(dispatcher)} where incident_id = {id}")
 }
 

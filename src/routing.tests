@@ -121,7 +121,7 @@ const rows_before_arrivals: [Sql] = [
 test "incidents that were already stored came onto their feeders oldest first, and before any other" {
   with_rows_before("add column arrival", rows_before_arrivals, () => {
     dee = add_dispatcher("dee")
-    expect dee.move(3, [dee.reports_in(3)[0]], 1).status() == 200
+    expect dee.move(3, [dee.report_ids_in(3)[0]], 1).status() == 200
     expect add_customer("bo", 1).file().incident_id == 2
     expect dee.merge(2, 4).status() == 200
     for next in [4, 3, 1] {

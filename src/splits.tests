@@ -14,9 +14,9 @@ test "a split moves the named reports to a new incident, which needs a crew" {
     reply = dee.split(a, [bos, bos])
     expect reply.status() == 201 and reply.int_at("split_from") == a
     new_id = reply.int_at("id")
-    expect dee.reports_in(a) == [anns] and dee.reports_in(new_id) == [bos]
+    expect dee.report_ids_in(a) == [anns] and dee.report_ids_in(new_id) == [bos]
     expect ids_in(dee.client.get("/incidents/unassigned")) == [new_id]
-    expect red.reports_in(a) == [anns]
+    expect red.report_ids_in(a) == [anns]
     expect bo.client.get("/reports/{bos}").json_at("has_crew") == "false"
   })
 }
@@ -52,7 +52,7 @@ test "only a dispatcher splits, and only some of an open incident's own reports"
     expect dee.split(a, [bos, 99]).status() == 409
     _ = dee.close(a)
     expect dee.split(a, [bos]).status() == 409
-    expect dee.reports_in(a) == [anns, bos]
+    expect dee.report_ids_in(a) == [anns, bos]
     expect count("select count(*) from incident") == 2
   })
 }
@@ -65,7 +65,7 @@ test "two splits at once can't empty an incident" {
     statuses =
       simulate(only: [], () => { tasks.map_index(2, i => dee.split(a, [reports[i]]).status()) })
 
-    expect statuses.sorted() == [201, 409] and dee.reports_in(a).size == 1
+    expect statuses.sorted() == [201, 409] and dee.report_ids_in(a).size == 1
   })
 }
 
@@ -76,7 +76,7 @@ test "a report that races with a split is in just one of the two incidents" {
     (reply, filed) =
       simulate(only: [], () => { tasks.all(() => dee.split(a, [bos]), () => bo.file()) })
 
-    (left, moved) = (dee.reports_in(a), dee.reports_in(reply.int_at("id")))
+    (left, moved) = (dee.report_ids_in(a), dee.report_ids_in(reply.int_at("id")))
     if filed.incident_id == a {
       expect left == [anns, filed.id] and moved == [bos]
     } else {

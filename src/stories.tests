@@ -336,9 +336,13 @@ test "moving or splitting off neighbors' reports never changes where a first rep
       picked = List.filled_by(4, pick => open[pick % open.size])
       _ = match step {
         :merge(source, target) => dee.merge(picked[source], picked[target])
-        :split(pick, bits) => dee.split(picked[pick], named_by(bits, dee.reports_in(picked[pick])))
-        :move(source, bits, target) =>
-          dee.move(picked[source], named_by(bits, dee.reports_in(picked[source])), picked[target])
+        :split(pick, bits) =>
+          dee.split(picked[pick], named_by(bits, dee.report_ids_in(picked[pick])))
+        :move(source, bits, target) => dee.move(
+          picked[source],
+          named_by(bits, dee.report_ids_in(picked[source])),
+          picked[target],
+        )
         else => panic("that isn't a regrouping")
       }
 
