@@ -5,11 +5,11 @@ import sql { Row }
 import server/auth
 import server/db { Page, Tx }
 import server/http { Created }
-import server/owned
 import server/row
 import server/verbs { Verbs }
 import ./access { CrewId, CustomerId, DispatcherId, FeederId }
 import ./callers { Admin, Office, Role, Router }
+import ./inputs { Paging }
 
 pub fn add_routes(edit router: Router) {
   router.change("POST /feeders", create_feeder)
@@ -24,9 +24,6 @@ pub fn add_routes(edit router: Router) {
   // A token is never stored, so a retry can't be sent the same one. It gets a new one.
   router.change("POST /accounts/:id/token", replace_token, key: :ignored)
 }
-
-// Reads a list's `after` and `limit` from the query string.
-pub type Paging = owned.Wanted<1000>
 
 type Label = Text where not it.is_blank() and it.char_count() <= 200, "must be 1 to 200 characters"
 data Named is Json { name: Label }

@@ -5,10 +5,9 @@ import server/row
 import server/verbs { Verbs }
 import ./access { IncidentId, LiveHazard, ReportId }
 import ./callers { Clearer, Responder, Router }
-import ./directory { Paging }
 import ./incidents { Summary }
+import ./inputs { FreeTextWithoutNul, Paging, ReportIds, many_reports }
 import ./locks
-import ./regroup { ReportIds, many_reports }
 import ./safety { HazardStatus, HeldReport }
 
 pub fn add_routes(edit router: Router) {
@@ -39,12 +38,7 @@ pub fn any_live(responder: Responder, edit tx: Tx, id: IncidentId) -> Bool {
 
 // ## Clearing
 
-// Postgres would refuse a NUL too, but only after the refusals that should come later.
-type Note = Text
-  where it.char_count() <= 2000 and not it.bytes.has(0),
-    "must be at most 2000 characters, with no NUL"
-
-data NewClearing is Json { report_ids: ReportIds, note: Note = "" }
+data NewClearing is Json { report_ids: ReportIds, note: FreeTextWithoutNul = "" }
 
 fn clear(clearer: Clearer, edit tx: Tx, id: IncidentId, new: NewClearing) -> Summary {
   // It clears what was asked for, once, and never succeeds without doing so.

@@ -8,7 +8,7 @@ import server/row
 import server/verbs { Verbs }
 import ./access { CrewId, DispatcherId, IncidentId, Report, Scope }
 import ./callers { Dispatcher, Responder, Router }
-import ./directory { Paging }
+import ./inputs { Paging }
 import ./lifecycle { Incident, Stage, Status }
 
 pub fn add_routes(edit router: Router) {

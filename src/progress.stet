@@ -7,9 +7,9 @@ import server/row
 import server/verbs { Verbs }
 import ./access { CrewId, IncidentId, ProgressId }
 import ./callers { Crew, Responder, Router }
-import ./directory { Paging }
 import ./hazards
 import ./incidents
+import ./inputs { FreeText, Paging }
 import ./lifecycle { Stage }
 import ./locks
 
@@ -18,8 +18,7 @@ pub fn add_routes(edit router: Router) {
   router.query("GET /incidents/:id/progress", list_progress)
 }
 
-type Note = Text where it.char_count() <= 2000, "must be at most 2000 characters"
-data NewProgress is Json { stage: Stage, note: Note = "" }
+data NewProgress is Json { stage: Stage, note: FreeText = "" }
 
 data ProgressEntry is Json, Row {
   id: ProgressId,

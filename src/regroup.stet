@@ -10,11 +10,9 @@ import server/verbs { Verbs }
 import ./access { IncidentId, ReportId }
 import ./callers { Dispatcher, Router }
 import ./incidents { Summary }
+import ./inputs { ReportIds, many_reports }
 import ./lifecycle { Incident }
 import ./locks
-
-// This has room for the ids of some 200,000 reports, and time to compare them with a million more.
-pub const many_reports = http.Options { max_body: 2_000_000, cpu: 3s }
 
 pub fn add_routes(edit router: Router) {
   router.change("POST /incidents/:id/merge", merge)
@@ -59,7 +57,6 @@ fn merge(dispatcher: Dispatcher, edit tx: Tx, id: IncidentId, body: MergeRequest
   incidents.summary(dispatcher.as_responder(), edit tx, target.id)
 }
 
-pub type ReportIds = List<ReportId> where not it.is_empty(), "must name at least one report"
 data SplitRequest is Json { report_ids: ReportIds }
 
 // Moves the named reports to a new incident, which has no crew. Any others stay, including one

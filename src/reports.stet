@@ -8,7 +8,7 @@ import server/row
 import server/verbs { Verbs }
 import ./access { FeederId, IncidentId, ReportId }
 import ./callers { Customer, Router }
-import ./directory { Paging }
+import ./inputs { FreeText, Paging }
 import ./lifecycle { Incident, Stage, Status }
 import ./locks
 import ./routing { Candidate }
@@ -58,8 +58,7 @@ fn show_report(customer: Customer, id: ReportId) -> OwnReport {
 
 const max_reports_a_day = 100
 
-type Description = Text where it.char_count() <= 2000, "must be at most 2000 characters"
-data NewReport is Json { description: Description = "", hazard: Hazard? = none }
+data NewReport is Json { description: FreeText = "", hazard: Hazard? = none }
 
 fn file_report(customer: Customer, edit tx: Tx, new: NewReport) -> Created<OwnReport> {
   claim if succeeds { add_report.calls.size == 1 and add_report returned _ }
