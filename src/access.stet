@@ -8,9 +8,7 @@ import server/auth
 import server/http
 import server/row_ids { Id }
 import server/tables
-import ./callers {
-  Account, Admin, Clearer, Crew, Customer, Dispatcher, Identity, Office, Responder,
-}
+import ./callers { Account, Admin, Crew, Customer, Dispatcher, Identity, Office, Responder }
 import ./safety { Hazard, HazardStatus }
 
 // ## Signing in
@@ -179,9 +177,9 @@ pub type Scope {
 // A dispatcher sees everything. A crew sees the incidents that it's assigned, and who reported
 // them.
 pub fn scope(responder: Responder) -> Scope {
-  claim if responder.only_for is some(crew) {
+  claim if responder.who is :crew(crew) {
     any assigned_to(whom) returned theirs {
-      whom == crew and any sql.Rows<Incidents>.where(_, condition) returned narrowed {
+      whom == crew.id and any sql.Rows<Incidents>.where(_, condition) returned narrowed {
         identical(condition, theirs) and identical(narrowed, result.incidents)
       }
     }
@@ -195,8 +193,8 @@ pub fn scope(responder: Responder) -> Scope {
     progress: Progress.rows().read_only(),
   }
 
-  if responder.only_for is some(crew) {
-    scope.incidents = scope.incidents.where(assigned_to(crew))
+  if responder.who is :crew(crew) {
+    scope.incidents = scope.incidents.where(assigned_to(crew.id))
     scope.reports = scope.reports.where("incident_id in (select i.id from {scope.incidents} i)")
     scope.progress = scope.progress.where("incident_id in (select i.id from {scope.incidents} i)")
   }
@@ -291,13 +289,13 @@ pub fn own_progress(crew: Crew) -> sql.Writable<Progress, sql.Everyone> {
 }
 
 pub fn reports_to_clear(
-  _: Clearer,
+  _: Responder,
   incident: IncidentId,
   named: [ReportId],
 ) -> sql.Writable<Reports, sql.Everyone> {
   Reports.rows().where("incident_id = {incident}").where(among(named))
 }
 
-pub fn own_clearings(clearer: Clearer) -> sql.Writable<Clearings, sql.Everyone> {
-  Clearings.rows().restrict_to("cleared_by = {clearer.account_id}")
+pub fn own_clearings(responder: Responder) -> sql.Writable<Clearings, sql.Everyone> {
+  Clearings.rows().restrict_to("cleared_by = {responder.account_id()}")
 }

@@ -110,56 +110,37 @@ pub Crew is Caller<Identity> {
   }
 }
 
-// A dispatcher or a crew, who both look at incidents. `only_for` is set if it's a crew.
-pub check Responder { pub only_for: CrewId? }
+// A dispatcher or a crew. Both look at incidents and clear hazards, each in their own way.
+pub type Staff = dispatcher(Dispatcher) | crew(Crew)
+pub check Responder { pub who: Staff }
 
 pub Responder is Caller<Identity> {
   checks = ["responder"]
 
   fn admit(take by: SignedIn, _given: (), edit _tx: NoDatabase) -> Responder {
     claim succeeds == (by.id.has_role(:dispatcher) or by.id.has_role(:crew))
-
-    // Only a dispatcher is let in without a limit, and a crew is limited to its own id.
-    claim if succeeds { (result.only_for is none) == by.id.has_role(:dispatcher) }
-    claim if succeeds and result.only_for is some(crew) { crew == CrewId(by.id.account_id()) }
-
-    if by.id.id_as(:dispatcher) is not none { return Responder { only_for: none } }
-    id = by.id.id_as(:crew) else fail error.forbidden("Only a dispatcher or a crew may do this.")
-    Responder { only_for: CrewId(id) }
-  }
-}
-
-pub fn Dispatcher.as_responder(self) -> Responder { Responder { only_for: none } }
-pub fn Crew.as_responder(self) -> Responder { Responder { only_for: @id } }
-
-// A dispatcher or a crew, who both clear hazards, each in their own way.
-pub type Staff = dispatcher(Dispatcher) | crew(Crew)
-pub check Clearer { pub account_id: Int, pub who: Staff }
-
-pub Clearer is Caller<Identity> {
-  checks = ["responder"]
-
-  fn admit(take by: SignedIn, _given: (), edit _tx: NoDatabase) -> Clearer {
-    claim succeeds == (by.id.has_role(:dispatcher) or by.id.has_role(:crew))
     claim if succeeds {
       (result.who is :dispatcher(_)) == by.id.has_role(:dispatcher)
     }
 
-    claim if succeeds { result.account_id == by.id.account_id() }
+    claim if succeeds { result.account_id() == by.id.account_id() }
     claim if succeeds and result.who is :crew(crew) { crew.id == CrewId(by.id.account_id()) }
 
     if by.id.id_as(:dispatcher) is some(id) {
-      return Clearer { account_id: id, who: :dispatcher(Dispatcher { id: DispatcherId(id) }) }
+      return Dispatcher { id: DispatcherId(id) }.as_responder()
     }
 
     id = by.id.id_as(:crew) else fail error.forbidden("Only a dispatcher or a crew may do this.")
-    Clearer { account_id: id, who: :crew(Crew { id: CrewId(id) }) }
+    Crew { id: CrewId(id) }.as_responder()
   }
 }
 
-pub fn Clearer.as_responder(self) -> Responder {
+pub fn Dispatcher.as_responder(self) -> Responder { Responder { who: :dispatcher(self) } }
+pub fn Crew.as_responder(self) -> Responder { Responder { who: :crew(self) } }
+
+pub fn Responder.account_id(self) -> Int {
   match @who {
-    :dispatcher(dispatcher) => dispatcher.as_responder()
-    :crew(crew) => crew.as_responder()
+    :dispatcher(dispatcher) => dispatcher.id.value
+    :crew(crew) => crew.id.value
   }
 }

@@ -4,7 +4,7 @@ import server/db { Page, Tx }
 import server/row
 import server/verbs { Verbs }
 import ./access { IncidentId, LiveHazard, ReportId }
-import ./callers { Clearer, Responder, Router }
+import ./callers { Responder, Router }
 import ./incidents { Summary }
 import ./inputs { FreeTextWithoutNul, Paging, ReportIds, many_reports }
 import ./locks
@@ -40,47 +40,49 @@ pub fn any_live(responder: Responder, edit tx: Tx, id: IncidentId) -> Bool {
 
 data NewClearing is Json { report_ids: ReportIds, note: FreeTextWithoutNul = "" }
 
-fn clear(clearer: Clearer, edit tx: Tx, id: IncidentId, new: NewClearing) -> Summary {
+fn clear(responder: Responder, edit tx: Tx, id: IncidentId, new: NewClearing) -> Summary {
   // It clears what was asked for, once, and never succeeds without doing so.
   claim before add_clearing(_, _, _, saved, _) { saved == new }
   claim if succeeds { add_clearing.calls.size == 1 and add_clearing returned _ }
 
-  status = safety.outcome(clearer, new.note)
-  incident = match clearer.who {
+  status = safety.outcome(responder, new.note)
+  incident = match responder.who {
     :dispatcher(dispatcher) => locks.one_incident(dispatcher, edit tx, id)
     :crew(crew) => locks.assigned_incident(crew, edit tx, id)
   }
 
-  incidents.check_in_scope(clearer.as_responder(), incident.crew_id)
+  incidents.check_in_scope(responder, incident.crew_id)
   incident.check_open()
-  safety.check_clearing(find_named(clearer, edit tx, incident.id, new.report_ids), new.report_ids)
-  add_clearing(clearer, edit tx, incident.id, new, status)
-  incidents.summary(clearer.as_responder(), edit tx, id)
+  safety.check_clearing(find_named(responder, edit tx, incident.id, new.report_ids), new.report_ids)
+  add_clearing(responder, edit tx, incident.id, new, status)
+  incidents.summary(responder, edit tx, id)
 }
 
 fn find_named(
-  clearer: Clearer,
+  responder: Responder,
   edit tx: Tx,
   id: IncidentId,
   named: [ReportId],
 ) -> List<HeldReport> {
-  tx.all<HeldReport>("select id, hazard_status from {access.reports_to_clear(clearer, id, named)}")
+  tx.all<HeldReport>(
+    "select id, hazard_status from {access.reports_to_clear(responder, id, named)}"
+  )
 }
 
 // `now()` is when the transaction began, which may be before an assignment that it waited for.
 fn add_clearing(
-  clearer: Clearer,
+  responder: Responder,
   edit tx: Tx,
   id: IncidentId,
   new: NewClearing,
   status: HazardStatus,
 ) {
   clearing_id = row.required(tx.execute_one<Int>("""
-    insert into {access.own_clearings(clearer)} (cleared_by, cleared_at, note)
-    values ({clearer.account_id}, clock_timestamp(), {new.note}) returning id
+    insert into {access.own_clearings(responder)} (cleared_by, cleared_at, note)
+    values ({responder.account_id()}, clock_timestamp(), {new.note}) returning id
     """))
   tx.execute("""
-    update {access.reports_to_clear(clearer, id, new.report_ids)}
+    update {access.reports_to_clear(responder, id, new.report_ids)}
     set hazard_status = {status}, clearing_id = {clearing_id}
     """)
 }

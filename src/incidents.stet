@@ -62,12 +62,15 @@ pub fn summary(responder: Responder, edit tx: Tx, id: IncidentId) -> Summary {
 
 // A dispatcher may see any incident, and a crew only one that it's assigned.
 pub spec fn may_see(responder: Responder, assigned: CrewId?) -> Bool {
-  responder.only_for is none or responder.only_for == assigned
+  match responder.who {
+    :dispatcher(_) => true
+    :crew(crew) => assigned == some(crew.id)
+  }
 }
 
 // A proof can't see which rows a query leaves out, so this checks each one that it returned.
 pub fn check_in_scope(responder: Responder, assigned: CrewId?) {
-  if responder.only_for is some(crew) and assigned != some(crew) {
+  if responder.who is :crew(crew) and assigned != some(crew.id) {
     panic("a crew's scope has an incident that isn't its own")
   }
 }

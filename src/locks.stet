@@ -61,7 +61,7 @@ fn turn(responder: Responder, edit tx: Tx, id: IncidentId) {
     from {access.scope(responder).incidents} where id = {id}
     """)
   if taken is none {
-    is_crew = responder.only_for is not none
+    is_crew = responder.who is :crew(_)
     fail if is_crew { error.not_found() } else { error.not_found("There's no such incident.") }
   }
 }

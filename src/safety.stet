@@ -4,7 +4,7 @@ import error
 import json { Json }
 import sql { Row }
 import ./access { ReportId }
-import ./callers { Clearer }
+import ./callers { Responder }
 
 pub type Hazard = wire_down | pole_down | fire
 pub Hazard is Json, Row
@@ -13,7 +13,7 @@ pub type HazardStatus = live | made_safe | dismissed
 pub HazardStatus is Json, Row
 
 // Returns what a clearing makes of its hazards.
-pub fn outcome(by: Clearer, note: Str) -> HazardStatus {
+pub fn outcome(by: Responder, note: Str) -> HazardStatus {
   claim succeeds == (by.who is :crew(_) or not note.is_blank())
   claim if succeeds {
     result == if by.who is :dispatcher(_) { :dismissed } else { :made_safe }
