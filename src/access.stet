@@ -152,11 +152,15 @@ Clearings is tables.Shared { name = "clearing" }
 // ## Progress
 // Each row is one entry in an incident's history.
 
-pub type Progress {}
+pub type Progress = Updates
 pub type ProgressId = Id<Progress>
-Progress is tables.Shared { name = "progress" }
 
-pub Progress is row_ids.Table {
+// A reply that's kept for a retry is stored with the name of its table's type. So this one keeps
+// its first name, or a retry after an upgrade would get 409 (progress.tests).
+pub type Updates {}
+Updates is tables.Shared { name = "progress" }
+
+pub Updates is row_ids.Table {
   Key = Int
   fn column() -> row_ids.Column { Progress.whole().ids_in("id") }
 }

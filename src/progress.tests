@@ -1,5 +1,6 @@
 import tasks
 import server/scenarios
+import ./cast { with_cast }
 import ./helpers { Person, Town, both_file, refusal_of, set_up_town, with_server }
 
 with scenarios
@@ -53,6 +54,30 @@ test "progress that races with a new assignment isn't credited to the new crew" 
     expect dee.incident(a).json_at("stage") == "null"
     saved = dee.client.get("/incidents/{a}/progress").int_at("items.size")
     expect saved == if recorded.status() == 201 { 1 } else { 0 }
+  })
+}
+
+// What an earlier build stored for the request below. It's sealed, and holds the reply and the name
+// of the type `access.Updates`.
+const store_earlier_reply: Sql = """
+  update acted_once set response = decode('
+    a2VwdDFxXzILeWdSp50ydMghjmPs3hRac0Q6nDFAtbC+H9ov1t6vbWqsQm1+nB5wuo+hI0aDgVlvbO5N8lSrfm/+
+    cM8Zy5zkxA+OIdWbITQzWav0hdOj1yf/2FbBvOfvv5oH25L8uOe5P4ijr9ESlgAdoh9K5dmBSIRbYj7X0m403i4r
+    so2E6t8aMnBHIAQ6p2mly56m0HdCVCekJ59mJdoKMQNiYhwiz6CgEHtEEWfy6ZdBo+uKcIwax2dhu+44qc5E9X30
+    6SoqXjHSr2irBu08UKyYMw23o1QOEt/hy3V8MdomHqLRk8Xal6f5vNa7MdCTY5m+wfmxMkGF9vBbqoBY5PumiTf/
+    6xu/SBmiz1MyhK/ZNw==', 'base64')
+  """
+
+test "progress that's retried after an upgrade gets the reply that the earlier build gave" {
+  with_cast(cast => {
+    a = cast.customers[0].file().incident_id
+    _ = cast.dee.assign(a, cast.red)
+    keyed = cast.red.under_key("k")
+    _ = keyed.record(a, "on_site")
+    expect refusal_of([store_earlier_reply]) == "nothing was refused"
+
+    again = keyed.record(a, "on_site")
+    expect again.status() == 201 and again.text_at("recorded_at") == "2027-03-01T09:00:00.392172Z"
   })
 }
 
