@@ -9,6 +9,7 @@ import server/row
 import server/verbs { Verbs }
 import ./access { IncidentId, ReportId }
 import ./callers { Dispatcher, Router }
+import ./coverage
 import ./incidents { Summary }
 import ./inputs { ReportIds, many_reports }
 import ./lifecycle { Incident }
@@ -134,11 +135,6 @@ fn start_split(dispatcher: Dispatcher, edit tx: Tx, from: IncidentId) -> Inciden
 // Which of an incident's reports to move. It's a plain value, so that claims can read it.
 pub type Which = all | only([ReportId])
 
-// Leaves each incident on just the feeders that its reports come from. Only a merge passes on an
-// incident's time on a feeder.
-//
-// In a storm, Postgres may expect one report where there are thousands, and would then repeat a
-// search for each row. So each subquery here is of a form that it only runs once (test/wide.py).
 fn move_reports(
   dispatcher: Dispatcher,
   edit tx: Tx,
@@ -146,29 +142,17 @@ fn move_reports(
   to: IncidentId,
   which: Which,
 ) {
-  var chosen = access.reports_to_move(dispatcher)
-  coverage = access.coverage_to_dispatch(dispatcher)
-  match which {
-    :all => tx.execute("""
-      insert into {coverage} (incident_id, feeder_id, arrival)
-      select {to}::bigint, feeder_id, arrival from {coverage} gone where incident_id = {from}
-      on conflict (incident_id, feeder_id)
-      do update set arrival = least(coverage.arrival, excluded.arrival)
-      """)
-    :only(ids) => {
-      chosen = chosen.where(access.among(ids))
-      tx.execute("""
-        insert into {coverage} (incident_id, feeder_id)
-        select distinct {to}::bigint, feeder_id from {chosen} where incident_id = {from}
-        on conflict do nothing
-        """)
-    }
+  moving = match which {
+    :all => access.reports_to_move(dispatcher)
+    :only(ids) => access.reports_to_move(dispatcher).where(access.among(ids))
   }
 
-  tx.execute("update {chosen} set incident_id = {to} where incident_id = {from}")
-  tx.execute("""
-    delete from {coverage} where incident_id = {from} and feeder_id <> all(array(
-      select distinct report.feeder_id from {access.reports_to_move(dispatcher)}
-      where report.incident_id = {from}))
-    """)
+  // Only a merge passes on an incident's time on a feeder.
+  match which {
+    :all => coverage.inherit(dispatcher, edit tx, from, to)
+    :only(_) => coverage.arrive(dispatcher, edit tx, from, to, moving)
+  }
+
+  tx.execute("update {moving} set incident_id = {to} where incident_id = {from}")
+  coverage.leave(dispatcher, edit tx, from)
 }
