@@ -1,7 +1,6 @@
 // What dispatchers do to incidents.
 import error
 import json { Json }
-import sql
 import server/db { Tx }
 import server/row
 import server/verbs { Verbs }
@@ -9,7 +8,6 @@ import ./access { CrewId, IncidentId }
 import ./callers { Dispatcher, Router }
 import ./hazards
 import ./incidents { Summary }
-import ./lifecycle { Incident }
 import ./locks
 
 pub fn add_routes(edit router: Router) {
@@ -43,21 +41,17 @@ fn set_crew(
   if_unassigned: Bool,
 ) -> Summary {
   claim if succeeds {
-    any Tx.save<access.Incidents, sql.Everyone, Incident>(_, _, _, saved) returned _ {
-      saved.crew_id == crew
-    }
+    any locks.save(_, _, _, saved) returned _ { saved.crew_id == crew }
   }
 
   // With `if_unassigned`, no crew is ever taken off.
   claim if if_unassigned {
-    every Tx.save<access.Incidents, sql.Everyone, Incident>(_, _, was, saved) returned _ {
-      was.crew_id is none or saved == was
-    }
+    every locks.save(_, _, was, saved) returned _ { was.crew_id is none or saved == was }
   }
 
   incident = locks.one_incident(dispatcher, edit tx, id)
   assigned = incident.assigned(crew, if_unassigned)
-  tx.save(access.incidents_to_dispatch(dispatcher), incident, assigned)
+  locks.save(edit tx, access.incidents_to_dispatch(dispatcher), incident, assigned)
   incidents.summary(dispatcher.as_responder(), edit tx, id)
 }
 
@@ -66,7 +60,7 @@ fn set_crew(
 fn close(dispatcher: Dispatcher, edit tx: Tx, id: IncidentId) -> Summary {
   // It never succeeds without saving the incident that was asked for as closed, in their name.
   claim if succeeds {
-    any Tx.save<access.Incidents, sql.Everyone, Incident>(_, _, was, saved) returned _ {
+    any locks.save(_, _, was, saved) returned _ {
       saved.status == :closed
         and saved.closed_by == some(dispatcher.id)
         and any locks.incident(_, _, asked) returned locked { asked == id and locked == was }
@@ -79,6 +73,6 @@ fn close(dispatcher: Dispatcher, edit tx: Tx, id: IncidentId) -> Summary {
   // `now()` is when the transaction began, which may be before a report that it then waited for.
   now = row.required(tx.one<Moment>("select clock_timestamp()"))
   closed = incident.closed(dispatcher, now, has_live_hazard)
-  tx.save(access.incidents_to_dispatch(dispatcher), incident, closed)
+  locks.save(edit tx, access.incidents_to_dispatch(dispatcher), incident, closed)
   incidents.summary(dispatcher.as_responder(), edit tx, id)
 }

@@ -9,6 +9,7 @@
 // report only needs its own feeder's lock to keep them out, and feeders don't wait for each other.
 // It only locks the row to clear `repaired`, which a report on another feeder may be doing too.
 import error
+import sql
 import server/db { Tx }
 import server/row
 import ./access { FeederId, IncidentId }
@@ -75,4 +76,22 @@ fn feeders_of(responder: Responder, edit tx: Tx, ids: [IncidentId]) {
 
 fn incident(dispatcher: Dispatcher, edit tx: Tx, id: IncidentId) -> Incident {
   row.required(tx.find_for_update<Incident>(access.incidents_to_dispatch(dispatcher), id))
+}
+
+// ## Saving
+
+// Saves an incident whose row is locked. The program's claims name this, as it's the only way to.
+pub fn save(
+  edit tx: Tx,
+  rows: sql.Writable<access.Incidents, sql.Everyone>,
+  was: Incident,
+  now: Incident,
+) {
+  claim before Tx.save<access.Incidents, sql.Everyone, Incident>(_, _, from, to) {
+    from == was and to == now
+  }
+
+  claim if succeeds { Tx.save<access.Incidents, sql.Everyone, Incident> returned _ }
+
+  tx.save(rows, was, now)
 }

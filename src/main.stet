@@ -9,7 +9,6 @@
 import cores
 import keys
 import settings
-import sql
 import system
 import server/config
 import server/db { Db }
@@ -65,11 +64,11 @@ claim before locks.own_feeder(_, _) inside reports.file_report {
   db.Tx.find_for_update<lifecycle.Incident> never called
 }
 
+claim never uses db.Tx.save except [locks.save]
+
 // An incident is only saved while it's locked and open. It's only saved as closed by a dispatcher's
 // decision, and as merged once all of its reports have been moved to where it says they went.
-claim before db.Tx.save<access.Incidents, sql.Everyone, lifecycle.Incident>(
-  _, _, was, now,
-) inside db.change {
+claim before locks.save(_, _, was, now) inside db.change {
   was.status == :open
     and now.id == was.id
     and (any db.Tx.find_for_update<lifecycle.Incident>(_, _, _) returned some(locked) {
@@ -86,9 +85,7 @@ claim before db.Tx.save<access.Incidents, sql.Everyone, lifecycle.Incident>(
 
 // Only a dispatcher, who alone can call `locks.incident`, changes an incident's crew. One that ends
 // keeps its crew, who can then still see it.
-claim before db.Tx.save<access.Incidents, sql.Everyone, lifecycle.Incident>(
-  _, _, was, now,
-) inside db.change {
+claim before locks.save(_, _, was, now) inside db.change {
   now.crew_id == was.crew_id
     or (now.status == :open and any locks.incident(_, _, _) returned locked { locked == was })
 }
@@ -106,9 +103,7 @@ spec fn keeps_reports_out(id: access.IncidentId) -> Bool {
 
 // Staff only change an incident while new reports are locked out of it. A report only changes the
 // one that it joins, and only by clearing `repaired`.
-claim before db.Tx.save<access.Incidents, sql.Everyone, lifecycle.Incident>(
-  _, _, was, now,
-) inside db.change {
+claim before locks.save(_, _, was, now) inside db.change {
   keeps_reports_out(was.id) or (is_being_joined(was) and now == was.without_repaired())
 }
 
@@ -166,14 +161,11 @@ spec fn is_split_from(from: access.IncidentId, to: access.IncidentId) -> Bool {
 spec fn is_ready_for(from: access.IncidentId, to: access.IncidentId) -> Bool {
   keeps_reports_out(to) and any locks.incident(_, _, source_id) returned source {
     source_id == from and any locks.incident(_, _, target_id) returned target {
-      target_id == to
-        and any db.Tx.save<access.Incidents, sql.Everyone, lifecycle.Incident>(
-          _, _, was, now,
-        ) returned _ {
-          was == target
-            and now.status == :open
-            and if now.stage is some(:repaired) { source.stage is some(:repaired) }
-        }
+      target_id == to and any locks.save(_, _, was, now) returned _ {
+        was == target
+          and now.status == :open
+          and if now.stage is some(:repaired) { source.stage is some(:repaired) }
+      }
     }
   }
 }
@@ -216,9 +208,7 @@ claim before reports.add_report(_, _, feeder, incident, _) inside db.change {
 // ## Saying `repaired`
 
 // An incident only becomes repaired when its crew says so.
-claim before db.Tx.save<access.Incidents, sql.Everyone, lifecycle.Incident>(
-  _, _, was, now,
-) inside db.change {
+claim before locks.save(_, _, was, now) inside db.change {
   if now.stage is some(:repaired) and was.stage is not some(:repaired) {
     any lifecycle.Incident.advanced(_, _, _, _) returned advanced { advanced == now }
   }
@@ -228,9 +218,7 @@ claim before db.Tx.save<access.Incidents, sql.Everyone, lifecycle.Incident>(
 claim before reports.add_report(_, _, _, _, _) inside db.change {
   any reports.open_incidents(_, _, _) returned found {
     if routing.choose(found) is some(chosen) and chosen.stage is some(:repaired) {
-      any db.Tx.save<access.Incidents, sql.Everyone, lifecycle.Incident>(
-        _, _, was, now,
-      ) returned _ {
+      any locks.save(_, _, was, now) returned _ {
         is_being_joined(was) and now.stage is not some(:repaired)
       }
     }
@@ -240,9 +228,7 @@ claim before reports.add_report(_, _, _, _, _) inside db.change {
 // ## Hazards
 
 // An incident is only saved as closed, or as newly repaired, if no live hazard was found in it.
-claim before db.Tx.save<access.Incidents, sql.Everyone, lifecycle.Incident>(
-  _, _, was, now,
-) inside db.change {
+claim before locks.save(_, _, was, now) inside db.change {
   if now.status == :closed or (now.stage is some(:repaired) and was.stage is not some(:repaired)) {
     any hazards.any_live(_, _, searched) returned false { searched == was.id }
   }
@@ -295,9 +281,7 @@ claim before progress.add_progress(crew, _, id, _) inside db.change {
 
 // Only its own progress, a change of crew or a merge changes whether an incident's crew has
 // finished.
-claim before db.Tx.save<access.Incidents, sql.Everyone, lifecycle.Incident>(
-  _, _, was, now,
-) inside db.change {
+claim before locks.save(_, _, was, now) inside db.change {
   now.has_finished() == (now.crew_id == was.crew_id and was.has_finished())
     or (any lifecycle.Incident.advanced(_, _, _, _) returned advanced { advanced == now })
     or any lifecycle.merge(_, _) returned merged { merged.target == now }

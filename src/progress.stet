@@ -38,7 +38,7 @@ fn record_progress(
   incident = locks.assigned_incident(crew, edit tx, id)
   has_live_hazard = hazards.any_live(crew.as_responder(), edit tx, incident.id)
   advanced = incident.advanced(crew, new.stage, has_live_hazard)
-  tx.save(access.incidents_to_repair(crew), incident, advanced)
+  locks.save(edit tx, access.incidents_to_repair(crew), incident, advanced)
   Created(add_progress(crew, edit tx, incident.id, new))
 }
 

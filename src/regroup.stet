@@ -2,7 +2,6 @@
 // entirely or not at all.
 import error
 import json { Json }
-import sql
 import server/db { Tx }
 import server/http { Created }
 import server/row
@@ -24,9 +23,7 @@ pub fn add_routes(edit router: Router) {
 }
 
 spec fn is_saved(incident: Incident) -> Bool {
-  any Tx.save<access.Incidents, sql.Everyone, Incident>(_, _, _, saved) returned _ {
-    saved == incident
-  }
+  any locks.save(_, _, _, saved) returned _ { saved == incident }
 }
 
 data MergeRequest is Json { into: IncidentId }
@@ -53,8 +50,8 @@ fn merge(dispatcher: Dispatcher, edit tx: Tx, id: IncidentId, body: MergeRequest
     update {access.progress_to_move(dispatcher)} set incident_id = {target.id}
     where incident_id = {source.id}
     """)
-  tx.save(access.incidents_to_dispatch(dispatcher), source, merged.source)
-  tx.save(access.incidents_to_dispatch(dispatcher), target, merged.target)
+  locks.save(edit tx, access.incidents_to_dispatch(dispatcher), source, merged.source)
+  locks.save(edit tx, access.incidents_to_dispatch(dispatcher), target, merged.target)
   incidents.summary(dispatcher.as_responder(), edit tx, target.id)
 }
 
@@ -102,7 +99,7 @@ fn move(dispatcher: Dispatcher, edit tx: Tx, id: IncidentId, body: MoveRequest) 
 
   // It starts and ends no incident, and changes no crew. It only saves the one in the body.
   claim never uses start_split
-  claim before Tx.save<access.Incidents, sql.Everyone, Incident>(_, _, was, now) {
+  claim before locks.save(_, _, was, now) {
     (now == was or now == was.without_repaired())
       and any locks.incident(_, _, asked) returned found { asked == body.into and found == was }
   }
@@ -116,7 +113,7 @@ fn move(dispatcher: Dispatcher, edit tx: Tx, id: IncidentId, body: MoveRequest) 
   held = report_ids_in(dispatcher, edit tx, id)
   lifecycle.check_leaving(Set.of(held), Set.of(body.report_ids), :move)
 
-  tx.save(access.incidents_to_dispatch(dispatcher), target, joined)
+  locks.save(edit tx, access.incidents_to_dispatch(dispatcher), target, joined)
   move_reports(dispatcher, edit tx, id, body.into, :only(body.report_ids))
   incidents.summary(dispatcher.as_responder(), edit tx, body.into)
 }

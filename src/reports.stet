@@ -77,7 +77,12 @@ fn file_report(customer: Customer, edit tx: Tx, new: NewReport) -> Created<OwnRe
 
 fn clear_repair(customer: Customer, edit tx: Tx, id: IncidentId) {
   incident = lock_incident(customer, edit tx, id)
-  tx.save(access.incidents_to_join(customer), incident, incident.with_unrepaired_report())
+  locks.save(
+    edit tx,
+    access.incidents_to_join(customer),
+    incident,
+    incident.with_unrepaired_report(),
+  )
 }
 
 fn lock_incident(customer: Customer, edit tx: Tx, id: IncidentId) -> Incident {
