@@ -25,16 +25,14 @@ pub fn own_feeder(customer: Customer, edit tx: Tx) -> FeederId {
 // ## For staff
 
 pub fn assigned_incident(crew: Crew, edit tx: Tx, id: IncidentId) -> Incident {
-  turn(crew.as_responder(), edit tx, id)
-  feeders_of(crew.as_responder(), edit tx, [id])
+  keep_others_out(crew.as_responder(), edit tx, [id])
 
   // It may have gone to another crew while this one waited.
   error.found(tx.find_for_update<Incident>(access.incidents_to_repair(crew), id))
 }
 
 pub fn one_incident(dispatcher: Dispatcher, edit tx: Tx, id: IncidentId) -> Incident {
-  turn(dispatcher.as_responder(), edit tx, id)
-  feeders_of(dispatcher.as_responder(), edit tx, [id])
+  keep_others_out(dispatcher.as_responder(), edit tx, [id])
   incident(dispatcher, edit tx, id)
 }
 
@@ -44,14 +42,20 @@ pub fn two_incidents(
   a: IncidentId,
   b: IncidentId,
 ) -> (Incident, Incident) {
+  keep_others_out(dispatcher.as_responder(), edit tx, [a, b])
+  (incident(dispatcher, edit tx, a), incident(dispatcher, edit tx, b))
+}
+
+// Takes these incidents' turns in order of id, and then all of their feeders at once.
+fn keep_others_out(responder: Responder, edit tx: Tx, ids: [IncidentId]) {
   claim before turn(_, _, id) {
-    every turn(_, _, earlier) returned _ { earlier <= id }
+    feeders_of never called and every turn(_, _, earlier) returned _ { earlier <= id }
   }
 
-  turn(dispatcher.as_responder(), edit tx, min(a, b))
-  turn(dispatcher.as_responder(), edit tx, max(a, b))
-  feeders_of(dispatcher.as_responder(), edit tx, [a, b])
-  (incident(dispatcher, edit tx, a), incident(dispatcher, edit tx, b))
+  claim before feeders_of(_, _, _) { feeders_of never called }
+
+  for id in ids.sorted() { turn(responder, edit tx, id) }
+  feeders_of(responder, edit tx, ids)
 }
 
 // This is an advisory lock, since one on the row would deadlock with a report that holds a feeder

@@ -37,27 +37,22 @@ claim before locks.feeders_of(_, _, ids) inside db.change {
   }
 }
 
-// So that two writes can't wait for each other, turns are taken in order of id, then all of the
-// feeders at once, and only then rows. These name the handlers, since `db.change` may run one
-// again.
-claim before locks.turn(_, _, id) inside regroup.merge,
-    regroup.split,
-    regroup.move,
-    dispatch.close,
-    dispatch.set_crew,
-    hazards.clear,
-    progress.record_progress {
-  locks.feeders_of never called and every locks.turn(_, _, earlier) returned _ { earlier <= id }
-}
+// So that two writes can't wait for each other, staff take all of their turns and feeders in one
+// call, which puts those in order, and only then lock rows.
+claim never uses locks.turn except [locks.keep_others_out]
+claim never uses locks.feeders_of except [locks.keep_others_out]
 
-claim before locks.feeders_of(_, _, _) inside regroup.merge,
+// This lists each handler that locks an incident, since `db.change` may run one again. Add a new
+// one here, or `stet prove` reports that `keep_others_out` may be called outside those that are
+// listed.
+claim before locks.keep_others_out(_, _, _) inside regroup.merge,
     regroup.split,
     regroup.move,
     dispatch.close,
     dispatch.set_crew,
     hazards.clear,
     progress.record_progress {
-  locks.feeders_of never called and db.Tx.find_for_update<lifecycle.Incident> never called
+  locks.keep_others_out never called and db.Tx.find_for_update<lifecycle.Incident> never called
 }
 
 claim before locks.own_feeder(_, _) inside reports.file_report {
