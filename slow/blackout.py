@@ -9,22 +9,21 @@ import os
 import sys
 
 sys.path.insert(0, os.path.join(os.path.dirname(__file__), "..", "test"))
+import seed
 from service import psql, servers
 
 REPORTS, NAMED = 1_500_000, 299_999
 
-SEED = f"""
-  insert into feeder (name) values ('North');
-  insert into account (role) select 'customer' from generate_series(1, {REPORTS // 100});
-  insert into customer select id, 'name', 'address', 1 from account;
-  insert into incident (status) values ('open');
-  insert into coverage values (1, 1);
-  insert into report (customer_id, feeder_id, incident_id, description, hazard, hazard_status)
-    select id, 1, 1, 'Dark.', 'fire', 'live' from customer, generate_series(1, 100);
-  analyze report"""
+BLACKOUT = [
+    seed.feeders(1),
+    seed.customers(REPORTS // 100, feeder="1"),
+    seed.first_incident(),
+    seed.reports("select id, 1, 1 from customer, generate_series(1, 100)", "Dark.", has_fire="true"),
+    "analyze report",
+]
 
 with servers(1) as [server]:
-    psql(SEED)
+    psql(*BLACKOUT)
     dee = server.add_person("/dispatchers", name="dee")
     named = {"report_ids": list(range(1, NAMED + 1))}
     cleared = server.ok(dee, "POST", "/incidents/1/hazards/clear", dict(named, note="x" * 2000))

@@ -3,37 +3,29 @@
 import time
 from concurrent.futures import ThreadPoolExecutor
 
+import seed
+from measure import timer
 from service import ADMIN, psql, servers
 
 FEEDERS, HUGE, OTHERS = 5000, 100_000, 100_000
 
-# The first HUGE customers are on feeder 1, and report a hazard. Each feeder has the incident with
-# its own id.
-SEED = f"""
-  insert into feeder (name) select 'F' || n from generate_series(1, {FEEDERS}) n;
-  insert into incident (status) select 'open' from feeder;
-  insert into coverage select id, id from feeder;
-  insert into account (role) select 'customer' from generate_series(1, {HUGE + OTHERS});
-  insert into customer
-    select id, 'name', 'address', case when id <= {HUGE} then 1 else 2 + id % {FEEDERS - 1} end
-    from account;
-  insert into report (customer_id, feeder_id, incident_id, description, hazard, hazard_status)
-    select id, feeder_id, feeder_id, 'The lights are out.',
-      case when feeder_id = 1 then 'fire' end, case when feeder_id = 1 then 'live' end
-    from customer order by id;
-  analyze feeder, incident, coverage, account, customer, report"""
+# The first HUGE customers are on feeder 1, and report a hazard.
+STORM = [
+    seed.feeders(FEEDERS),
+    seed.incident_on_each_feeder(),
+    seed.customers(HUGE + OTHERS, feeder=f"case when id <= {HUGE} then 1 else 2 + id % {FEEDERS - 1} end"),
+    seed.reports(
+        "select id, feeder_id, feeder_id from customer order by id", "The lights are out.", has_fire="feeder_id = 1"
+    ),
+    "analyze feeder, incident, coverage, account, customer, report",
+]
 
 with servers(1) as [server]:
-    psql(SEED)
+    psql(*STORM)
     dispatcher, customer = server.add_person("/dispatchers", name="dee"), server.token_for(1)
     crew_id = server.ok(ADMIN, "POST", "/crews", {"name": "Red"})["id"]
     crew = server.token_for(crew_id)
-
-    def timed(token, method, path, body=None):
-        began = time.monotonic()
-        reply = server.ok(token, method, path, body)
-        print(f"{time.monotonic() - began:7.3f} s  {method} {path}", flush=True)
-        return reply
+    timed = timer(server)
 
     queue = timed(dispatcher, "GET", "/incidents/unassigned")["items"]
     assert len(queue) == FEEDERS and queue[0]["customers"] == HUGE

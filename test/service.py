@@ -9,9 +9,10 @@ import time
 ADMIN = "the-administrators-token-for-scripts"
 
 
-def psql(statements):
-    """Returns what they selected, as text."""
-    return subprocess.check_output(["psql", "-qAt", os.environ["DATABASE_URL"], "-c", statements], text=True)
+def psql(*statements):
+    """Runs them in one transaction, and returns what they selected, as text."""
+    command = ["psql", "-qAt", os.environ["DATABASE_URL"], "-c", ";".join(statements)]
+    return subprocess.check_output(command, text=True)
 
 
 def use_new_schema(name):

@@ -7,61 +7,36 @@ states. It compares each call's time with that of inserting the reports, to suit
 
 For a harder run than the gate's, set REPORTS.
 """
-import itertools
 import os
-import time
 
-from service import ADMIN, psql, servers, use_new_schema
+import seed
+from measure import seconds_for, timer, under_each_plan
+from service import ADMIN, psql
 
 FEEDERS, REPORTS = 4000, int(os.environ.get("REPORTS", 30_000))
 
-# Each feeder's own incident has been merged into the first.
-SEED = f"""
-  alter table incident set (autovacuum_enabled = false);
-  alter table coverage set (autovacuum_enabled = false);
-  alter table report set (autovacuum_enabled = false);
-  insert into feeder (name) select 'F' || n from generate_series(1, {FEEDERS}) n;
-  insert into account (role) select 'customer' from feeder;
-  insert into customer select id, 'name', 'address', id from feeder;
-  analyze feeder, account, customer;
-  insert into incident (status) values ('open');
-  insert into incident (status, merged_into) select 'merged', 1 from feeder where id > 1;
-  insert into coverage values (1, 1)"""
+SEED = [
+    seed.no_autovacuum("incident", "coverage", "report"),
+    seed.feeders(FEEDERS),
+    seed.customers(FEEDERS),
+    "analyze feeder, account, customer",
+    seed.first_incident(),
+    seed.merged_into_first(),
+]
 
 
-def add_reports(count):
-    """Returns how long it took."""
-    began = time.monotonic()
-    psql(f"""
-      insert into report (customer_id, feeder_id, incident_id, description, hazard, hazard_status)
-      select n % {FEEDERS} + 1, n % {FEEDERS} + 1, 1, 'Dark.', 'fire', 'live'
-      from generate_series(1, {count}) n""")
-    return time.monotonic() - began
+def fires(count):
+    return seed.reports(seed.each_feeder_in_turn(count, FEEDERS), "Dark.", has_fire="true")
 
 
-def slow_calls(server, analyzed):
-    psql(SEED)
-    psql("insert into coverage select 1, id from feeder where id > 1")
-    add_reports(3)
+def check(server, analyzed_after):
+    psql(*SEED)
+    psql(seed.first_on_every_feeder())  # In the same transaction, the database's rules take 15 s to check this.
+    psql(fires(3))
     psql("analyze incident, coverage, report")
-    allowed = 5 * add_reports(REPORTS - 3)
-    if analyzed == "after the storm":
+    timed = timer(server, 5 * seconds_for(fires(REPORTS - 3)))
+    if analyzed_after == "storm":
         psql("analyze report")
-
-    slow = []
-
-    def timed(token, method, path, body=None):
-        began = time.monotonic()
-        if method == "LIST":
-            reply = server.everything(token, path)
-        else:
-            reply = server.ok(token, method, path, body)
-        took = time.monotonic() - began
-        line = f"{took:6.2f} s of {allowed:.2f}  {method} {path}"
-        print(line, flush=True)
-        if took > allowed:
-            slow.append(line)
-        return reply
 
     dee, customer = server.add_person("/dispatchers", name="dee"), server.token_for(1)
     crew_id = server.ok(ADMIN, "POST", "/crews", {"name": "Red"})["id"]
@@ -98,13 +73,6 @@ def slow_calls(server, analyzed):
     timed(crew, "POST", "/incidents/1/progress", {"stage": "repaired"})
     assert timed(customer, "POST", "/reports", {})["stage"] is None
     timed(dee, "POST", "/incidents/1/close")
-    return slow
 
 
-too_slow = []
-for analyzed, plans in itertools.product(["before the storm", "after the storm"], ["generic", "custom"]):
-    print(f"Analyzed {analyzed}, with {plans} plans:", flush=True)
-    schema = use_new_schema(f"{analyzed.split()[0]}_{plans}")
-    with servers(1, f"{schema}&options=-c%20plan_cache_mode%3Dforce_{plans}_plan") as [server]:
-        too_slow += slow_calls(server, analyzed)
-assert not too_slow, too_slow
+under_each_plan(["first_reports", "storm"], check)
