@@ -108,4 +108,4 @@ Only tested:
 - **That a write happens entirely or not at all.** After a simulated crash or lost message, a merge, a split, a move or a clearing has left every row as it was, or done all that the model does. A merge, a split and a move are also made to fail at each of their tables. A sample of the faults is tried.
 - **Who a token belongs to, and which role each route takes.**
 - **That replies don't depend on what a customer or a crew may not see.** Nine scenes are played with a secret and without it, or with another, and outsiders have to get the same bytes. That leaves out how long a reply takes. Ids are counted up, so they do tell how many reports, incidents and progress entries there have been, and a cleared `repaired` hints that someone has reported (NOTES.md).
-- **Size.** Merging or splitting an incident of 100,000 reports, moving as many, or clearing as many hazards, takes 3 to 6 s, during which reports on its feeders wait, and other writes may too (NOTES.md). test/wide.py times the routes on 4,000 feeders and 30,000 reports, with stale statistics and reused query plans. test/aftermath.py gives the queue and the lists of incidents about a second after a blackout of 300,000 reports, and test/lopsided.py checks that they read about as many rows as their own incidents hold. slow/blackout.py, which the gate doesn't run, clears hazards in an incident of 1,500,000 reports, splits it, and moves 300,000 reports in and out.
+- **Size.** Merging or splitting an incident of 100,000 reports, moving as many, or clearing as many hazards, takes 3 to 6 s, during which reports on its feeders wait, and other writes may too (NOTES.md). test/time_grows_linearly.py times the routes on 4,000 feeders and 30,000 reports, with stale statistics and reused query plans. test/queue_quick_after_blackout.py gives the queue and the lists of incidents about a second after a blackout of 300,000 reports, and test/lists_read_few_rows.py checks that they read about as many rows as their own incidents hold. slow/huge_incident_can_regroup.py, which the gate doesn't run, clears hazards in an incident of 1,500,000 reports, splits it, and moves 300,000 reports in and out.

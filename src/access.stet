@@ -140,7 +140,7 @@ pub fn own_reports(customer: Customer) -> sql.Writable<Reports, sql.Everyone> {
 }
 
 // `is true` keeps this from being made a join, and the inner `select` hides the list's length.
-// Between them, the ids are always hashed (test/wide.py).
+// Between them, the ids are always hashed (test/time_grows_linearly.py).
 pub fn among(ids: [ReportId]) -> sql.Where<Reports> {
   "(id in (select unnest((select {ids}::bigint[])))) is true"
 }

@@ -2,7 +2,8 @@
 // be on a feeder that its incident isn't, so an incident arrives before the move and leaves after.
 //
 // In a storm, Postgres may expect one report where there are thousands, and would then repeat a
-// search for each row. So each subquery here is of a form that it only runs once (test/wide.py).
+// search for each row. So each subquery here is of a form that it only runs once
+// (test/time_grows_linearly.py).
 import sql
 import server/db { Tx }
 import ./access { IncidentId, Reports }

@@ -3,7 +3,7 @@
 
 It takes over a minute, so the gate leaves it out. After `stet build`, run it on a new database:
 
-    DATA=$(mktemp -d) PROGRAM=tmp/main PORT=8080 kit/bin/with-database slow/blackout.py
+    DATA=$(mktemp -d) PROGRAM=tmp/main PORT=8080 kit/bin/with-database slow/huge_incident_can_regroup.py
 """
 import os
 import sys
