@@ -24,29 +24,20 @@ None.
 18. An assignment with `if_unassigned` never takes another crew off, however many dispatchers act at once.
 
 ## Other rules
-- Incidents on different feeders may be merged. An incident is *on* every feeder that one of its reports comes from.
-- Incidents that an earlier build stored count as having come onto their feeders oldest first, and before any that came later.
-- The administrator enters feeders and people, and is trusted with everyone's tokens. Their own token can't handle outages.
-- A dispatcher may close an incident with no recorded repair. A report that arrives just before the close is closed with the rest.
-- Ids count up, and so show how busy the service is: how many reports, incidents and progress entries there have been. A customer can also tell that their incident was started by someone else.
-- An incident may have a few hundred thousand reports, and other writes may wait some seconds while it's merged or split, or they're moved or cleared, even on other feeders.
-- A crew is one account, with one token. It may be assigned several incidents at once, and an incident has at most one crew.
+- The administrator is trusted with everyone's tokens, but their own can't handle outages.
 - An account's role, and a customer's feeder, can't be changed. Nothing can be deleted. To shut someone out, issue a new token and don't give it to them. A request that they've already begun may still finish.
+- A crew is one account, with one token. It may be assigned several incidents at once, and an incident has at most one crew.
 - Stages may be recorded in any order, since a repair can fail. Assigning another crew, or none, clears the stage and keeps the history.
-- A report that arrives at the same moment as a crew's progress, an assignment, a merge, a split or a close ends as if one had come wholly before the other, and neither fails because they met. Reports and progress are dated after any such wait.
-- A hazard report, a clearing or a move that meets any other write ends as if one had come wholly before the other. A clearing is dated after any such wait.
-- A retry under an `Idempotency-Key` gets the first reply as it was, so its `hazard_status` or `live_hazards` may be out of date, or missing if an earlier build gave it.
-- A refused report doesn't clear `repaired`, and nor does a retry under an earlier report's `Idempotency-Key`. Splitting off or moving away the report that cleared it doesn't bring it back.
-- A customer who sees `repaired` turn to null may guess that someone has reported since, or that an unrepaired report was brought in, but learns nothing of who, where or what they said.
-- A `repaired` that an earlier build stored isn't corrected, so rule 9 may not hold of it.
-- A null stage that an earlier build stored counts as unfinished, even if it was a cleared `repaired`.
-- A move into a `repaired` incident makes its stage null, unless the reports come from a `repaired` incident too. It keeps its crew, so those reports are in no queue.
-- A merge moves the progress history along with the reports. A split or a move leaves it behind, and nothing says where a moved report came from.
-- Another program that writes to the database can rewrite a report's description or customer.
+- A dispatcher may close an incident with no recorded repair.
+- Writes that meet end as if one had come wholly before the other, and neither fails just because they met. So a report that arrives just before a close is closed with the rest, and one that arrives during a split or a move may stay in the original incident. Reports, progress and clearings are dated after any such wait.
+- Only a report that's actually filed clears `repaired`, so a refusal or a retry doesn't. Splitting off or moving away that report doesn't bring it back.
+- A merge moves the progress history along with the reports. A crew's notes don't follow a report that's split off or moved, and nothing says where a moved report came from.
 - An incident that's merged away keeps its crew and stage. That crew can still see it, and where it went, and gets 409 if it records progress there. A crew that a merge replaces on the incident that's left loses sight of it.
-- A report that arrives during a split or a move, and so isn't named in it, may stay in the original incident.
 - A report or an incident that the caller may not see gets 404, as if it didn't exist. A route that isn't for the caller's role gets 403.
+- Ids count up, and so show how busy the service is: how many reports, incidents and progress entries there have been. A customer can also tell that their incident was started by someone else.
+- A customer who sees `repaired` turn to null may guess that someone has reported since, or that an unrepaired report was brought in, but learns nothing of who, where or what they said.
 - A customer may file 100 reports in any 24 hours, and then gets 429, even for a report with a hazard.
 - A name or an address has up to 200 characters and can't be blank, and feeders' names are unique as spelled, so `North` and `north` differ. A description or a note has up to 2,000, and can't be null or hold a NUL. A body has up to 64 KiB, or 2 MB for a split, a move or a clearing.
 - An empty `?hazards=` gets 400, like any value but `first`.
-- `/healthz` says that the server is up, and answers 200 even while the database is down.
+- `/healthz` answers 200 even while the database is down.
+- What a build stored before a rule existed may not follow it. Its incidents count as having come onto their feeders oldest first, and before any later one. Its null stage counts as unfinished, even if that was a cleared `repaired`, and rule 9 may not hold of its `repaired`. A retry of its reply may lack `hazard_status` or `live_hazards`.
