@@ -7,7 +7,7 @@ import ./helpers {
   add_crew, add_customer, add_dispatcher, add_feeder, admin, both_file, count, ids_in, refusal_of,
   with_server,
 }
-import ./model { Action, Answer }
+import ./model { Action, Answer, Model }
 
 with scenarios
 
@@ -26,14 +26,14 @@ fn stored_rows() -> List<List<Text?>> {
 // ## Crashes and lost messages
 
 // Expects an action either to leave every row as it was, or to do all that the model does.
-fn expect_whole_or_none(cast: Cast, storm: Storm, action: Action, send: fn() -> Reply) {
+fn expect_whole_or_none(cast: Cast, start: Model, action: Action, send: fn() -> Reply) {
   before = stored_rows()
   reply = send()
 
   // A write runs on after its client is cut off, so it could commit between two of the reads.
   if reply.end is not :status(_) { wait(30s) }
 
-  var model = copy storm.model
+  var model = copy start
   if stored_rows() == before {
     expect reply.end is not :status(200 | 201)
 
@@ -51,7 +51,7 @@ test "whatever fails, a merge moves its reports, feeders, crew, stage and progre
   with_cast(cast => {
     storm = cast.set_up_storm()
     merge = Action.merge(storm.wide, storm.narrow)
-    expect_whole_or_none(cast, storm, merge, () => simulate(() => cast.send(merge)))
+    expect_whole_or_none(cast, storm.model, merge, () => simulate(() => cast.send(merge)))
   })
 }
 
@@ -59,7 +59,28 @@ test "whatever fails, a split moves its reports and their feeders, or nothing" {
   with_cast(cast => {
     storm = cast.set_up_storm()
     split = Action.split(storm.wide, [storm.on_a[0], storm.on_b])
-    expect_whole_or_none(cast, storm, split, () => simulate(() => cast.send(split)))
+    expect_whole_or_none(cast, storm.model, split, () => simulate(() => cast.send(split)))
+  })
+}
+
+// The longer a test is, the fewer of its faults are tried. So these two repeat those above on the
+// shortest set-up, with no crew or progress.
+
+test "whatever fails, a merge of two new incidents happens entirely or not at all" {
+  with_cast(cast => {
+    var model = Model()
+    filed = [0, 3, 1].map(who => cast.play(edit model, :file(who)))
+    merge = Action.merge(filed[0].incident, filed[2].incident)
+    expect_whole_or_none(cast, model, merge, () => simulate(() => cast.send(merge)))
+  })
+}
+
+test "whatever fails, a split of a new incident happens entirely or not at all" {
+  with_cast(cast => {
+    var model = Model()
+    filed = [0, 3].map(who => cast.play(edit model, :file(who)))
+    split = Action.split(filed[0].incident, [filed[1].id])
+    expect_whole_or_none(cast, model, split, () => simulate(() => cast.send(split)))
   })
 }
 
@@ -73,7 +94,7 @@ test "whatever fails, a move takes its reports and their feeders and clears `rep
   with_cast(cast => {
     var storm = cast.set_up_storm(:repaired)
     move = prepare_move(cast, edit storm)
-    expect_whole_or_none(cast, storm, move, () => simulate(() => cast.send(move)))
+    expect_whole_or_none(cast, storm.model, move, () => simulate(() => cast.send(move)))
   })
 }
 
@@ -82,7 +103,7 @@ test "whatever fails, a clearing clears all of its hazards, or none" {
     var storm = cast.set_up_storm()
     fires = [cast.start_fire(edit storm), cast.start_fire(edit storm)]
     clear = Action.clear(storm.wide, :crew(cast.red.id), fires, "Put out")
-    expect_whole_or_none(cast, storm, clear, () => simulate(() => cast.send(clear)))
+    expect_whole_or_none(cast, storm.model, clear, () => simulate(() => cast.send(clear)))
   })
 }
 
