@@ -2,7 +2,7 @@
 import json { Json }
 import sql
 import server/scenarios { Reply }
-import ./helpers { Person, with_rows, with_token }
+import ./helpers { Person, account, with_rows }
 import ./model {
   Action, Answer, HazardLine, IncidentView, Model, OwnReport, ReportLine, Stage, Summary,
   ProgressLine,
@@ -23,10 +23,6 @@ const directory: [Sql] = [
   "insert into dispatcher values (6, 'dee')",
   "insert into crew values (7, 'Red'), (8, 'Blue')",
 ]
-
-fn account(id: Int, name: Str) -> Person {
-  Person { id, client: with_token(name, "token-of-account-{id}") }
-}
 
 pub fn with_cast(scene: fn(Cast)) {
   with_rows(directory, () => {

@@ -53,10 +53,16 @@ fn add_person(path: Str, name: Str, body: Str) -> Person {
   Person { id, client: with_token(name, admin().post("/accounts/{id}/token", "").text_at("token")) }
 }
 
+fn customer_body(name: Str, feeder_id: Int) -> Text {
+  json.object()
+    .put("name", name)
+    .put("address", "{name}'s house")
+    .put("feeder_id", feeder_id)
+    .finish()
+}
+
 pub fn add_customer(name: Str, feeder_id: Int) -> Person {
-  body =
-    json.object().put("name", name).put("address", "{name}'s house").put("feeder_id", feeder_id)
-  add_person("/customers", name, body.finish())
+  add_person("/customers", name, customer_body(name, feeder_id))
 }
 
 pub fn add_crew(name: Str) -> Person { add_person("/crews", name, named(name)) }
@@ -79,17 +85,31 @@ pub data Town {
 
 pub fn set_up_town() -> Town {
   (north, south) = (add_feeder("North"), add_feeder("South"))
-  Town {
+  town = Town {
     north,
     south,
-    ann: add_customer("ann", north),
-    bo: add_customer("bo", north),
-    cy: add_customer("cy", south),
-    di: add_customer("di", north),
-    dee: add_dispatcher("dee"),
-    red: add_crew("Red"),
-    blue: add_crew("Blue"),
+    ann: enter("/customers", "ann", customer_body("ann", north)),
+    bo: enter("/customers", "bo", customer_body("bo", north)),
+    cy: enter("/customers", "cy", customer_body("cy", south)),
+    di: enter("/customers", "di", customer_body("di", north)),
+    dee: enter("/dispatchers", "dee", named("dee")),
+    red: enter("/crews", "Red", named("Red")),
+    blue: enter("/crews", "Blue", named("Blue")),
   }
+
+  // The tokens are set by SQL, since the fewer requests a test sends, the more orders a race gets.
+  expect refusal_of(["update account set token_hash = sha256(('token-of-account-' || id)::bytea)"])
+    == "nothing was refused"
+  town
+}
+
+fn enter(path: Str, name: Str, body: Str) -> Person {
+  account(admin().post(path, body).int_at("id"), name)
+}
+
+// Someone whose token was set by SQL.
+pub fn account(id: Int, name: Str) -> Person {
+  Person { id, client: with_token(name, "token-of-account-{id}") }
 }
 
 pub data Filed is json.Json { id: Int, incident_id: Int }
